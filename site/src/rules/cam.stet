@@ -1,0 +1,54 @@
+// A cam's outline. It's kept as the length of one spoke for each degree, clockwise from the top.
+// Every length in the mechanism is a whole number of micrometers.
+import json { Json }
+
+pub const mm = 1000
+pub const full_turn = 360
+
+pub const min_radius = 30 * mm
+pub const rest_radius = 40 * mm
+pub const max_radius = 70 * mm
+
+// A brass plate covers this many degrees on each side of the start. It can't be carved, so the
+// sweethearts always begin apart, and have to travel to their kiss.
+pub const plate_reach = 10
+
+pub type Spoke = Int where 0 <= it < full_turn
+pub type Radius = Int where min_radius <= it <= max_radius
+
+pub type Cam { pub readonly radii: List<Radius> }
+  claim @radii.size == full_turn
+  claim every spoke in 0..full_turn {
+    if is_under_plate(spoke) { @radii[spoke] == rest_radius }
+  }
+
+pub Cam is Json
+
+pub fn is_under_plate(spoke: Int) -> Bool {
+  spoke <= plate_reach or spoke >= full_turn - plate_reach
+}
+
+pub fn spoke_at(degrees: Int) -> Spoke { degrees.floor_mod(full_turn) }
+
+// The shorter way round from one spoke to another, in degrees. Clockwise is positive.
+pub fn turn_between(from: Spoke, to: Spoke) -> Int {
+  claim -180 <= result < 180 and spoke_at(from + result) == to
+
+  (to - from + 180).floor_mod(full_turn) - 180
+}
+
+pub fn in_mm(length: Int) -> F64 { F64(length) / F64(mm) }
+
+// A plain wheel, which moves nothing.
+pub fn Cam.blank() -> Cam {
+  radius: Radius = rest_radius
+  Cam { radii: List.filled(full_turn, radius) }
+}
+
+// Sets the length of one spoke, unless the plate covers it.
+pub fn Cam.cut(edit self, spoke: Spoke, radius: Radius) {
+  claim is_under_plate(spoke) or @radii[spoke] == radius
+  claim every other in 0..full_turn { other == spoke or @radii[other] == old @radii[other] }
+
+  if not is_under_plate(spoke) { @radii[spoke] = radius }
+}
