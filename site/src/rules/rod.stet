@@ -1,0 +1,97 @@
+// How a rod moves as its cam turns. Time is counted in degrees of the crank, so a performance is
+// the same however fast it's played.
+import ./cam { Cam, Spoke, full_turn }
+import ./roller { Seat, seat }
+
+pub const rest_height = cam.rest_radius + roller.radius
+
+// A falling rod gains this much speed in each degree.
+const gravity = 120
+
+// A rod that lands faster than this bounces. It takes a fall of about 2 mm.
+const hard_landing = 700
+
+// A slope steeper than 35° pushes a rod sideways into its guide, harder than it pushes it up. In
+// one degree, that's a rise of tan 35° × π / 180 of the roller's height, given here in millionths.
+const steepest_rise = 12221
+
+// A rod is `striking` for the one frame of a hard landing, and then `rebounding` until it settles.
+pub type Motion = rolling | falling | striking | rebounding
+
+// `spoke` is the wood that put the rod where it is. That's where its roller touches, or until it's
+// rolling again, the edge that it flew off.
+pub data Rod { height: Int, speed: Int, motion: Motion, spoke: Spoke }
+
+// `rods` has the rod at each degree that it reached, and `jam` is the wood that stopped it.
+pub data Travel { rods: List<Rod>, jam: Spoke? }
+
+pub fn Rod.lift(self) -> Int { @height - rest_height }
+
+pub fn is_too_steep(before: Seat, after: Seat) -> Bool {
+  (after.height - before.height) * 1_000_000 > before.height * steepest_rise
+}
+
+// Returns the rod a degree later, or none if it jams.
+fn Rod.advanced(self, before: Seat, after: Seat) -> Rod? {
+  spec meets_wood = @height + @speed - gravity <= after.height
+  claim (result is none) == (meets_wood and is_too_steep(before, after))
+  claim if result is some(rod) { rod.height == max(after.height, @height + @speed - gravity) }
+
+  speed = @speed - gravity
+  if @height + speed > after.height {
+    motion: Motion = if @motion is :rolling | :falling { :falling } else { :rebounding }
+    return Rod { height: @height + speed, speed, motion, spoke: @spoke }
+  }
+
+  if is_too_steep(before, after) { return none }
+  rise = after.height - before.height
+  impact = rise - speed
+  if impact > hard_landing and @motion != :rolling {
+    Rod { height: after.height, speed: rise + impact / 2, motion: :striking, spoke: @spoke }
+  } else {
+    Rod { height: after.height, speed: rise, motion: :rolling, spoke: after.spoke }
+  }
+}
+
+// Turns a cam once, or until its rod jams.
+pub fn travel(wheel: Cam) -> Travel {
+  claim 1 <= result.rods.size <= full_turn + 1
+  claim (result.jam is none) == (result.rods.size == full_turn + 1)
+  claim every angle, rod in result.rods { rides(rod, seat(wheel, angle)) }
+  claim if result.jam is some(spoke) {
+    spoke == seat(wheel, result.rods.size).spoke
+      and is_too_steep(seat(wheel, result.rods.size - 1), seat(wheel, result.rods.size))
+  }
+
+  var before = seat(wheel, 0)
+  var rods: List<Rod> = [
+    Rod { height: before.height, speed: 0, motion: :rolling, spoke: before.spoke },
+  ]
+  for angle in 1..=full_turn {
+    after = seat(wheel, angle)
+    rod = rods[angle - 1].advanced(before, after) else return Travel { rods, jam: after.spoke }
+    rods.push(rod)
+    before = after
+  }
+
+  Travel { rods, jam: none }
+}
+
+// A rod is never below its seat, and while it's rolling it's exactly there.
+pub spec fn rides(rod: Rod, under: Seat) -> Bool {
+  rod.height >= under.height
+    and (rod.motion != :rolling or (rod.height == under.height and rod.spoke == under.spoke))
+}
+
+// The first frame of each bounce. A rod that's still plunging when the turn ends counts too.
+pub fn Travel.bounces(self) -> List<Int> {
+  var frames = List<Int>()
+  for frame in 1..@rods.size {
+    rod = @rods[frame]
+    lands_hard = rod.motion == :striking and @rods[frame - 1].motion == :falling
+    is_plunging = rod.motion == :falling and rod.speed < -hard_landing
+    if lands_hard or (frame == full_turn and is_plunging) { frames.push(frame) }
+  }
+
+  frames
+}
