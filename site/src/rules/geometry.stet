@@ -1,0 +1,76 @@
+// Plane geometry in the stage's units. As in SVG, y points down and angles turn clockwise.
+
+pub data Point { x: F64 = 0.0, y: F64 = 0.0 }
+pub Point is vector
+
+pub fn Point.new(x: F64, y: F64) -> Point { Point { x, y } }
+
+// The point that's `distance` from the origin, and `degrees` clockwise from straight up.
+pub fn polar(distance: F64, degrees: F64) -> Point { Point(0.0, -distance).turned(degrees) }
+
+pub fn Point.bearing(self) -> F64 { @x.atan2(-@y).to_degrees() }
+pub fn Point.length(self) -> F64 { dot(self, self).sqrt() }
+
+pub fn Point.turned(self, degrees: F64) -> Point {
+  (sine, cosine) = (degrees.to_radians().sin(), degrees.to_radians().cos())
+  Point(@x * cosine - @y * sine, @x * sine + @y * cosine)
+}
+
+fn dot(a: Point, b: Point) -> F64 { a.x * b.x + a.y * b.y }
+
+// A stick with round ends, which is everything within `radius` of a line segment.
+pub data Capsule { from: Point, to: Point, radius: F64 }
+
+// `width` is negative when two shapes overlap, and `at` is halfway across.
+pub data Gap { width: F64, at: Point }
+
+pub fn Capsule.new(from: Point, to: Point, radius: F64) -> Capsule { Capsule { from, to, radius } }
+pub fn disc(center: Point, radius: F64) -> Capsule { Capsule(center, center, radius) }
+
+pub fn Capsule.is_left_of(self, other: Capsule) -> Bool {
+  max(@from.x, @to.x) + @radius < min(other.from.x, other.to.x) - other.radius
+}
+
+pub fn Capsule.gap_to(self, other: Capsule) -> Gap {
+  (mine, theirs) = @closest_points(other)
+  distance = (theirs - mine).length()
+  width = distance - @radius - other.radius
+  if distance == 0.0 { return Gap { width, at: mine } }
+  Gap { width, at: mine + (theirs - mine) * ((@radius + width / 2.0) / distance) }
+}
+
+fn Capsule.closest_points(self, other: Capsule) -> (Point, Point) {
+  if @crossing(other) is some(point) { return (point, point) }
+
+  // Segments that don't cross are closest at an end of one of them.
+  pairs = [
+    (@from, other.nearest_to(@from)),
+    (@to, other.nearest_to(@to)),
+    (@nearest_to(other.from), other.from),
+    (@nearest_to(other.to), other.to),
+  ]
+
+  var best = pairs[0]
+  for (mine, theirs) in pairs {
+    if (theirs - mine).length() < (best.1 - best.0).length() { best = (mine, theirs) }
+  }
+
+  best
+}
+
+fn Capsule.nearest_to(self, point: Point) -> Point {
+  along = @to - @from
+  if along == Point {} { return @from }
+  @from + along * (dot(point - @from, along) / dot(along, along)).clamp(0.0, 1.0)
+}
+
+fn Capsule.crossing(self, other: Capsule) -> Point? {
+  (start, end) = (other.side_of(@from), other.side_of(@to))
+  if start * end >= 0.0 or @side_of(other.from) * @side_of(other.to) >= 0.0 { return none }
+  @from + (@to - @from) * (start / (start - end))
+}
+
+// This has one sign on each side of the segment's line, and grows with the distance from it.
+fn Capsule.side_of(self, point: Point) -> F64 {
+  (@to.x - @from.x) * (point.y - @from.y) - (@to.y - @from.y) * (point.x - @from.x)
+}
