@@ -14,6 +14,7 @@ pub const max_radius = 70 * mm
 pub const plate_reach = 10
 
 pub type Spoke = Int where 0 <= it < full_turn
+pub type Angle = Int where 0 <= it <= full_turn
 pub type Radius = Int where min_radius <= it <= max_radius
 
 pub type Cam { pub readonly radii: List<Radius> }

@@ -68,6 +68,8 @@ pub fn travel(wheel: Cam) -> Travel {
     Rod { height: before.height, speed: 0, motion: :rolling, spoke: before.spoke },
   ]
   for angle in 1..=full_turn {
+    invariant rods.size == angle and before == seat(wheel, angle - 1)
+
     after = seat(wheel, angle)
     rod = rods[angle - 1].advanced(before, after) else return Travel { rods, jam: after.spoke }
     rods.push(rod)

@@ -1,6 +1,6 @@
 // Where a roller sits on a cam. The roller has a width, so it rests on whichever wood it meets
 // first, and that's often not the wood straight under its rod.
-import ./cam { Cam, Spoke, full_turn, mm, spoke_at, turn_between }
+import ./cam { Angle, Cam, Spoke, full_turn, mm, spoke_at, turn_between }
 
 pub const radius = 8 * mm
 
@@ -37,7 +37,7 @@ fn support(length: Int, offset: Int) -> Int {
 }
 
 // Lowers the roller onto a cam that has turned by `angle`.
-pub fn seat(wheel: Cam, angle: Int) -> Seat {
+pub fn seat(wheel: Cam, angle: Angle) -> Seat {
   // It clears every spoke within its span, and rests on the one that it names.
   claim every offset in -span..=span {
     result.height >= support(wheel.radii[spoke_at(angle + offset)], offset)

@@ -1,0 +1,79 @@
+// What happens where the two figures meet. A hat that's touched falls off. Anything else is solid,
+// and the waists are sprung, so figures that are pressed together stop where they touch.
+import ./figure { Figure, Part, Pose, Side }
+import ./geometry { Gap, Point }
+
+// The springs give or recover by this many degrees at a time, and only so often in one frame.
+const give_step = 0.1
+const steps_in_a_frame = 30
+
+// How far two parts may squash together before the springs give.
+const squash = 1.5
+
+pub data Couple { left: Figure, right: Figure }
+
+// `left` and `right` are the poses that the rods ask for, and `give` is how many steps the springs
+// hold both waists back from them.
+pub data Embrace { left: Pose = Pose {}, right: Pose = Pose {}, give: Int = 0 }
+
+pub data Touch { left: Part, right: Part, gap: Gap }
+
+pub fn Touch.is_kiss(self) -> Bool { @left == :lips and @right == :lips }
+
+pub fn Couple.on(self, side: Side) -> Figure {
+  if side == :left { @left } else { @right }
+}
+
+pub fn Embrace.pose(self, side: Side) -> Pose {
+  asked = if side == :left { @left } else { @right }
+  Pose { ..asked, lean: asked.lean - F64(@give) * give_step }
+}
+
+// Moves the couple on by a frame, toward two new poses, and returns what touched.
+pub fn Embrace.advance(edit self, couple: Couple, left: Pose, right: Pose) -> List<Touch> {
+  @left = Pose { ..left, wears_hat: @left.wears_hat }
+  @right = Pose { ..right, wears_hat: @right.wears_hat }
+  found = @settle(couple)
+  if found.any(touch => touch.left == :hat) { @left.wears_hat = false }
+  if found.any(touch => touch.right == :hat) { @right.wears_hat = false }
+  found
+}
+
+fn Embrace.settle(edit self, couple: Couple) -> List<Touch> {
+  var found = @touches(couple)
+  for _ in 0..steps_in_a_frame {
+    if is_pressed(found) {
+      @give += 1
+      found = @touches(couple)
+      continue
+    }
+
+    if @give == 0 { break }
+    relaxed = Embrace { ..self, give: @give - 1 }.touches(couple)
+    if is_pressed(relaxed) { break }
+    @give -= 1
+    found = relaxed
+  }
+
+  found
+}
+
+fn is_pressed(touches: [Touch]) -> Bool {
+  touches.any(touch => touch.left != :hat and touch.right != :hat and touch.gap.width < -squash)
+}
+
+fn Embrace.touches(self, couple: Couple) -> List<Touch> {
+  var found = List<Touch>()
+  right_pieces = couple.right.pieces(:right, @pose(:right))
+  for left in couple.left.pieces(:left, @pose(:left)) {
+    for right in right_pieces {
+      if left.shape.is_left_of(right.shape) { continue }
+      gap = left.shape.gap_to(right.shape)
+      if gap.width <= 0.0 {
+        found.push(Touch { left: left.part, right: right.part, gap })
+      }
+    }
+  }
+
+  found
+}

@@ -1,0 +1,28 @@
+// Toys for the tests of the rules.
+import ./cam { Cam, Radius, Spoke, mm }
+import ./carving { swept }
+import ./contact { Couple }
+import ./figure { Figure, Hat }
+import ./geometry { Point }
+import ./shaft { Drive, Shaft }
+
+pub fn twins(hat: Hat = :pillbox) -> Couple {
+  twin = Figure { nose: Point(76.0, -24.0), hat }
+  Couple { left: twin, right: twin }
+}
+
+pub fn lobe(from: Spoke, to: Spoke, millimeters: Int) -> Cam {
+  swept(:shape, from, to, Radius(millimeters * mm))
+}
+
+pub fn shaft_of(carved: [(Drive, Cam)]) -> Shaft {
+  var built = Shaft.blank()
+  for (drive, wheel) in carved { built.cams[Int(drive)] = wheel }
+
+  built
+}
+
+// Both figures do the same.
+pub fn mirrored(waist: Cam, neck: Cam) -> Shaft {
+  shaft_of([(:left_waist, waist), (:right_waist, waist), (:left_neck, neck), (:right_neck, neck)])
+}
