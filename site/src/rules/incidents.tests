@@ -1,0 +1,73 @@
+import ./cam { Cam, Radius, mm }
+import ./carving { Spot, carve, swept }
+import ./performance { perform }
+import ./samples { lobe, mirrored, shaft_of, twins }
+
+fn replay(carved: Shaft) -> List<Incident> {
+  incidents_in(perform(twins(), carved), twins(), carved)
+}
+
+test "a bump is blamed on the cam that was moving, and not on one that had already stopped" {
+  (early, late) = each((Drive.left_waist, Drive.right_waist), (Drive.right_waist, Drive.left_waist))
+  [bump] = replay(shaft_of([(early, lobe(60, 300, 49)), (late, lobe(180, 200, 49))]))
+    else panic("one bump")
+  expect bump.what is :bump(Touch { left: :nose, right: :nose, .. })
+  expect bump.cause.drive == late and bump.frame is 165..180
+}
+
+test "the wood that's blamed is the wood that did it" {
+  carved = shaft_of([(:left_waist, lobe(60, 300, 49)), (:right_waist, lobe(180, 200, 55))])
+  bump = replay(carved)[0]
+  expect bump.cause.spoke > bump.frame
+
+  // A cam that's planed level with that spoke still bumps, and one that's planed a little lower
+  // doesn't. On this ramp, a roller's underside is two spokes' rise below the wood that it touches.
+  for (offset, bumps) in [(-4, 0), (0, 1)] {
+    var planed = copy carved
+    level = carved.cams[5].radii[bump.cause.spoke + offset]
+    for spoke in 0..360 {
+      planed.cams[5].cut(spoke, min(level, carved.cams[5].radii[spoke]))
+    }
+
+    expect replay(planed).size == bumps
+  }
+}
+
+test "a neck that nods during a kiss is blamed for the bump" {
+  var carved = mirrored(lobe(150, 290, 64), lobe(100, 290, 65))
+  carved.cams[4] = lobe(100, 180, 65)
+  found = replay(carved)
+  expect found[0].what is :kiss(_) and found[0].cause.drive.joint == :waist
+  expect found[1].what is :bump(_) and found[1].cause.drive == :right_neck
+}
+
+test "a bump by a falling rod is blamed on the edge that it fell from" {
+  var carved = mirrored(lobe(150, 290, 64), lobe(100, 290, 65))
+  for spoke in 201..350 { carved.cams[4].cut(spoke, 40 * mm) }
+  bump = replay(carved)[1]
+  expect bump.what is :bump(_) and bump.frame > 207
+  expect bump.cause == Cause { drive: :right_neck, spoke: 200 }
+}
+
+test "nothing beyond a jam is reported" {
+  carved = shaft_of([
+    (:left_arm, swept(:pencil, 100, 120, 60 * mm)),
+    (:left_neck, swept(:pencil, 200, 202, 30 * mm)),
+  ])
+  expect replay(carved)
+    == [Incident { frame: 90, what: :jam, cause: Cause { drive: :left_arm, spoke: 100 } }]
+}
+
+test "every pair of parts that touches is in the replay" (strokes: List<(Drive, u8, Radius)>) {
+  var carved = mirrored(lobe(150, 200, 64), Cam.blank())
+  for (drive, place, radius) in strokes {
+    spot = Spot { spoke: 60 + Int(place), radius }
+    carve(edit carved.cams[Int(drive)], :shape, spot, spot)
+  }
+
+  show = perform(twins(), carved)
+  reported = incidents_in(show, twins(), carved).filter_map(it => it.touch())
+  for touch in show.frames.flat_map(frame => frame.touches) {
+    expect reported.any(it => it.left == touch.left and it.right == touch.right)
+  }
+}
