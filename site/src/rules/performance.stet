@@ -2,6 +2,7 @@
 // 360°, so a frame's number is the angle of the shaft and of every cam on it.
 import ./cam { full_turn }
 import ./contact { Couple, Embrace, Touch }
+import ./figure { Pose, Side }
 import ./rod { Rod, Travel, rides, travel }
 import ./roller { seat }
 import ./shaft { Drive, Shaft, pose_of }
@@ -48,3 +49,5 @@ fn act_out(couple: Couple, travels: [Travel], length: Int) -> List<Frame> {
 pub fn Performance.last_frame(self) -> Int { @frames.size - 1 }
 pub fn Performance.is_complete(self) -> Bool { @last_frame() == full_turn }
 pub fn Performance.rod(self, drive: Drive, frame: Int) -> Rod { @travels[Int(drive)].rods[frame] }
+
+pub fn Performance.pose(self, side: Side, frame: Int) -> Pose { @frames[frame].embrace.pose(side) }

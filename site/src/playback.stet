@@ -1,0 +1,40 @@
+// How far the crank has been turned, and the motor that can turn it.
+import ./workshop
+
+const degrees_a_second = 45.0
+
+var wanted_frame = 0
+pub var is_playing = false
+
+// Carving can move a jam to before the wanted frame, and the crank can't be past a jam.
+pub live frame: Int = min(@wanted_frame, workshop.show.last_frame())
+pub live is_at_end = @frame == workshop.show.last_frame()
+
+pub fn seek(degrees: Int) {
+  @is_playing = false
+  turn_to(degrees)
+}
+
+pub fn toggle() {
+  if @is_at_end { turn_to(0) }
+  @is_playing = not @is_playing
+}
+
+fn turn_to(degrees: Int) { @wanted_frame = degrees.clamp(0, workshop.show.last_frame()) }
+
+task run_motor {
+  run while @is_playing
+
+  var angle = F64(@frame)
+  var last_time = await Window.next_frame()
+  while not @is_at_end {
+    now = await Window.next_frame()
+
+    // A hidden tab gets no frames, so a long gap counts as a short one.
+    angle += min(now - last_time, 100.0) / 1000.0 * degrees_a_second
+    last_time = now
+    turn_to(angle.to_int_clamped())
+  }
+
+  @is_playing = false
+}

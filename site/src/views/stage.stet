@@ -1,0 +1,44 @@
+// The toy, as it stands in the current frame.
+import ../playback
+import ../rules/figure { Side }
+import ../rules/verdict { has_collision, is_kissing }
+import ../workshop
+import ./puppet { FallenHat, Mood, Puppet }
+
+const hat_fall_frames = 40
+const startle_frames = 14
+
+live mood: Mood = if is_kissing(workshop.show.frames, playback.frame) {
+  :smitten
+} else if was_just_bumped() {
+  :startled
+} else {
+  :calm
+}
+
+fn was_just_bumped() -> Bool {
+  since = max(0, playback.frame - startle_frames)
+  workshop.show.frames[since..playback.frame + 1].any(frame => has_collision(frame))
+}
+
+pub view Stage() {
+  <svg
+    class="stage"
+    viewBox="-400 -385 800 620"
+    role="img"
+    aria-label="Otto and Pia, on a box of six cams"
+  >
+    for side in Side.all { <Sweetheart side={side}/> }
+  </svg>
+}
+
+view Sweetheart(side: Side) {
+  live doll = workshop.scene.couple.on(side)
+  live knocked_at = workshop.show.frames.find_where(it => not it.embrace.pose(side).wears_hat)
+
+  <Puppet doll={@doll} side={side} pose={workshop.show.pose(side, playback.frame)} mood={@mood}/>
+  if @knocked_at is some(frame) and frame <= playback.frame {
+    progress = min(1.0, F64(playback.frame - frame) / F64(hat_fall_frames))
+    <FallenHat doll={@doll} side={side} pose={workshop.show.pose(side, frame)} progress={progress}/>
+  }
+}
