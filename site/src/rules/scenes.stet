@@ -6,13 +6,15 @@ import ./figure { Figure }
 import ./geometry { Point }
 import ./shaft { Drive, Shaft }
 
+pub type SceneId = gate
+
 // One sweep of the Shape tool, on one cam.
 pub data Lobe { drive: Drive, from: Spoke, to: Spoke, radius: Radius }
 
 // `linger` is how many degrees a kiss must last for the second heart. `begun` is what's carved
 // already, and `solution` is one way to earn all three.
 pub data Scene {
-  key id: Text,
+  key id: SceneId,
   title: Text,
   story: Text,
   hint: Text,
@@ -44,7 +46,7 @@ const gate_lobes: List<Lobe> = [
 ]
 
 const garden_gate = Scene {
-  id: "gate",
+  id: :gate,
   title: "The Garden Gate",
   story: "Pia’s cams are finished, and Otto leans in on cue. But nobody has carved his neck, so he leads with his nose.",
   hint: "They meet from about 140° to 220°. Drag the bottom of Otto’s neck cam out toward the rim, so that his head is back for all of that.",

@@ -1,9 +1,19 @@
 // Text for SVG's paths and transforms.
-import ../rules/geometry { Point }
+import ../rules/cam { Cam, in_mm }
+import ../rules/geometry { Point, polar }
 
 pub fn xy(point: Point) -> Text { "{point.x.to_fixed(2)} {point.y.to_fixed(2)}" }
 
 // Puts a drawing's origin on a pin, and turns it there.
 pub fn hinged(pin: Point, degrees: F64) -> Text {
   "translate({xy(pin)}) rotate({degrees.to_fixed(2)})"
+}
+
+pub fn line_through(points: [Point]) -> Text { "M " + points.map(point => xy(point)).join(" L ") }
+
+// A point on a cam's edge, in millimeters from its middle.
+pub fn edge_point(wheel: Cam, spoke: Int) -> Point { polar(in_mm(wheel.radii[spoke]), F64(spoke)) }
+
+pub fn outline(wheel: Cam) -> Text {
+  line_through(List.filled_by(cam.full_turn, spoke => edge_point(wheel, spoke))) + " Z"
 }

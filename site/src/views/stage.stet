@@ -3,7 +3,10 @@ import ../playback
 import ../rules/figure { Side }
 import ../rules/verdict { has_collision, is_kissing }
 import ../workshop
+import ./crank_grip { CrankGrip }
+import ./mechanism { Mechanism }
 import ./puppet { FallenHat, Mood, Puppet }
+import ./scenery { Scenery }
 
 const hat_fall_frames = 40
 const startle_frames = 14
@@ -22,14 +25,14 @@ fn was_just_bumped() -> Bool {
 }
 
 pub view Stage() {
-  <svg
-    class="stage"
-    viewBox="-400 -385 800 620"
-    role="img"
-    aria-label="Otto and Pia, on a box of six cams"
-  >
-    for side in Side.all { <Sweetheart side={side}/> }
-  </svg>
+  <div class="stage scene-{workshop.scene.id.name}">
+    <svg viewBox="-335 -385 690 620" role="img" aria-label="Otto and Pia, on a box of six cams">
+      <Scenery/>
+      <Mechanism/>
+      for side in Side.all { <Sweetheart side={side}/> }
+    </svg>
+    <CrankGrip/>
+  </div>
 }
 
 view Sweetheart(side: Side) {
