@@ -1,4 +1,5 @@
 import widgets/tooltips { Tooltips }
+import ./views/bench { Bench }
 import ./views/stage { Stage }
 import ./views/transport { Transport }
 
@@ -10,6 +11,7 @@ view Page() {
         <Stage/>
         <Transport/>
       </section>
+      <section class="panel workbench" aria-label="The workbench"><Bench/></section>
     </main>
     <Tooltips/>
   </div>

@@ -1,4 +1,5 @@
-import test_tabs { css, open_tab, wait }
+import test_tabs { css, open_blank_tab, open_tab, wait }
+import ./gestures { aim, drawn_radius, raise, sweep }
 
 with test_tabs
 
@@ -53,4 +54,64 @@ test "winding the crank by hand goes no further than one turn" {
   tab.pointer_up()
   tab.point_at(grip, x, y - 30.0)
   expect angles == [90, 180, 270, 360, 360] and tab.value("Crank angle") == "360"
+}
+
+test "one stroke on Otto's neck makes them kiss, and is one step to undo" {
+  tab = open_tab("/")
+  sweep(tab, 130, 190, 64)
+  expect drawn_radius(tab, 160) == 64 and drawn_radius(tab, 300) == 40
+  expect tab.texts(css(".angle")) == ["190°"] and tab.count(css(".is-smitten")) == 2
+  tab.click("Undo")
+  expect drawn_radius(tab, 130) == 40 and tab.is_disabled("Undo")
+  tab.click("Redo")
+  expect drawn_radius(tab, 160) == 64
+}
+
+test "a penciled cliff is marked, and stops the crank" {
+  tab = open_tab("/")
+  expect tab.count(css(".steep")) == 0
+  tab.click("Pencil")
+  sweep(tab, 90, 180, 60)
+  tab.type("Crank angle", "300")
+  expect tab.count(css(".steep")) == 1 and tab.value("Crank angle") == "80"
+  expect tab.is_disabled("Next frame")
+}
+
+test "hovering carves nothing, and nor does a press on the hub" {
+  tab = open_tab("/")
+  aim(tab, 90, 60)
+  sweep(tab, 90, 180, 5)
+  expect drawn_radius(tab, 90) == 40 and tab.is_disabled("Undo")
+}
+
+test "Undo brings back the cam that it changes" {
+  tab = open_tab("/")
+  raise(tab, 100, 3)
+  tab.click("Pia’s waist")
+  expect drawn_radius(tab, 180) == 62
+  tab.click("Undo")
+  expect tab.texts(css("[role=tab][aria-selected=true]")) == ["Otto’s neck"]
+  expect drawn_radius(tab, 100) == 42
+}
+
+test "a cam can be traced from its partner, or begun again" {
+  tab = open_tab("/")
+  tab.click("Trace Pia’s neck")
+  expect drawn_radius(tab, 140) == 62 and tab.is_disabled("Trace Pia’s neck")
+  tab.click("Fresh blank")
+  expect drawn_radius(tab, 140) == 40 and tab.is_disabled("Fresh blank")
+}
+
+test "a second finger is ignored, and a canceled touch leaves the cam as it was" {
+  tab = open_blank_tab()
+  tab.add_touch_screen()
+  tab.visit("/")
+  lathe = css(".lathe")
+  tab.finger_down(lathe, 0.0, 80.0)
+  tab.finger_down(lathe, 80.0, 0.0, finger: 2)
+  tab.finger_move(lathe, 60.0, 0.0, finger: 2)
+  tab.finger_up(finger: 2)
+  expect drawn_radius(tab, 180) == 70 and drawn_radius(tab, 90) == 40
+  tab.cancel_touch()
+  expect drawn_radius(tab, 180) == 40 and tab.is_disabled("Undo")
 }

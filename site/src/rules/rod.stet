@@ -31,6 +31,18 @@ pub fn is_too_steep(before: Seat, after: Seat) -> Bool {
   (after.height - before.height) * 1_000_000 > before.height * steepest_rise
 }
 
+// All the wood that would jam a rod, including any beyond the first jam.
+pub fn steep_spokes(wheel: Cam) -> List<Spoke> {
+  var spokes = List<Spoke>(), before = seat(wheel, 0)
+  for angle in 1..=full_turn {
+    after = seat(wheel, angle)
+    if is_too_steep(before, after) { spokes.push(after.spoke) }
+    before = after
+  }
+
+  spokes
+}
+
 // Returns the rod a degree later, or none if it jams.
 fn Rod.advanced(self, before: Seat, after: Seat) -> Rod? {
   spec meets_wood = @height + @speed - gravity <= after.height

@@ -21,6 +21,9 @@ pub table Drive | side: Side | joint: Joint {
 
 pub fn Drive.label(self) -> Text { "{@side.owner}’s {@joint.name}" }
 
+// The same joint of the other figure.
+pub fn Drive.partner(self) -> Drive { Drive.all[5 - Int(self)] }
+
 pub data Shaft { cams: List<Cam> } where cams.size == 6
 pub Shaft is Json
 

@@ -17,3 +17,8 @@ pub fn edge_point(wheel: Cam, spoke: Int) -> Point { polar(in_mm(wheel.radii[spo
 pub fn outline(wheel: Cam) -> Text {
   line_through(List.filled_by(cam.full_turn, spoke => edge_point(wheel, spoke))) + " Z"
 }
+
+// Part of a circle round the origin, clockwise between two angles.
+pub fn arc(radius: F64, from: Int, to: Int) -> Text {
+  line_through(List.filled_by(to - from + 1, step => polar(radius, F64(from + step))))
+}

@@ -1,0 +1,103 @@
+// The workbench, where a cam and a tool are chosen.
+import icons { Icon }
+import widgets/tabs
+import ../rules/cam { Cam }
+import ../rules/carving { Tool }
+import ../rules/shaft { Drive, Joint }
+import ../workshop
+import ./lathe { Lathe }
+
+pub table tool_name(tool: Tool) -> Str {
+  :shape  => "Shape"
+  :pencil => "Pencil"
+  :sand   => "Sand"
+}
+
+table tool_advice(tool: Tool) -> Str {
+  :shape  => "Drag where the edge should be. Gentle ramps are cut for you."
+  :pencil => "Draw the exact outline, with any cliffs and notches."
+  :sand   => "Rub over a rough or steep patch to smooth it."
+}
+
+table joint_advice(joint: Joint) -> Str {
+  :waist => "More wood leans the body in."
+  :neck  => "More wood tilts the head back."
+  :arm   => "More wood swings the arm up, and less swings it back."
+}
+
+pub view Bench() {
+  <tabs.Tabs
+    id="cams"
+    class="cams"
+    aria-label="Cams"
+    items={Drive.all}
+    selected={workshop.drive}
+    on.select={workshop.choose_drive(value)}
+  >
+    view label(drive) {
+      <span class="cam-tab joint-{drive.joint.name}">
+        <small>"{drive.side.owner}’s "</small>
+        {drive.joint.name}
+      </span>
+    }
+  </tabs.Tabs>
+  <tabs.Panel id="cams" class="bench">
+    <Lathe/>
+    <Tools/>
+    <p class="advice">"{tool_advice(workshop.tool)} {joint_advice(workshop.drive.joint)}"</p>
+    <Replacements/>
+  </tabs.Panel>
+}
+
+view Tools() {
+  <div class="tools">
+    <div class="segmented" role="group" aria-label="Tool">
+      for tool in Tool.all {
+        <button aria-pressed={workshop.tool == tool} on.click={workshop.choose_tool(tool)}>
+          {tool_name(tool)}
+        </button>
+      }
+    </div>
+    <button
+      class="icon ghost"
+      aria-label="Undo"
+      data-tip="Undo"
+      disabled={not workshop.can_undo}
+      on.click={workshop.undo_change()}
+    >
+      <Icon name={icons.undo_2}/>
+    </button>
+    <button
+      class="icon ghost"
+      aria-label="Redo"
+      data-tip="Redo"
+      disabled={not workshop.can_redo}
+      on.click={workshop.redo_change()}
+    >
+      <Icon name={icons.redo_2}/>
+    </button>
+  </div>
+}
+
+view Replacements() {
+  live partner = workshop.drive.partner()
+
+  <div class="tools">
+    <button
+      class="small"
+      disabled={workshop.wheel == workshop.shaft.cams[Int(@partner)]}
+      on.click={workshop.copy_from_partner()}
+    >
+      <Icon name={icons.copy_plus}/>
+      "Trace {@partner.label()}"
+    </button>
+    <button
+      class="small"
+      disabled={workshop.wheel == Cam.blank()}
+      on.click={workshop.start_from_blank()}
+    >
+      <Icon name={icons.circle}/>
+      "Fresh blank"
+    </button>
+  </div>
+}

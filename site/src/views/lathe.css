@@ -1,0 +1,20 @@
+.lathe { display: block; width: 100%; max-width: 32rem; margin-inline: auto; background: #26433f; border-radius: 10px; cursor: crosshair; touch-action: none; user-select: none }
+text { text-anchor: middle; dominant-baseline: central }
+.outline, .plate, .hub, .roller { stroke: var(--ink); stroke-width: 0.6; stroke-linejoin: round }
+
+.reach { fill: #fff1; stroke: #fff5; stroke-width: 0.5 }
+.guide { fill: none; stroke: #fff2; stroke-width: 0.4 }
+.degrees { fill: #b5d0c8; font-size: 5.6px }
+
+.thickness { fill: #0006 }
+.outline { fill: var(--wood) }
+.rings { fill: none; stroke: var(--wood-edge); stroke-width: 0.7; opacity: 0.25 }
+.rest { fill: none; stroke: #8d6536; stroke-width: 0.5; stroke-dasharray: 2 1.5 }
+.plate { fill: var(--brass) }
+.engraving { fill: var(--ink); font-size: 5px; font-weight: 700 }
+.hub { fill: var(--joint) }
+.axle { fill: var(--ink) }
+.steep { fill: none; stroke: #ff3d3d; stroke-width: 2.2; stroke-linecap: round }
+
+.track { fill: none; stroke: var(--joint); stroke-width: 0.7; stroke-dasharray: 0.1 1.8; stroke-linecap: round }
+.roller { fill: #fdf5e3 }

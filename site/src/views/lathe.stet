@@ -1,0 +1,120 @@
+// The chosen cam, seen face on, where it's carved. Here the cam stays still, and its roller goes
+// round it. Lengths are in millimeters.
+import ../playback
+import ../rules/cam { full_turn, in_mm, mm, spoke_at }
+import ../rules/carving { Spot, nearest_radius }
+import ../rules/geometry { Point, polar }
+import ../rules/rod { steep_spokes }
+import ../rules/roller
+import ../workshop
+import ./paths { arc, edge_point, line_through, outline, xy }
+
+const mat_width = 196.0
+
+// This near the shaft, the least slip of the pointer would sweep half the cam.
+const hub_radius = 15.0
+
+pub view Lathe() {
+  var pointer_id = 0
+
+  fn press(event: PointerEvent) {
+    if event.button != 0 or workshop.is_carving { return }
+    spot = spot_under(event) else return
+    @pointer_id = event.id
+    workshop.begin_stroke(spot)
+    playback.seek(spot.spoke)
+  }
+
+  // The crank follows the tool, so the toy shows what each cut does.
+  fn drag(event: PointerEvent) {
+    if not workshop.is_carving or event.id != @pointer_id { return }
+    spot = spot_under(event) else return
+    workshop.continue_stroke(spot)
+    playback.seek(spot.spoke)
+  }
+
+  <svg
+    class="lathe joint-{workshop.drive.joint.name}"
+    viewBox="{-mat_width / 2.0} {-mat_width / 2.0} {mat_width} {mat_width}"
+    role="application"
+    tabindex="0"
+    aria-label="{workshop.drive.label()} cam. The up and down arrows carve it at the roller."
+    on.pointerdown={press(event)}
+    on.pointermove={drag(event)}
+    on.pointerup={if event.id == @pointer_id { workshop.end_stroke() }}
+    on.pointercancel={if event.id == @pointer_id { workshop.cancel_stroke() }}
+    on.keydown.up.prevent={nudge(mm)}
+    on.keydown.down.prevent={nudge(-mm)}
+  >
+    <Mat/>
+    <Wood/>
+    <Roller/>
+  </svg>
+}
+
+fn spot_under(event: PointerEvent) -> Spot? {
+  point = Point(event.x / event.width - 0.5, event.y / event.height - 0.5) * mat_width
+  if point.length() < hub_radius { return none }
+  Spot {
+    spoke: spoke_at(point.bearing().round().to_int_clamped()),
+    radius: nearest_radius((point.length() * F64(mm)).to_int_clamped()),
+  }
+}
+
+fn nudge(change: Int) {
+  spoke = spoke_at(playback.frame)
+  workshop.begin_stroke(Spot {
+    spoke,
+    radius: nearest_radius(workshop.wheel.radii[spoke] + change),
+  })
+
+  workshop.end_stroke()
+}
+
+view Mat() {
+  <circle class="reach" r={in_mm(cam.max_radius)}/>
+  for radius in [50, 60] { <circle class="guide" r={radius}/> }
+  for degrees in 0..full_turn by 30 {
+    label = polar(89.0, F64(degrees))
+    <path class="guide" d="M 0 0 L {xy(polar(80.0, F64(degrees)))}"/>
+    <text class="degrees" x={label.x} y={label.y}>"{degrees}°"</text>
+  }
+}
+
+view Wood() {
+  live edge = outline(workshop.wheel)
+  live plate = arc(in_mm(cam.rest_radius), -cam.plate_reach, cam.plate_reach)
+  live steep = steep_spokes(workshop.wheel).map(spoke => {
+    line_through([
+      edge_point(workshop.wheel, spoke_at(spoke - 1)),
+      edge_point(workshop.wheel, spoke),
+    ])
+  })
+
+  <clipPath id="wood"><path d={@edge}/></clipPath>
+  <path class="thickness" d={@edge} transform="translate(0.8 1.8)"/>
+  <path class="outline" d={@edge}/>
+  <g class="rings" clip-path="url(#wood)">
+    for ring in 1..=15 {
+      <ellipse cx={-12 + ring % 3} cy="16" rx={ring * 6} ry={ring * 7 - ring % 2}/>
+    }
+  </g>
+  <circle class="rest" r={in_mm(cam.rest_radius)}/>
+  <path class="plate" d="{@plate} L 0 0 Z"/>
+  <text class="engraving" transform="rotate(-90)" x="28.5">"START"</text>
+  <circle class="hub" r={hub_radius}/>
+  <rect class="axle" x="-4.5" y="-4.5" width="9" height="9" rx="1"/>
+  if not @steep.is_empty() { <path class="steep" d={@steep.join(" ")}/> }
+}
+
+view Roller() {
+  live rods = workshop.show.travels[Int(workshop.drive)].rods
+  live track = List.filled_by(@rods.size, angle => polar(in_mm(@rods[angle].height), F64(angle)))
+  live height = in_mm(@rods[playback.frame].height)
+
+  <path class="track" d={line_through(@track)}/>
+  <g class="follower" transform="rotate({playback.frame}) translate(0 {-@height})">
+    <circle class="roller" r={in_mm(roller.radius)}/>
+    <rect class="hub" x="-1.8" y="-19" width="3.6" height="21" rx="1.8"/>
+  </g>
+}
