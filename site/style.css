@@ -11,13 +11,17 @@
   --wood: #e6bd7f;
   --wood-edge: #a9753d;
   --brass: #d9b04a;
-  --love: #e0405a;
-  --trouble: #ff6a2b;
+  --love: #ff6b8a;
+  --trouble: #ff8f2b;
 }
 
 /* A joint has the same color on its pin, its rod, its cam and its chart. */
 .joint-waist { --joint: #35b0a2 }
 .joint-neck { --joint: #5f9df2 }
 .joint-arm { --joint: #b684e0 }
+
+.tone-love { --tone: var(--love) }
+.tone-trouble { --tone: var(--trouble) }
+.tone-aside { --tone: #c2b59f }
 
 html, body { background: var(--paper) }

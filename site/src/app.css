@@ -2,5 +2,5 @@
 h1 { margin: 0; font-size: 1.7rem; font-style: italic; color: var(--primary-text) }
 .panel { background: var(--panel); border: 1px solid var(--rule); border-radius: 14px }
 .theater { overflow: hidden }
-.workbench { padding: 0.8rem }
+.workbench, .replay { padding: 0.8rem }
 main { display: grid; grid-template-columns: 3fr 2fr; gap: 0.9rem; align-items: start }

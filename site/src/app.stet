@@ -1,5 +1,7 @@
 import widgets/tooltips { Tooltips }
 import ./views/bench { Bench }
+import ./views/caption { Caption }
+import ./views/incident_list { IncidentList }
 import ./views/stage { Stage }
 import ./views/transport { Transport }
 
@@ -9,9 +11,11 @@ view Page() {
     <main>
       <section class="panel theater" aria-label="The toy">
         <Stage/>
+        <Caption/>
         <Transport/>
       </section>
       <section class="panel workbench" aria-label="The workbench"><Bench/></section>
+      <section class="panel replay" aria-label="Replay"><IncidentList/></section>
     </main>
     <Tooltips/>
   </div>

@@ -22,9 +22,9 @@ test "the figures take the pose that their cams give" {
   tab.click("Next frame")
   expect tab.texts(css(".angle")) == ["180°"]
 
-  // Pia's neck cam is 22 mm above its rest here, and Otto's is blank.
+  // Pia's neck cam is 26 mm above its rest here, and Otto's is blank.
   expect tab.attribute(css(".on-right .head"), "transform")
-    == "translate(0.00 -150.00) rotate(-66.00)"
+    == "translate(0.00 -150.00) rotate(-78.00)"
   expect tab.count(css(".is-startled")) == 2
 }
 
@@ -35,7 +35,7 @@ test "all six cams are drawn at the crank's angle, each with its roller on top" 
 
   // The shaft is at 118, and a roller's axle is 8 above the wood.
   expect tab.attribute(css(".left_neck .roller"), "cy") == "70"
-  expect tab.attribute(css(".right_neck .roller"), "cy") == "48"
+  expect tab.attribute(css(".right_neck .roller"), "cy") == "44"
 }
 
 test "winding the crank by hand goes no further than one turn" {
@@ -88,7 +88,7 @@ test "Undo brings back the cam that it changes" {
   tab = open_tab("/")
   raise(tab, 100, 3)
   tab.click("Pia’s waist")
-  expect drawn_radius(tab, 180) == 62
+  expect drawn_radius(tab, 180) == 60
   tab.click("Undo")
   expect tab.texts(css("[role=tab][aria-selected=true]")) == ["Otto’s neck"]
   expect drawn_radius(tab, 100) == 42
@@ -97,7 +97,7 @@ test "Undo brings back the cam that it changes" {
 test "a cam can be traced from its partner, or begun again" {
   tab = open_tab("/")
   tab.click("Trace Pia’s neck")
-  expect drawn_radius(tab, 140) == 62 and tab.is_disabled("Trace Pia’s neck")
+  expect drawn_radius(tab, 140) == 66 and tab.is_disabled("Trace Pia’s neck")
   tab.click("Fresh blank")
   expect drawn_radius(tab, 140) == 40 and tab.is_disabled("Fresh blank")
 }
@@ -114,4 +114,42 @@ test "a second finger is ignored, and a canceled touch leaves the cam as it was"
   expect drawn_radius(tab, 180) == 70 and drawn_radius(tab, 90) == 40
   tab.cancel_touch()
   expect drawn_radius(tab, 180) == 40 and tab.is_disabled("Undo")
+}
+
+test "the replay leads from a bumped nose to its frame, its cam and its wood" {
+  tab = open_tab("/")
+  expect tab.texts(css(".incidents strong")) == ["Otto’s nose bumps Pia’s face"]
+  expect tab.count(css(".thread")) == 0 and tab.count(css(".flag")) == 0
+  tab.click(css(".incidents button"))
+  expect tab.value("Crank angle") == "129" and tab.count(css(".thread")) == 1
+  expect tab.texts(css(".incidents small")) == ["Otto’s waist cam, at 132°"]
+  expect tab.texts(css("[role=tab][aria-selected=true]")) == ["Otto’s waist"]
+
+  // That wood is 23° down a ramp from 61 mm, so it's 52.675 mm out, and 3° short of the top.
+  expect tab.count(css(".flag path[d^='M 39.15 35.25 ']")) == 1
+  expect tab.count(css(".culprit[cx='-188.6'][cy='65.4']")) == 1
+  tab.click("Previous frame")
+  expect tab.count(css(".thread")) == 0 and tab.count(css(".is-startled")) == 0
+}
+
+test "a jam is explained, and sanding frees it" {
+  tab = open_tab("/")
+  tab.click("Pencil")
+  sweep(tab, 90, 100, 44)
+  expect tab.texts(css(".caption strong")) == ["A rod jams · Otto’s neck cam, at 90°"]
+  tab.click("Sand")
+  sweep(tab, 88, 92, 44)
+  expect tab.texts(css(".incidents strong")) == ["Otto’s nose bumps Pia’s face"]
+}
+
+test "a penciled notch is reported as skipped, and hardly moves the roller" {
+  tab = open_tab("/")
+  tab.click("Pencil")
+  sweep(tab, 58, 62, 30)
+  tab.type("Crank angle", "60")
+  expect tab.texts(css(".caption strong")) == ["A notch is skipped · Otto’s neck cam, at 60°"]
+
+  // The notch is 10 mm deep, but the axle is at 40 cos 3° + √(8² − (40 sin 3°)²) = 47.666 mm.
+  level = tab.attribute(css(".left_neck .roller"), "cy")?.to_float() else 0.0
+  expect drawn_radius(tab, 60) == 30 and level.is_near(118.0 - 47.666, 0.001)
 }

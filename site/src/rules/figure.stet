@@ -10,7 +10,7 @@ pub const shoulder = Point(0.0, -84.0)
 pub const head_pin = Point(0.0, -150.0)
 
 // These are measured from the head's pin.
-pub const lips = Point(33.0, 25.0)
+pub const lips = Point(35.0, 25.0)
 pub const brim_level = -29.0
 
 // These are measured from the shoulder.
@@ -68,7 +68,7 @@ fn pinned(pieces: [Piece], side: Side, pin: Point, degrees: F64) -> List<Piece> 
 
 fn Figure.head_pieces(self, pose: Pose) -> List<Piece> {
   var pieces: List<Piece> = [
-    Piece { part: :lips, shape: disc(lips, 8.0) },
+    Piece { part: :lips, shape: disc(lips, 10.0) },
     Piece { part: :nose, shape: @nose_shape() },
     Piece { part: :face, shape: disc(Point {}, head_radius) },
   ]

@@ -40,9 +40,9 @@ fn lobe(drive: Drive, from: Spoke, to: Spoke, millimeters: Int) -> Lobe {
 }
 
 const gate_lobes: List<Lobe> = [
-  lobe(:left_waist, 160, 200, 62),
-  lobe(:right_waist, 160, 200, 62),
-  lobe(:right_neck, 135, 225, 62),
+  lobe(:left_waist, 155, 205, 61),
+  lobe(:right_waist, 130, 230, 60),
+  lobe(:right_neck, 115, 245, 66),
 ]
 
 const garden_gate = Scene {
@@ -51,10 +51,10 @@ const garden_gate = Scene {
   story: "Pia’s cams are finished, and Otto leans in on cue. But nobody has carved his neck, so he leads with his nose.",
   hint: "They meet from about 140° to 220°. Drag the bottom of Otto’s neck cam out toward the rim, so that his head is back for all of that.",
   couple: Couple {
-    left: Figure { nose: Point(80.0, -20.0), hat: :boater },
+    left: Figure { nose: Point(80.0, -7.0), hat: :boater },
     right: Figure { nose: Point(74.0, -26.0), hat: :pillbox },
   },
   linger: 45,
   begun: gate_lobes,
-  solution: gate_lobes + [lobe(:left_neck, 135, 225, 64)],
+  solution: gate_lobes + [lobe(:left_neck, 135, 225, 66)],
 }

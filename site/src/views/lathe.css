@@ -18,3 +18,7 @@ text { text-anchor: middle; dominant-baseline: central }
 
 .track { fill: none; stroke: var(--joint); stroke-width: 0.7; stroke-dasharray: 0.1 1.8; stroke-linecap: round }
 .roller { fill: #fdf5e3 }
+
+.flag { fill: var(--tone); stroke: var(--ink); stroke-width: 0.6 }
+.flag text { fill: #1c130c; stroke: none; font-size: 5.6px; font-weight: 700 }
+.glow { stroke: none; opacity: 0.5 }

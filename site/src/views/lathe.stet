@@ -1,11 +1,13 @@
 // The chosen cam, seen face on, where it's carved. Here the cam stays still, and its roller goes
 // round it. Lengths are in millimeters.
 import ../playback
+import ../replay
 import ../rules/cam { full_turn, in_mm, mm, spoke_at }
 import ../rules/carving { Spot, nearest_radius }
 import ../rules/geometry { Point, polar }
 import ../rules/rod { steep_spokes }
 import ../rules/roller
+import ../wording { tone }
 import ../workshop
 import ./paths { arc, edge_point, line_through, outline, xy }
 
@@ -49,6 +51,7 @@ pub view Lathe() {
     <Mat/>
     <Wood/>
     <Roller/>
+    <Flags/>
   </svg>
 }
 
@@ -117,4 +120,21 @@ view Roller() {
     <circle class="roller" r={in_mm(roller.radius)}/>
     <rect class="hub" x="-1.8" y="-19" width="3.6" height="21" rx="1.8"/>
   </g>
+}
+
+// Each incident that this cam caused is pinned to its edge, with the number that the replay gives
+// it.
+view Flags() {
+  for index, incident in replay.all key index {
+    if incident.cause.drive != workshop.drive { continue }
+    wood = edge_point(workshop.wheel, incident.cause.spoke)
+    head = wood - polar(11.0, F64(incident.cause.spoke))
+    <g class="flag {tone(incident.what)}">
+      if replay.current == incident { <circle class="glow" cx={wood.x} cy={wood.y} r="5"/> }
+      <path d="M {xy(wood)} L {xy(head)}"/>
+      <circle cx={wood.x} cy={wood.y} r="1.5"/>
+      <circle cx={head.x} cy={head.y} r="4.6"/>
+      <text x={head.x} y={head.y}>{index + 1}</text>
+    </g>
+  }
 }

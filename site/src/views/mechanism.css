@@ -19,3 +19,7 @@
 .crank { stroke: var(--brass); stroke-width: 11; stroke-linecap: round }
 .handle { fill: #c8454f }
 .way-round { fill: none; stroke: #fdf5e3; stroke-width: 2; stroke-linecap: round; opacity: 0.8 }
+
+.drive { cursor: pointer }
+.drive:hover .cam-face { fill: #f5d49c }
+.chosen .cam-face { stroke: var(--joint); stroke-width: 5 }

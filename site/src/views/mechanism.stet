@@ -1,12 +1,13 @@
 // The box under the sweethearts, with its shaft, cams, rods and crank. The shaft runs from left to
 // right, so whatever turns on it is seen at a slant, and drawn narrower than it is tall.
 import ../playback
+import ../rules/blame { Cause }
 import ../rules/cam { in_mm }
 import ../rules/geometry { Point, polar }
 import ../rules/roller
 import ../rules/shaft { Drive }
 import ../workshop
-import ./paths { outline, xy }
+import ./paths { edge_point, outline, xy }
 
 pub const slant = 0.5
 const shaft_level = 118.0
@@ -15,6 +16,12 @@ const crank_hub = Point(290.0, shaft_level)
 
 fn hub_of(drive: Drive) -> Point { Point((F64(Int(drive)) - 2.5) * cam_spacing, shaft_level) }
 fn slanted(point: Point) -> Point { Point(point.x * slant, point.y) }
+
+// Where a piece of a cam's edge is on the stage, in the current frame.
+pub fn place_of(cause: Cause) -> Point {
+  point = edge_point(workshop.shaft.cams[Int(cause.drive)], cause.spoke)
+  hub_of(cause.drive) + slanted(point.turned(-F64(playback.frame)))
+}
 
 pub view Mechanism() {
   <ellipse class="shadow" cy="216" rx="290" ry="10"/>
@@ -25,7 +32,11 @@ pub view Mechanism() {
   />
   <rect class="dowel" x="-262" y={shaft_level - 5.0} width="552" height="10" rx="3"/>
   for drive in Drive.all {
-    <g class="drive {drive.name} joint-{drive.joint.name}">
+    <g
+      class="drive {drive.name} joint-{drive.joint.name}"
+      class.chosen={drive == workshop.drive}
+      on.pointerdown={workshop.choose_drive(drive)}
+    >
       <Wheel drive={drive}/>
       <Follower drive={drive}/>
     </g>

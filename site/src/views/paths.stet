@@ -2,6 +2,8 @@
 import ../rules/cam { Cam, in_mm }
 import ../rules/geometry { Point, polar }
 
+pub const heart = "M 0 10 C -22 -4 -8 -17 0 -6 C 8 -17 22 -4 0 10 Z"
+
 pub fn xy(point: Point) -> Text { "{point.x.to_fixed(2)} {point.y.to_fixed(2)}" }
 
 // Puts a drawing's origin on a pin, and turns it there.

@@ -74,8 +74,8 @@ view Head(doll: Figure, side: Side, mood: Mood) {
   if side == :right { <circle class="hair" cx="-42" cy="-6" r="16"/> }
   <path
     class="lips"
-    transform={hinged(figure.lips, 37.0)}
-    d="M -6 -8 Q 8 -11 8.5 -4 Q 8.5 -1 4 0 Q 8.5 1 8.5 4 Q 8 11 -6 8 Z"
+    transform={hinged(figure.lips, 35.0)}
+    d="M -7 -7 Q 9 -14 9.5 -4.5 Q 9.5 -1 3 0 Q 9.5 1 9.5 4.5 Q 9 14 -7 7 Z"
   />
   <circle class="skin" r={figure.head_radius}/>
   <path

@@ -1,5 +1,6 @@
 // The toy, as it stands in the current frame.
 import ../playback
+import ../replay
 import ../rules/figure { Side }
 import ../rules/verdict { has_collision, is_kissing }
 import ../workshop
@@ -7,6 +8,7 @@ import ./crank_grip { CrankGrip }
 import ./mechanism { Mechanism }
 import ./puppet { FallenHat, Mood, Puppet }
 import ./scenery { Scenery }
+import ./spotlight { Spotlight }
 
 const hat_fall_frames = 40
 const startle_frames = 14
@@ -30,6 +32,9 @@ pub view Stage() {
       <Scenery/>
       <Mechanism/>
       for side in Side.all { <Sweetheart side={side}/> }
+      if replay.current is some(incident) {
+        <Spotlight incident={incident} age={playback.frame - incident.frame}/>
+      }
     </svg>
     <CrankGrip/>
   </div>
