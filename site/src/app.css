@@ -1,6 +1,27 @@
-.page { max-width: 84rem; margin: 0 auto; padding: 0.75rem 1.25rem 2rem }
-h1 { margin: 0; font-size: 1.7rem; font-style: italic; color: var(--primary-text) }
-.panel { background: var(--panel); border: 1px solid var(--rule); border-radius: 14px }
-.theater { overflow: hidden }
-.workbench, .replay { padding: 0.8rem }
-main { display: grid; grid-template-columns: 3fr 2fr; gap: 0.9rem; align-items: start }
+/* The width follows the window's height, so that the whole toy and its crank stay in sight. */
+.page { max-width: max(75rem, 185dvh); margin: 0 auto; padding: 0.6rem 1rem 1rem }
+header { display: flex; flex-wrap: wrap; align-items: center; justify-content: space-between; gap: 0.4rem; margin-bottom: 0.6rem }
+h1 { margin: 0; color: var(--primary-text); font-size: clamp(1.5rem, 5vw, 2.1rem); font-style: italic }
+
+main {
+  display: grid;
+  grid-template:
+    "brief theater workbench" auto
+    "replay theater workbench" 1fr / minmax(15.5rem, 4fr) 10fr 6.6fr;
+  gap: 0.75rem;
+}
+
+.panel { min-width: 0; padding: 0.8rem; border: 1px solid var(--rule); border-radius: 14px; background: var(--panel) }
+.brief { grid-area: brief }
+.theater { grid-area: theater; padding: 0; overflow: hidden }
+.workbench { grid-area: workbench }
+.replay { grid-area: replay }
+
+@media (width < 68rem) {
+  main { grid-template: "theater workbench" auto "brief replay" auto / 5fr 4fr }
+}
+
+@media (width < 46rem) {
+  .page { padding-inline: 0.5rem }
+  main { grid-template: "brief" "theater" "workbench" "replay" / 1fr }
+}

@@ -1,14 +1,20 @@
 import widgets/tooltips { Tooltips }
 import ./views/bench { Bench }
+import ./views/brief { Brief }
 import ./views/caption { Caption }
 import ./views/incident_list { IncidentList }
+import ./views/playbill { Playbill }
 import ./views/stage { Stage }
 import ./views/transport { Transport }
 
 view Page() {
   <div class="page">
-    <header><h1>"Cams for a Kiss"</h1></header>
+    <header>
+      <h1>"Cams for a Kiss"</h1>
+      <Playbill/>
+    </header>
     <main>
+      <section class="panel brief" aria-label="The scene"><Brief/></section>
       <section class="panel theater" aria-label="The toy">
         <Stage/>
         <Caption/>

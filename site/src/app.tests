@@ -153,3 +153,27 @@ test "a penciled notch is reported as skipped, and hardly moves the roller" {
   level = tab.attribute(css(".left_neck .roller"), "cy")?.to_float() else 0.0
   expect drawn_radius(tab, 60) == 30 and level.is_near(118.0 - 47.666, 0.001)
 }
+
+test "the goals show what the cams would earn" {
+  tab = open_tab("/")
+  expect tab.count(css(".goals li")) == 3 and tab.count(css(".goals .met")) == 0
+  tab.click("Trace Pia’s neck")
+  expect tab.count(css(".goals .met")) == 3
+}
+
+test "another scene begins at rest, with nothing to undo" {
+  tab = open_tab("/")
+  tab.click("Trace Pia’s neck")
+  tab.click("Turn the crank")
+  wait(1s)
+  tab.click(css("nav button:nth-child(3)"))
+  wait(1s)
+  expect tab.texts(css(".brief h2")) == ["Hands Full"] and tab.value("Crank angle") == "0"
+  expect tab.is_disabled("Undo") and drawn_radius(tab, 180) == 40
+}
+
+test "the page fits a phone and a tablet" {
+  tab = open_tab("/")
+  tab.resize(each(360, 820), 800)
+  expect not tab.overflows_horizontally(css("html"))
+}

@@ -1,4 +1,5 @@
 // How far the crank has been turned, and the motor that can turn it.
+import ./rules/scenes { Scene }
 import ./workshop
 
 const degrees_a_second = 45.0
@@ -9,6 +10,11 @@ pub var is_playing = false
 // Carving can move a jam to before the wanted frame, and the crank can't be past a jam.
 pub live frame: Int = min(@wanted_frame, workshop.show.last_frame())
 pub live is_at_end = @frame == workshop.show.last_frame()
+
+pub fn begin(scene: Scene) {
+  workshop.open(scene)
+  seek(0)
+}
 
 pub fn seek(degrees: Int) {
   @is_playing = false

@@ -3,15 +3,16 @@ import extra/undo { History }
 import ./rules/cam { Cam }
 import ./rules/carving { Spot, Tool, carve }
 import ./rules/performance { perform }
-import ./rules/scenes { shaft_with }
+import ./rules/scenes { Scene, shaft_with }
 import ./rules/shaft { Drive, Shaft }
+import ./rules/verdict { judge }
 
 // A tool that's on the wood. However far it goes, it's one step to undo.
 data Stroke { before: Shaft, last: Spot }
 
 pub var scene = scenes.all[0]
 pub var shaft = shaft_with(scenes.all[0].begun)
-pub var drive = Drive.left_neck
+pub var drive = scenes.all[0].first_cam
 pub var tool = Tool.shape
 
 var history = History<Shaft>.new(max_steps: 200)
@@ -19,9 +20,18 @@ var stroke: Stroke? = none
 
 pub live wheel = @shaft.cams[Int(@drive)]
 pub live show = perform(@scene.couple, @shaft)
+pub live outcome = judge(@show, @scene.linger)
 pub live is_carving = @stroke is not none
 pub live can_undo = @history.can_undo()
 pub live can_redo = @history.can_redo()
+
+pub fn open(opened: Scene) {
+  end_stroke()
+  @scene = opened
+  @shaft = shaft_with(opened.begun)
+  @drive = opened.first_cam
+  @history.clear()
+}
 
 pub fn choose_drive(chosen: Drive) {
   end_stroke()

@@ -17,6 +17,10 @@ pub const brim_level = -29.0
 pub const elbow = Point(-4.0, 42.0)
 pub const hand = Point(32.0, 54.0)
 
+// These are measured from the hand, along a prop that's held out level.
+pub const blooms = Point(76.0, 0.0)
+pub const canopy = [Point(68.0, -44.0), Point(84.0, -17.0), Point(84.0, 17.0), Point(68.0, 44.0)]
+
 pub table Side | owner: Str | facing: F64 {
   left         | "Otto"     | 1.0
   right        | "Pia"      | -1.0
@@ -32,7 +36,12 @@ pub table Hat | brim: F64 | crown: F64 | height: F64 {
   cartwheel   | 98.0      | 28.0       | 24.0
 }
 
-pub type Prop = nothing | bouquet | parasol
+// `grip` is the angle that it's held at.
+pub table Prop | grip: F64 {
+  nothing      | 0.0
+  bouquet      | -52.0
+  parasol      | -36.0
+}
 
 // `legs` is the height of its hip, and `nose` is where the tip is.
 pub data Figure { legs: F64 = 104.0, nose: Point, hat: Hat, prop: Prop = :nothing }
@@ -84,21 +93,17 @@ fn Figure.head_pieces(self, pose: Pose) -> List<Piece> {
 }
 
 fn Figure.arm_pieces(self) -> List<Piece> {
-  var pieces: List<Piece> = [piece(:arm, Point {}, elbow, 9.0), piece(:arm, elbow, hand, 9.0)]
-  match @prop {
-    :nothing => {}
-    :bouquet => {
-      blooms = hand + Point(34.0, -44.0)
-      pieces.push(piece(:bouquet, hand, blooms, 6.0))
-      pieces.push(piece(:bouquet, blooms, blooms, 24.0))
-    }
-    :parasol => {
-      pieces.push(piece(:parasol, hand, hand + Point(72.0, 30.0), 3.0))
-      pieces.push(piece(:parasol, hand + Point(70.0, -14.0), hand + Point(40.0, 60.0), 10.0))
-    }
-  }
+  limb = [piece(:arm, Point {}, elbow, 9.0), piece(:arm, elbow, hand, 9.0)]
+  pinned(@prop.pieces(), :left, hand, @prop.grip) + limb
+}
 
-  pieces
+fn Prop.pieces(self) -> List<Piece> {
+  match self {
+    :nothing => []
+    :bouquet => [piece(:bouquet, Point {}, blooms, 6.0), piece(:bouquet, blooms, blooms, 24.0)]
+    :parasol => List.filled_by(3, rib => piece(:parasol, canopy[rib], canopy[rib + 1], 7.0))
+      + [piece(:parasol, Point {}, Point(90.0, 0.0), 2.0)]
+  }
 }
 
 fn piece(part: Part, from: Point, to: Point, radius: F64) -> Piece {

@@ -6,7 +6,7 @@ import ./figure { Figure }
 import ./geometry { Point }
 import ./shaft { Drive, Shaft }
 
-pub type SceneId = gate
+pub type SceneId = gate | sunday | flowers | moonlight | golden
 
 // One sweep of the Shape tool, on one cam.
 pub data Lobe { drive: Drive, from: Spoke, to: Spoke, radius: Radius }
@@ -22,9 +22,10 @@ pub data Scene {
   linger: Int,
   begun: List<Lobe> = [],
   solution: List<Lobe>,
+  first_cam: Drive = :left_neck,
 }
 
-pub const all: List<Scene> = [garden_gate]
+pub const all: List<Scene> = [garden_gate, sunday_best, flowers, long_and_short, golden_wedding]
 
 pub fn shaft_with(lobes: [Lobe]) -> Shaft {
   var carved = Shaft.blank()
@@ -49,7 +50,7 @@ const garden_gate = Scene {
   id: :gate,
   title: "The Garden Gate",
   story: "Pia’s cams are finished, and Otto leans in on cue. But nobody has carved his neck, so he leads with his nose.",
-  hint: "They meet from about 140° to 220°. Drag the bottom of Otto’s neck cam out toward the rim, so that his head is back for all of that.",
+  hint: "Drag round the bottom of Otto’s neck cam, from 120° to 240°, just inside the outer ring. That keeps his head back for as long as he leans.",
   couple: Couple {
     left: Figure { nose: Point(80.0, -7.0), hat: :boater },
     right: Figure { nose: Point(74.0, -26.0), hat: :pillbox },
@@ -57,4 +58,83 @@ const garden_gate = Scene {
   linger: 45,
   begun: gate_lobes,
   solution: gate_lobes + [lobe(:left_neck, 135, 225, 66)],
+}
+
+const plain_kiss: List<Lobe> = [
+  lobe(:left_waist, 155, 205, 62),
+  lobe(:right_waist, 155, 205, 62),
+  lobe(:left_neck, 115, 245, 66),
+  lobe(:right_neck, 115, 245, 66),
+]
+
+const sunday_best = Scene {
+  id: :sunday,
+  title: "Sunday Best",
+  story: "Six blank cams, a top hat, and a brim as wide as a cartwheel. One touch will send either hat flying.",
+  hint: "Tilt first, and lean second. Give both necks a wide, tall lobe, and both waists a narrower one in the middle of it.",
+  couple: Couple {
+    left: Figure { nose: Point(84.0, -12.0), hat: :topper },
+    right: Figure { nose: Point(78.0, -16.0), hat: :cartwheel },
+  },
+  linger: 60,
+  solution: plain_kiss,
+}
+
+const flowers = Scene {
+  id: :flowers,
+  title: "Hands Full",
+  story: "They know the steps by now. But he has brought flowers, and she has brought a parasol.",
+  hint: "Only the arms need carving. Cut into a cam to swing an arm behind, or build it up to lift one overhead, and be done before they lean.",
+  couple: Couple {
+    left: Figure { nose: Point(88.0, -18.0), hat: :boater, prop: :bouquet },
+    right: Figure { nose: Point(82.0, -24.0), hat: :pillbox, prop: :parasol },
+  },
+  linger: 80,
+  begun: plain_kiss,
+  solution: [
+    lobe(:left_waist, 148, 212, 62),
+    lobe(:right_waist, 148, 212, 62),
+    lobe(:left_neck, 115, 245, 66),
+    lobe(:right_neck, 115, 245, 66),
+    lobe(:left_arm, 85, 275, 70),
+    lobe(:right_arm, 60, 300, 30),
+  ],
+  first_cam: :left_arm,
+}
+
+const long_and_short = Scene {
+  id: :moonlight,
+  title: "The Long and the Short",
+  story: "The apprentice mixed up the legs. Cams that match won’t do for sweethearts who don’t.",
+  hint: "Otto has to bow about as far as he can, with his head only partly back. Pia leans much less, and looks right up at him.",
+  couple: Couple {
+    left: Figure { legs: 126.0, nose: Point(88.0, -22.0), hat: :boater },
+    right: Figure { legs: 84.0, nose: Point(82.0, -26.0), hat: :pillbox },
+  },
+  linger: 60,
+  solution: [
+    lobe(:left_waist, 150, 210, 68),
+    lobe(:right_waist, 150, 210, 58),
+    lobe(:left_neck, 100, 260, 62),
+    lobe(:right_neck, 100, 260, 68),
+  ],
+}
+
+const golden_wedding = Scene {
+  id: :golden,
+  title: "The Golden Wedding",
+  story: "Fifty years on, and noses never stop growing. His now lies over hers before they’ve even begun.",
+  hint: "His nose is on top, so it has to go up first and come down last. Both necks need nearly all the wood there is.",
+  couple: Couple {
+    left: Figure { nose: Point(138.0, -47.0), hat: :topper, prop: :bouquet },
+    right: Figure { nose: Point(134.0, -14.0), hat: :pillbox },
+  },
+  linger: 80,
+  solution: [
+    lobe(:left_waist, 143, 217, 61),
+    lobe(:right_waist, 143, 217, 61),
+    lobe(:left_neck, 83, 277, 70),
+    lobe(:right_neck, 100, 260, 70),
+    lobe(:left_arm, 60, 300, 30),
+  ],
 }

@@ -4,4 +4,4 @@ strong { color: color-mix(in srgb, var(--tone, #f6e9d2) 70%, white) }
 span { font-size: 0.85rem }
 
 /* The words wrap here, and the cam below mustn't move under a finger when they change. */
-@media (width < 80rem) { .caption { min-height: 6rem } }
+@media (width < 46rem) { .caption { min-height: 6rem } }

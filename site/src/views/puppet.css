@@ -4,7 +4,7 @@
 
 .skin { fill: #f3d3a4 }
 .neck { fill: #e2b982 }
-.hair { fill: var(--hair) }
+.hair { fill: var(--aged-hair, var(--hair)) }
 .cloth { fill: var(--cloth) }
 .trousers { fill: #7b6a55 }
 .linen { fill: #fdf5e3 }
@@ -12,6 +12,8 @@
 .straw { fill: #efc75e }
 .ribbon { fill: #b8323f }
 .lips { fill: #d9364b }
+.petals { fill: #f7c1c4 }
+.leaf { fill: #5f9c7c }
 .lashes { fill: none; stroke-width: 2 }
 .stitch { fill: none; stroke: #fdf5e3; stroke-dasharray: 1 6; stroke-width: 2.2; opacity: 0.75 }
 .sleeve-edge { fill: none; stroke-width: 19 }

@@ -1,6 +1,6 @@
 // A painted figure. Each drawing here follows the outline that rules/figure.stet gives its part.
 import ../rules/figure { Figure, Hat, Pose, Side, brim_level, elbow, hand, head_pin, shoulder }
-import ../rules/geometry { Point }
+import ../rules/geometry { Point, polar }
 import ../rules/shaft { Joint }
 import ./paths { hinged, xy }
 
@@ -22,6 +22,10 @@ pub view Puppet(doll: Figure, side: Side, pose: Pose, mood: Mood) {
       <g class="arm" transform={hinged(shoulder, -pose.swing)}>
         <path class="sleeve-edge" d="M 0 0 L {xy(elbow)} L {xy(hand)}"/>
         <path class="sleeve" d="M 0 0 L {xy(elbow)} L {xy(hand)}"/>
+        <g transform={hinged(hand, doll.prop.grip)}>
+          if doll.prop == :bouquet { <Bouquet/> }
+          if doll.prop == :parasol { <Parasol/> }
+        </g>
         <circle class="skin" cx={hand.x} cy={hand.y} r="9"/>
         <Pin joint={:arm}/>
       </g>
@@ -131,6 +135,27 @@ view Headwear(hat: Hat) {
       <circle class="straw" cx="-14" cy="-10" r="5"/>
     }
   </g>
+}
+
+view Bouquet() {
+  <path class="leaf" d="M 44 0 q 2 -22 20 -24 q 2 14 -20 24 q 2 22 20 24 q 2 -14 -20 -24"/>
+  <path class="linen" d="M -14 0 L 64 -14 V 14 Z"/>
+  for number in 0..6 {
+    middle = figure.blooms + polar(if number < 5 { 14.0 } else { 0.0 }, F64(number) * 72.0)
+    <circle
+      class={if number % 2 == 0 { "petals" } else { "lips" }}
+      cx={middle.x}
+      cy={middle.y}
+      r="10"
+    />
+    <circle class="straw" cx={middle.x} cy={middle.y} r="3"/>
+  }
+}
+
+view Parasol() {
+  <rect class="straw" x="-16" y="-2" width="109" height="4" rx="2"/>
+  <path class="petals" d="M 64 -52 C 100 -30 100 30 64 52 {"q 9 -13 0 -26 ".repeat(4)} Z"/>
+  <path fill="none" d="M 64 -26 Q 86 -18 91 0 Q 86 18 64 26 M 64 0 H 91"/>
 }
 
 // A hat that was knocked off in `pose`. It tumbles backward onto the lid as `progress` nears 1.
