@@ -177,3 +177,48 @@ test "the page fits a phone and a tablet" {
   tab.resize(each(360, 820), 800)
   expect not tab.overflows_horizontally(css("html"))
 }
+
+test "hearts are won at the end of the turn, and the best are kept" {
+  tab = open_tab("/")
+  won = css("nav button:first-child .won")
+  tab.click("Trace Pia’s neck")
+  expect tab.attribute(won, "aria-label") == "0 of 3 hearts"
+  tab.click("Turn the crank")
+  wait(9s)
+  expect tab.is_visible("The end · 3 of 3 hearts") and tab.is_visible("Next scene")
+  tab.click("Fresh blank")
+  tab.click("Turn the crank")
+  wait(9s)
+  expect tab.is_visible("The end · 0 of 3 hearts") and not tab.is_visible("Next scene")
+  tab.reload()
+  expect tab.attribute(won, "aria-label") == "3 of 3 hearts"
+}
+
+test "each scene keeps its own cams after a reload" {
+  tab = open_tab("/")
+  tab.click("Trace Pia’s neck")
+  tab.type("Crank angle", "360")
+  tab.click("Next scene")
+  raise(tab, 180, 3)
+  tab.click("Undo")
+  tab.reload()
+  expect tab.texts(css(".brief h2")) == ["Sunday Best"] and drawn_radius(tab, 180) == 42
+  tab.click(css("nav button:first-child"))
+  expect drawn_radius(tab, 180) == 66
+}
+
+test "two tabs carve the same toy, and neither can undo the other's work" {
+  (one, other) = (open_tab("/"), open_tab("/"))
+  raise(one, 100, 2)
+  raise(other, 200, 3)
+  expect drawn_radius(one, 100) == 42 and drawn_radius(one, 200) == 43 and one.is_disabled("Undo")
+}
+
+test "saved cams that are short, or carved under the plate, are ignored" {
+  tab = open_tab("/")
+  radii = each("40000", List.filled(360, "60000").join(","))
+  cams = List.filled(6, "\{\"radii\":[{radii}]}").join(",")
+  tab.store(:local, "cams-for-a-kiss", "\{\"toys\":\{\"gate\":\{\"cams\":[{cams}]}}}")
+  tab.reload()
+  expect drawn_radius(tab, 180) == 40
+}

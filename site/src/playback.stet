@@ -1,5 +1,6 @@
 // How far the crank has been turned, and the motor that can turn it.
 import ./rules/scenes { Scene }
+import ./shelf
 import ./workshop
 
 const degrees_a_second = 45.0
@@ -26,7 +27,13 @@ pub fn toggle() {
   @is_playing = not @is_playing
 }
 
-fn turn_to(degrees: Int) { @wanted_frame = degrees.clamp(0, workshop.show.last_frame()) }
+// Hearts are won by taking the crank to the end of its turn.
+fn turn_to(degrees: Int) {
+  @wanted_frame = degrees.clamp(0, workshop.show.last_frame())
+  if @is_at_end {
+    shelf.keep_hearts(workshop.scene, workshop.outcome.hearts.size)
+  }
+}
 
 task run_motor {
   run while @is_playing

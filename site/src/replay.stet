@@ -10,14 +10,15 @@ var picked: Incident? = none
 
 pub live all = incidents_in(workshop.show, workshop.scene.couple, workshop.shaft)
 
-live recent = @all.filter(it => it.frame <= playback.frame < it.frame + afterglow)
+pub live current = incident_on_show()
 
-// Several incidents can share a frame, so in that frame the one that was picked comes first.
-pub live current: Incident? = @recent.first_where(
-  it => it == @picked and it.frame == playback.frame
-)
-  else @recent.first_where(it => it.what == :jam)
-  else @recent.last()
+// Several incidents can share a frame, so in that frame the one that was picked comes first. The
+// last frame is otherwise kept for the verdict, or for the jam.
+fn incident_on_show() -> Incident? {
+  recent = @all.filter(it => it.frame <= playback.frame < it.frame + afterglow)
+  if recent.any(it => it == @picked and it.frame == playback.frame) { return @picked }
+  if playback.is_at_end { recent.first_where(it => it.what == :jam) } else { recent.last() }
+}
 
 // Stops the toy at an incident, and puts the cam that's responsible on the bench.
 pub fn inspect(incident: Incident) {

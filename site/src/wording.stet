@@ -2,6 +2,8 @@
 import ./rules/blame { Cause }
 import ./rules/contact { Touch }
 import ./rules/incidents { Happening }
+import ./rules/performance { Performance }
+import ./rules/verdict { Verdict, has_collision }
 
 pub fn headline(what: Happening) -> Text {
   match what {
@@ -35,6 +37,18 @@ pub fn explanation(what: Happening) -> Str {
     :jam => "The rise is too steep for the crank to go on. Shape or sand the red edge."
     :bounce => "The rod flew off a sudden drop there. Give it a ramp to roll down."
     :skipped_notch => "It’s too narrow for the roller, which rides over the top."
+  }
+}
+
+pub fn review(outcome: Verdict, show: Performance) -> Str {
+  match outcome.hearts {
+    [] if show.frames.any(frame => has_collision(frame)) =>
+      "Something collided first. The replay shows which wood did it."
+    [] => "They never touched. Lean them further in."
+    [:kiss] => "A true kiss, though a short and clumsy one."
+    [:kiss, :linger] => "A fine long kiss. The replay shows what’s left to tidy."
+    [:kiss, :flawless] => "Neatly done, but only a peck. Keep them together for longer."
+    else => "A long, true kiss, and not a hat out of place."
   }
 }
 

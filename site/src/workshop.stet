@@ -3,16 +3,17 @@ import extra/undo { History }
 import ./rules/cam { Cam }
 import ./rules/carving { Spot, Tool, carve }
 import ./rules/performance { perform }
-import ./rules/scenes { Scene, shaft_with }
+import ./rules/scenes { Scene }
 import ./rules/shaft { Drive, Shaft }
 import ./rules/verdict { judge }
+import ./shelf
 
 // A tool that's on the wood. However far it goes, it's one step to undo.
 data Stroke { before: Shaft, last: Spot }
 
-pub var scene = scenes.all[0]
-pub var shaft = shaft_with(scenes.all[0].begun)
-pub var drive = scenes.all[0].first_cam
+pub var scene = shelf.last_scene()
+pub var shaft = shelf.toy_for(shelf.last_scene())
+pub var drive = shelf.last_scene().first_cam
 pub var tool = Tool.shape
 
 var history = History<Shaft>.new(max_steps: 200)
@@ -28,8 +29,18 @@ pub live can_redo = @history.can_redo()
 pub fn open(opened: Scene) {
   end_stroke()
   @scene = opened
-  @shaft = shaft_with(opened.begun)
+  @shaft = shelf.toy_for(opened)
   @drive = opened.first_cam
+  @history.clear()
+  shelf.keep_scene(opened)
+}
+
+// The history is dropped, since undoing would erase the other tab's work.
+pub fn follow_other_tab() {
+  newest = shelf.toy_for(@scene)
+  if newest == (@stroke?.before else @shaft) { return }
+  @stroke = none
+  @shaft = newest
   @history.clear()
 }
 
@@ -77,22 +88,26 @@ fn replace_cam(replaced: Drive, take replacement: Cam) {
 fn finish_change(take before: Shaft) {
   if before == @shaft { return }
   @history.record(before)
+  save()
 }
+
+fn save() { shelf.keep_toy(@scene, @shaft) }
 
 pub fn undo_change() {
   end_stroke()
   before = copy @shaft
-  if @history.undo(edit @shaft) { reveal_change(before) }
+  if @history.undo(edit @shaft) { finish_undoing(before) }
 }
 
 pub fn redo_change() {
   end_stroke()
   before = copy @shaft
-  if @history.redo(edit @shaft) { reveal_change(before) }
+  if @history.redo(edit @shaft) { finish_undoing(before) }
 }
 
-// Puts a cam that changed on the bench, so that nothing is undone out of sight.
-fn reveal_change(before: Shaft) {
+// A cam that changed is put on the bench, so that nothing is undone out of sight.
+fn finish_undoing(before: Shaft) {
   changed = Drive.all.filter(it => before.cams[Int(it)] != @shaft.cams[Int(it)])
   if not changed.has(@drive) { @drive = changed.first() else @drive }
+  save()
 }

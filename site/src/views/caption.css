@@ -1,6 +1,7 @@
 .caption { display: flex; align-items: center; gap: 0.8rem; min-height: 3.7rem; padding: 0.4rem 0.9rem; background: var(--ink); color: #f6e9d2 }
 p { display: grid; flex: 1; margin: 0; line-height: 1.35 }
 strong { color: color-mix(in srgb, var(--tone, #f6e9d2) 70%, white) }
+button { flex: none; background: var(--love); color: #1c130c; font-weight: 600 }
 span { font-size: 0.85rem }
 
 /* The words wrap here, and the cam below mustn't move under a finger when they change. */

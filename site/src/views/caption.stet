@@ -1,6 +1,9 @@
 // A line under the stage that says what's happening.
+import ../playback
 import ../replay
-import ../wording { explanation, headline, tone, whereabouts }
+import ../rules/scenes
+import ../wording { explanation, headline, review, tone, whereabouts }
+import ../workshop
 
 pub view Caption() {
   <div class="caption" role="status">
@@ -9,6 +12,8 @@ pub view Caption() {
         <strong>"{headline(incident.what)} · {whereabouts(incident.cause)}"</strong>
         <span>{explanation(incident.what)}</span>
       </p>
+    } else if playback.is_at_end {
+      <CurtainCall/>
     } else {
       <p>
         <strong>"One turn of the crank is one performance"</strong>
@@ -16,4 +21,16 @@ pub view Caption() {
       </p>
     }
   </div>
+}
+
+view CurtainCall() {
+  live won = workshop.outcome.hearts.size
+
+  <p class={if @won > 0 { "tone-love" } else { "tone-aside" }}>
+    <strong>"The end · {@won} of 3 hearts"</strong>
+    <span>{review(workshop.outcome, workshop.show)}</span>
+  </p>
+  if @won > 0 and scenes.all.get(Int(workshop.scene.id) + 1) is some(next) {
+    <button on.click={playback.begin(next)}>"Next scene"</button>
+  }
 }

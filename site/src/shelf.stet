@@ -1,0 +1,30 @@
+// What the browser keeps between visits.
+import json { Json }
+import storage
+import ./rules/scenes { Scene, shaft_with }
+import ./rules/shaft { Shaft }
+import ./workshop
+
+// Scenes go by the names of their ids. `hearts` has the most that any one performance has earned.
+data Kept { scene: Text = "", toys: Map<Text, Shaft> = Map(), hearts: Map<Text, Int> = Map() }
+Kept is Json
+
+live kept = storage.slot("cams-for-a-kiss", Kept {}, on.outside_change: workshop.follow_other_tab())
+
+pub fn last_scene() -> Scene {
+  scenes.all.first_where(scene => scene.id.name == @kept.value.scene) else scenes.all[0]
+}
+
+pub fn toy_for(scene: Scene) -> Shaft {
+  @kept.value.toys.get(scene.id.name) else shaft_with(scene.begun)
+}
+
+pub fn hearts_for(scene: Scene) -> Int { @kept.value.hearts.get(scene.id.name) else 0 }
+
+pub fn keep_scene(scene: Scene) { @kept.change(it => it.scene = scene.id.name) }
+
+pub fn keep_toy(scene: Scene, carved: Shaft) { @kept.change(it => it.toys[scene.id.name] = carved) }
+
+pub fn keep_hearts(scene: Scene, count: Int) {
+  if count > hearts_for(scene) { @kept.change(it => it.hearts[scene.id.name] = count) }
+}
