@@ -1,8 +1,12 @@
+import icons { Icon }
+import widgets/toasts { ToastList }
 import widgets/tooltips { Tooltips }
+import ./sharing
 import ./views/bench { Bench }
 import ./views/brief { Brief }
 import ./views/caption { Caption }
 import ./views/incident_list { IncidentList }
+import ./views/loan { LoanNotice }
 import ./views/playbill { Playbill }
 import ./views/stage { Stage }
 import ./views/transport { Transport }
@@ -12,7 +16,18 @@ view Page() {
     <header>
       <h1>"Cams for a Kiss"</h1>
       <Playbill/>
+      <div class="extras">
+        <button
+          class="icon ghost"
+          aria-label="Copy a link to this toy"
+          data-tip="Copy a link to this toy"
+          on.click={sharing.copy_link()}
+        >
+          <Icon name={icons.share_2}/>
+        </button>
+      </div>
     </header>
+    <LoanNotice/>
     <main>
       <section class="panel brief" aria-label="The scene"><Brief/></section>
       <section class="panel theater" aria-label="The toy">
@@ -24,5 +39,6 @@ view Page() {
       <section class="panel replay" aria-label="Replay"><IncidentList/></section>
     </main>
     <Tooltips/>
+    <ToastList/>
   </div>
 }

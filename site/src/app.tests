@@ -222,3 +222,39 @@ test "saved cams that are short, or carved under the plate, are ignored" {
   tab.reload()
   expect drawn_radius(tab, 180) == 40
 }
+
+test "the toy maker's cams play from the start, win nothing, and leave one's own alone" {
+  tab = open_tab("/")
+  raise(tab, 180, 2)
+  tab.click("Turn the crank")
+  tab.click("A hint")
+  tab.click("Watch the toy maker’s cams")
+  wait(1s)
+  expect tab.value("Crank angle").to_int() is some(43..=46)
+  wait(8s)
+  expect tab.is_visible("The end · 3 of 3 hearts") and tab.count(css(".won .full")) == 0
+  raise(tab, 180, 1)
+  tab.click("Back to mine")
+  expect drawn_radius(tab, 180) == 42 and tab.is_disabled("Undo")
+}
+
+test "a link shows a friend the toy, which they can keep and then undo" {
+  tab = open_tab("/")
+  tab.click(css("nav button:nth-child(2)"))
+  raise(tab, 180, 3)
+  tab.click("Copy a link to this toy")
+  copied = tab.copied() else ""
+  friend = open_tab("/#{copied.cut('#').1 else ""}", browser: "friend")
+  expect friend.texts(css(".brief h2")) == ["Sunday Best"] and drawn_radius(friend, 180) == 43
+  friend.click("Replace mine with these")
+  friend.click("Undo")
+  expect drawn_radius(friend, 180) == 40
+  friend.click("Redo")
+  friend.reload()
+  expect drawn_radius(friend, 180) == 43 and friend.count(css(".loan")) == 0
+}
+
+test "a broken link says so" {
+  tab = open_tab("/#gate.AQAA")
+  expect tab.has_text(css(".toast"), "doesn’t hold a whole toy")
+}

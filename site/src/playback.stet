@@ -1,6 +1,5 @@
 // How far the crank has been turned, and the motor that can turn it.
 import ./rules/scenes { Scene }
-import ./shelf
 import ./workshop
 
 const degrees_a_second = 45.0
@@ -27,26 +26,30 @@ pub fn toggle() {
   @is_playing = not @is_playing
 }
 
+pub fn play_from_start() {
+  turn_to(0)
+  @is_playing = true
+}
+
 // Hearts are won by taking the crank to the end of its turn.
 fn turn_to(degrees: Int) {
   @wanted_frame = degrees.clamp(0, workshop.show.last_frame())
-  if @is_at_end {
-    shelf.keep_hearts(workshop.scene, workshop.outcome.hearts.size)
-  }
+  if @is_at_end { workshop.collect_hearts() }
 }
 
 task run_motor {
   run while @is_playing
 
-  var angle = F64(@frame)
+  var owed = 0.0
   var last_time = await Window.next_frame()
   while not @is_at_end {
     now = await Window.next_frame()
 
     // A hidden tab gets no frames, so a long gap counts as a short one.
-    angle += min(now - last_time, 100.0) / 1000.0 * degrees_a_second
+    owed += min(now - last_time, 100.0) / 1000.0 * degrees_a_second
     last_time = now
-    turn_to(angle.to_int_clamped())
+    turn_to(@frame + owed.to_int_clamped())
+    owed -= owed.floor()
   }
 
   @is_playing = false

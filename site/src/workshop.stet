@@ -11,10 +11,15 @@ import ./shelf
 // A tool that's on the wood. However far it goes, it's one step to undo.
 data Stroke { before: Shaft, last: Spot }
 
+pub type Lender = toy_maker | friend
+
 pub var scene = shelf.last_scene()
 pub var shaft = shelf.toy_for(shelf.last_scene())
 pub var drive = shelf.last_scene().first_cam
 pub var tool = Tool.shape
+
+// While the cams are borrowed, they aren't saved and win no hearts.
+pub var lender: Lender? = none
 
 var history = History<Shaft>.new(max_steps: 200)
 var stroke: Stroke? = none
@@ -29,19 +34,35 @@ pub live can_redo = @history.can_redo()
 pub fn open(opened: Scene) {
   end_stroke()
   @scene = opened
-  @shaft = shelf.toy_for(opened)
   @drive = opened.first_cam
-  @history.clear()
+  fit(shelf.toy_for(opened), from: none)
   shelf.keep_scene(opened)
+}
+
+pub fn borrow(from: Lender, take borrowed: Shaft) {
+  end_stroke()
+  fit(borrowed, from)
+}
+
+pub fn give_back() { fit(shelf.toy_for(@scene), from: none) }
+
+pub fn keep_borrowed() {
+  fit(copy @shaft, from: none)
+  finish_change(shelf.toy_for(@scene))
+}
+
+// Puts another set of cams on the shaft, with no history.
+fn fit(take fitted: Shaft, from: Lender?) {
+  @stroke = none
+  @shaft = fitted
+  @lender = from
+  @history.clear()
 }
 
 // The history is dropped, since undoing would erase the other tab's work.
 pub fn follow_other_tab() {
   newest = shelf.toy_for(@scene)
-  if newest == (@stroke?.before else @shaft) { return }
-  @stroke = none
-  @shaft = newest
-  @history.clear()
+  if @lender is none and newest != (@stroke?.before else @shaft) { fit(newest, from: none) }
 }
 
 pub fn choose_drive(chosen: Drive) {
@@ -91,7 +112,13 @@ fn finish_change(take before: Shaft) {
   save()
 }
 
-fn save() { shelf.keep_toy(@scene, @shaft) }
+fn save() {
+  if @lender is none { shelf.keep_toy(@scene, @shaft) }
+}
+
+pub fn collect_hearts() {
+  if @lender is none { shelf.keep_hearts(@scene, @outcome.hearts.size) }
+}
 
 pub fn undo_change() {
   end_stroke()
