@@ -7,7 +7,8 @@ main {
   display: grid;
   grid-template:
     "brief theater workbench" auto
-    "replay theater workbench" 1fr / minmax(15.5rem, 4fr) 10fr 6.6fr;
+    "replay theater workbench" 1fr
+    "timing timing timing" auto / minmax(15.5rem, 4fr) 10fr 6.6fr;
   gap: 0.75rem;
 }
 
@@ -16,12 +17,13 @@ main {
 .theater { grid-area: theater; padding: 0; overflow: hidden }
 .workbench { grid-area: workbench }
 .replay { grid-area: replay }
+.timing { grid-area: timing }
 
 @media (width < 68rem) {
-  main { grid-template: "theater workbench" auto "brief replay" auto / 5fr 4fr }
+  main { grid-template: "theater workbench" auto "brief replay" auto "timing timing" auto / 5fr 4fr }
 }
 
 @media (width < 46rem) {
   .page { padding-inline: 0.5rem }
-  main { grid-template: "brief" "theater" "workbench" "replay" / 1fr }
+  main { grid-template: "brief" "theater" "workbench" "replay" "timing" / 1fr }
 }

@@ -9,6 +9,7 @@ import ./views/incident_list { IncidentList }
 import ./views/loan { LoanNotice }
 import ./views/playbill { Playbill }
 import ./views/stage { Stage }
+import ./views/timing { Timing }
 import ./views/transport { Transport }
 
 view Page() {
@@ -37,6 +38,7 @@ view Page() {
       </section>
       <section class="panel workbench" aria-label="The workbench"><Bench/></section>
       <section class="panel replay" aria-label="Replay"><IncidentList/></section>
+      <section class="panel timing" aria-label="Timing"><Timing/></section>
     </main>
     <Tooltips/>
     <ToastList/>
