@@ -1,4 +1,4 @@
-import test_tabs { browser_only, css, open_blank_tab, open_tab, wait }
+import test_tabs { css, open_blank_tab, open_tab, wait }
 import ./gestures { aim, drawn_radius, raise, sweep }
 
 with test_tabs
@@ -260,13 +260,14 @@ test "a broken link says so" {
 }
 
 test "a lane shows its cam and its rod, and a click on it goes there" {
-  browser_only()
   tab = open_tab("/")
   for line in ["wood", "motion"] {
     path = tab.attribute(css(".lane-right_neck .{line}"), "d") else ""
     expect path.contains("L 20.00 -40.00 ") and path.contains("L 180.00 -66.00 ")
   }
 
-  tab.click(css(".lane-right_neck"))
-  expect tab.value("Crank angle") == "180" and drawn_radius(tab, 180) == 66
+  tab.point_at(css(".lane-right_neck"), 200.0, -50.0)
+  tab.pointer_down()
+  tab.pointer_up()
+  expect tab.value("Crank angle") == "200" and drawn_radius(tab, 180) == 66
 }
