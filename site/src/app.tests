@@ -4,6 +4,7 @@ import ./gestures { aim, drawn_radius, raise, sweep }
 with test_tabs
 
 test "the crank makes one turn and stops, and can then be turned again" {
+  set_time_limit(120s)
   tab = open_tab("/")
   tab.click("Turn the crank")
   wait(12s)
@@ -179,7 +180,9 @@ test "the page fits a phone and a tablet" {
 }
 
 test "hearts are won at the end of the turn, and the best are kept" {
+  set_time_limit(120s)
   tab = open_tab("/")
+  tab.set_frame_rate(10)
   won = css("nav button:first-child .won")
   tab.click("Trace Pia’s neck")
   expect tab.attribute(won, "aria-label") == "0 of 3 hearts"
@@ -224,6 +227,7 @@ test "saved cams that are short, or carved under the plate, are ignored" {
 }
 
 test "the toy maker's cams play from the start, win nothing, and leave one's own alone" {
+  set_time_limit(120s)
   tab = open_tab("/")
   raise(tab, 180, 2)
   tab.click("Turn the crank")

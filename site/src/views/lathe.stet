@@ -112,10 +112,11 @@ view Wood() {
 
 view Roller() {
   live rods = workshop.show.travels[Int(workshop.drive)].rods
-  live track = List.filled_by(@rods.size, angle => polar(in_mm(@rods[angle].height), F64(angle)))
+  live track =
+    line_through(List.filled_by(@rods.size, angle => polar(in_mm(@rods[angle].height), F64(angle))))
   live height = in_mm(@rods[playback.frame].height)
 
-  <path class="track" d={line_through(@track)}/>
+  <path class="track" d={@track}/>
   <g class="follower" transform="rotate({playback.frame}) translate(0 {-@height})">
     <circle class="roller" r={in_mm(roller.radius)}/>
     <rect class="hub" x="-1.8" y="-19" width="3.6" height="21" rx="1.8"/>

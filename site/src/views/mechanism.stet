@@ -53,7 +53,9 @@ pub view Mechanism() {
 }
 
 view Wheel(drive: Drive) {
-  live edge = outline(workshop.shaft.cams[Int(drive)])
+  // With the cam as a live value of its own, carving one doesn't redraw the other five.
+  live wheel = workshop.shaft.cams[Int(drive)]
+  live edge = outline(@wheel)
   live turn = "scale({slant} 1) rotate({-playback.frame})"
 
   <g transform="translate({xy(hub_of(drive))})">

@@ -30,9 +30,12 @@ pub view Timing() {
 
 view Lane(drive: Drive) {
   live radii = workshop.shaft.cams[Int(drive)].radii
-  live rods = workshop.show.travels[Int(drive)].rods
+  live levels = List.filled_by(
+    workshop.show.frames.size,
+    frame => workshop.show.rod(drive, frame).height - roller.radius,
+  )
   live wood = graph(List.filled_by(full_turn + 1, angle => Int(@radii[spoke_at(angle)])))
-  live motion = graph(@rods[..workshop.show.frames.size].map(rod => rod.height - roller.radius))
+  live motion = graph(@levels)
 
   fn look_at(event: PointerEvent) {
     workshop.choose_drive(drive)
