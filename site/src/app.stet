@@ -2,6 +2,7 @@ import icons { Icon }
 import widgets/toasts { ToastList }
 import widgets/tooltips { Tooltips }
 import ./sharing
+import ./shelf
 import ./views/bench { Bench }
 import ./views/brief { Brief }
 import ./views/caption { Caption }
@@ -18,6 +19,15 @@ view Page() {
       <h1>"Cams for a Kiss"</h1>
       <Playbill/>
       <div class="extras">
+        <button
+          class="icon ghost"
+          aria-label="Mute"
+          data-tip="Mute"
+          aria-pressed={shelf.is_muted}
+          on.click={shelf.toggle_sound()}
+        >
+          <Icon name={if shelf.is_muted { icons.volume_x } else { icons.volume_2 }}/>
+        </button>
         <button
           class="icon ghost"
           aria-label="Copy a link to this toy"

@@ -275,3 +275,10 @@ test "a lane shows its cam and its rod, and a click on it goes there" {
   tab.pointer_up()
   expect tab.value("Crank angle") == "200" and drawn_radius(tab, 180) == 66
 }
+
+test "muting lasts through a reload" {
+  tab = open_tab("/")
+  tab.click("Mute")
+  tab.reload()
+  expect tab.attribute("Mute", "aria-pressed") == "true"
+}

@@ -1,4 +1,5 @@
 // How far the crank has been turned, and the motor that can turn it.
+import ./music_box
 import ./rules/scenes { Scene }
 import ./workshop
 
@@ -31,6 +32,13 @@ pub fn play_from_start() {
   @is_playing = true
 }
 
+// Unlike a jump to a frame, this turns the music box too.
+pub fn wind(degrees: Int) {
+  before = @frame
+  turn_to(before + degrees)
+  music_box.play_between(before, @frame)
+}
+
 // Hearts are won by taking the crank to the end of its turn.
 fn turn_to(degrees: Int) {
   @wanted_frame = degrees.clamp(0, workshop.show.last_frame())
@@ -48,7 +56,7 @@ task run_motor {
     // A hidden tab gets no frames, so a long gap counts as a short one.
     owed += min(now - last_time, 100.0) / 1000.0 * degrees_a_second
     last_time = now
-    turn_to(@frame + owed.to_int_clamped())
+    wind(owed.to_int_clamped())
     owed -= owed.floor()
   }
 

@@ -6,10 +6,20 @@ import ./rules/shaft { Shaft }
 import ./workshop
 
 // Scenes go by the names of their ids. `hearts` has the most that any one performance has earned.
-data Kept { scene: Text = "", toys: Map<Text, Shaft> = Map(), hearts: Map<Text, Int> = Map() }
+data Kept {
+  scene: Text = "",
+  toys: Map<Text, Shaft> = Map(),
+  hearts: Map<Text, Int> = Map(),
+  is_muted: Bool = false,
+}
+
 Kept is Json
 
 live kept = storage.slot("cams-for-a-kiss", Kept {}, on.outside_change: workshop.follow_other_tab())
+
+pub live is_muted = @kept.value.is_muted
+
+pub fn toggle_sound() { @kept.change(it => it.is_muted = not it.is_muted) }
 
 pub fn last_scene() -> Scene {
   scenes.all.first_where(scene => scene.id.name == @kept.value.scene) else scenes.all[0]

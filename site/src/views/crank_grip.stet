@@ -17,7 +17,7 @@ pub view CrankGrip() {
   fn wind(event: PointerEvent) {
     before = @held_at else return
     @held_at = bearing_of(event)
-    playback.seek(playback.frame - turn_between(before, bearing_of(event)))
+    playback.wind(-turn_between(before, bearing_of(event)))
   }
 
   <div
