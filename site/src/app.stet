@@ -1,11 +1,10 @@
-import icons { Icon }
 import widgets/toasts { ToastList }
 import widgets/tooltips { Tooltips }
-import ./sharing
-import ./shelf
+import ./commands
 import ./views/bench { Bench }
 import ./views/brief { Brief }
 import ./views/caption { Caption }
+import ./views/extras { Extras }
 import ./views/incident_list { IncidentList }
 import ./views/loan { LoanNotice }
 import ./views/playbill { Playbill }
@@ -14,29 +13,11 @@ import ./views/timing { Timing }
 import ./views/transport { Transport }
 
 view Page() {
-  <div class="page">
+  <div class="page" on.keydown={commands.hear(event)}>
     <header>
       <h1>"Cams for a Kiss"</h1>
       <Playbill/>
-      <div class="extras">
-        <button
-          class="icon ghost"
-          aria-label="Mute"
-          data-tip="Mute"
-          aria-pressed={shelf.is_muted}
-          on.click={shelf.toggle_sound()}
-        >
-          <Icon name={if shelf.is_muted { icons.volume_x } else { icons.volume_2 }}/>
-        </button>
-        <button
-          class="icon ghost"
-          aria-label="Copy a link to this toy"
-          data-tip="Copy a link to this toy"
-          on.click={sharing.copy_link()}
-        >
-          <Icon name={icons.share_2}/>
-        </button>
-      </div>
+      <Extras/>
     </header>
     <LoanNotice/>
     <main>

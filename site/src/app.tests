@@ -6,8 +6,10 @@ with test_tabs
 test "the crank makes one turn and stops, and can then be turned again" {
   set_time_limit(120s)
   tab = open_tab("/")
+  tab.set_frame_rate(10)
   tab.click("Turn the crank")
   wait(12s)
+  tab.set_frame_rate(60)
   expect tab.texts(css(".angle")) == ["360°"] and tab.is_disabled("Next frame")
   tab.click("Turn the crank")
   wait(2s)
@@ -235,6 +237,7 @@ test "the toy maker's cams play from the start, win nothing, and leave one's own
   tab.click("Watch the toy maker’s cams")
   wait(1s)
   expect tab.value("Crank angle").to_int() is some(43..=46)
+  tab.set_frame_rate(10)
   wait(8s)
   expect tab.is_visible("The end · 3 of 3 hearts") and tab.count(css(".won .full")) == 0
   raise(tab, 180, 1)
@@ -281,4 +284,34 @@ test "muting lasts through a reload" {
   tab.click("Mute")
   tab.reload()
   expect tab.attribute("Mute", "aria-pressed") == "true"
+}
+
+test "the keys do what the help says" {
+  tab = open_tab("/")
+  tab.click("Help")
+  expect tab.is_visible("Abandon a stroke")
+  tab.click("Close")
+  for key in ["l", "l", "j", "2"] { tab.press(key) }
+  tab.press_in(css(".lathe"), "right")
+  expect tab.value("Crank angle") == "2" and tab.attribute("Pencil", "aria-pressed") == "true"
+  tab.press("k")
+  expect tab.is_visible("Pause")
+}
+
+test "Escape or Undo in the middle of a stroke takes all of it back" {
+  tab = open_tab("/")
+  aim(tab, 150, 60)
+  tab.pointer_down()
+  aim(tab, 170, 60)
+  tab.press(each("escape", "ctrl+z"))
+  aim(tab, 200, 60)
+  tab.pointer_up()
+  expect tab.is_disabled("Fresh blank") and tab.is_disabled("Undo")
+}
+
+test "clicking about at random breaks nothing" {
+  set_time_limit(180s)
+  tab = open_tab("/")
+  tab.set_frame_rate(4)
+  tab.run_random_steps(40)
 }

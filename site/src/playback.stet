@@ -22,6 +22,8 @@ pub fn seek(degrees: Int) {
   turn_to(degrees)
 }
 
+pub fn step(frames: Int) { seek(@frame + frames) }
+
 pub fn toggle() {
   if @is_at_end { turn_to(0) }
   @is_playing = not @is_playing

@@ -5,6 +5,7 @@ text { text-anchor: middle; dominant-baseline: central }
 .reach { fill: #fff1; stroke: #fff5; stroke-width: 0.5 }
 .guide { fill: none; stroke: #fff2; stroke-width: 0.4 }
 .degrees { fill: #b5d0c8; font-size: 5.6px }
+.invitation { fill: #ffe9b8; font: italic 7.5px var(--font-heading); letter-spacing: 0.4px; dominant-baseline: auto }
 
 .thickness { fill: #0006 }
 .outline { fill: var(--wood) }

@@ -2,7 +2,7 @@
 // round it. Lengths are in millimeters.
 import ../playback
 import ../replay
-import ../rules/cam { full_turn, in_mm, mm, spoke_at }
+import ../rules/cam { Cam, full_turn, in_mm, mm, spoke_at }
 import ../rules/carving { Spot, nearest_radius }
 import ../rules/geometry { Point, polar }
 import ../rules/rod { steep_spokes }
@@ -45,11 +45,14 @@ pub view Lathe() {
     on.pointermove={drag(event)}
     on.pointerup={if event.id == @pointer_id { workshop.end_stroke() }}
     on.pointercancel={if event.id == @pointer_id { workshop.cancel_stroke() }}
+    on.keydown.left.prevent={playback.step(-1)}
+    on.keydown.right.prevent={playback.step(1)}
     on.keydown.up.prevent={nudge(mm)}
     on.keydown.down.prevent={nudge(-mm)}
   >
     <Mat/>
     <Wood/>
+    if workshop.wheel == Cam.blank() { <Invitation/> }
     <Roller/>
     <Flags/>
   </svg>
@@ -82,6 +85,13 @@ view Mat() {
     <path class="guide" d="M 0 0 L {xy(polar(80.0, F64(degrees)))}"/>
     <text class="degrees" x={label.x} y={label.y}>"{degrees}°"</text>
   }
+}
+
+view Invitation() {
+  <path id="invitation" fill="none" d="M -66.5 0 A 66.5 66.5 0 0 0 66.5 0"/>
+  <text class="invitation">
+    <textPath href="#invitation" startOffset="50%">"drag out here to draw a new edge"</textPath>
+  </text>
 }
 
 view Wood() {

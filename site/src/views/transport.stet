@@ -18,7 +18,7 @@ pub view Transport() {
       aria-label="Previous frame"
       data-tip="Previous frame"
       disabled={playback.frame == 0}
-      on.click={playback.seek(playback.frame - 1)}
+      on.click={playback.step(-1)}
     >
       <Icon name={icons.chevron_left}/>
     </button>
@@ -27,7 +27,7 @@ pub view Transport() {
       aria-label="Next frame"
       data-tip="Next frame"
       disabled={playback.is_at_end}
-      on.click={playback.seek(playback.frame + 1)}
+      on.click={playback.step(1)}
     >
       <Icon name={icons.chevron_right}/>
     </button>

@@ -1,0 +1,29 @@
+import widgets/dialog { Dialog }
+import widgets/shortcuts
+import ../commands
+
+pub view Help(on.close) {
+  <Dialog aria-label="How it works" on.close={on.close()}>
+    <div class="stack">
+      <header class="row">
+        <h2>"How it works"</h2>
+        <button class="end" on.click={on.close()}>"Close"</button>
+      </header>
+      <p>
+        "A cam is a shaped wheel that lifts a rod as it turns. Six of them share this shaft, and "
+        "each goes round exactly once in a performance. You draw their outlines."
+      </p>
+      <ul>
+        <li>"A kiss counts only if the lips meet before anything else collides."</li>
+        <li>"A steep rise jams the crank, and a sudden drop makes a rod bounce."</li>
+        <li>"The roller skips a notch that’s too narrow for it."</li>
+        <li>
+          "Hats fall at a touch. The waists are sprung, so leaning in too far does no harm in itself."
+        </li>
+        <li>"The brass plate can’t be carved, so the sweethearts always begin apart."</li>
+      </ul>
+      <p>"With the focus on a cam, ← and → move its roller, and ↑ and ↓ carve there."</p>
+      <shortcuts.Sheet commands={commands.all}/>
+    </div>
+  </Dialog>
+}
