@@ -1,7 +1,10 @@
 import ./cam { Cam, Radius, mm }
 import ./carving { Spot, carve, swept }
+import ./figure { Figure }
+import ./geometry { Point }
 import ./performance { perform }
 import ./samples { lobe, mirrored, shaft_of, twins }
+import ./scenes { SceneId }
 
 fn replay(carved: Shaft) -> List<Incident> {
   incidents_in(perform(twins(), carved), twins(), carved)
@@ -69,5 +72,34 @@ test "every pair of parts that touches is in the replay" (strokes: List<(Drive, 
   reported = incidents_in(show, twins(), carved).filter_map(it => it.touch())
   for touch in show.frames.flat_map(frame => frame.touches) {
     expect reported.any(it => it.left == touch.left and it.right == touch.right)
+  }
+}
+
+test "noses that meet only because the springs gave are blamed on the cam that pressed" {
+  // His nose lies just over hers, so they cross when both figures are pushed back.
+  couple = Couple {
+    left: Figure { legs: 117.0, nose: Point(150.0, -1.0), hat: :boater, prop: :bouquet },
+    right: Figure { nose: Point(150.0, -1.0), hat: :pillbox, prop: :parasol },
+  }
+
+  carved = shaft_of([(:right_arm, lobe(150, 210, 70))])
+  found = incidents_in(perform(couple, carved), couple, carved)
+  expect found.any(it => it.what is :bump(Touch { left: :nose, right: :nose, .. }))
+  expect found.all(it => it.cause.drive == :right_arm)
+}
+
+test "in every scene, a blank cam is never blamed" (
+  scene: SceneId,
+  strokes: [(Drive, u8, Radius); 3],
+) {
+  var carved = Shaft.blank()
+  for (drive, place, radius) in strokes {
+    spot = Spot { spoke: 90 + Int(place), radius }
+    carve(edit carved.cams[Int(drive)], :shape, spot, spot)
+  }
+
+  couple = scenes.all[Int(scene)].couple
+  for incident in incidents_in(perform(couple, carved), couple, carved) {
+    expect carved.cams[Int(incident.cause.drive)] != Cam.blank()
   }
 }
