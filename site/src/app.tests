@@ -315,3 +315,14 @@ test "clicking about at random breaks nothing" {
   tab.set_frame_rate(4)
   tab.run_random_steps(40)
 }
+
+test "a stroke across the hub doesn't sweep round the cam" {
+  tab = open_tab("/")
+  tab.click("Pencil")
+  aim(tab, 100, 60)
+  tab.pointer_down()
+  aim(tab, 180, 5)
+  aim(tab, 260, 60)
+  tab.pointer_up()
+  expect [100, 180, 260].map(degrees => drawn_radius(tab, degrees)) == [60, 40, 60]
+}

@@ -9,7 +9,7 @@ import ./rules/verdict { judge }
 import ./shelf
 
 // A tool that's on the wood. However far it goes, it's one step to undo.
-data Stroke { before: Shaft, last: Spot }
+data Stroke { before: Shaft, last: Spot? }
 
 pub type Lender = toy_maker | friend
 
@@ -77,15 +77,20 @@ pub fn choose_tool(chosen: Tool) {
 
 pub fn begin_stroke(spot: Spot) {
   end_stroke()
-  @stroke = Stroke { before: @shaft, last: spot }
+  @stroke = Stroke { before: @shaft, last: none }
   continue_stroke(spot)
 }
 
 pub fn continue_stroke(spot: Spot) {
   if edit @stroke is some(current) {
-    carve(edit @shaft.cams[Int(@drive)], @tool, current.last, spot)
+    carve(edit @shaft.cams[Int(@drive)], @tool, current.last else spot, spot)
     current.last = spot
   }
+}
+
+// The stroke goes on, but its next spot isn't joined to its last.
+pub fn lift_tool() {
+  if edit @stroke is some(current) { current.last = none }
 }
 
 pub fn end_stroke() {

@@ -30,7 +30,11 @@ pub view Lathe() {
   // The crank follows the tool, so the toy shows what each cut does.
   fn drag(event: PointerEvent) {
     if not workshop.is_carving or event.id != @pointer_id { return }
-    spot = spot_under(event) else return
+    spot = spot_under(event) else {
+      workshop.lift_tool()
+      return
+    }
+
     workshop.continue_stroke(spot)
     playback.seek(spot.spoke)
   }
