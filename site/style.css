@@ -24,4 +24,5 @@
 .tone-trouble { --tone: var(--trouble) }
 .tone-aside { --tone: #c2b59f }
 
+h2 { font-family: var(--font-heading); letter-spacing: 0 }
 html, body { background: var(--paper) }

@@ -1,5 +1,5 @@
 /* The width follows the window's height, so that the whole toy and its crank stay in sight. */
-.page { max-width: max(75rem, 185dvh); margin: 0 auto; padding: 0.6rem 1rem 1rem }
+.page { max-width: max(75rem, 172dvh); margin: 0 auto; padding: 0.6rem 1rem 1rem }
 header { display: flex; flex-wrap: wrap; align-items: center; justify-content: space-between; gap: 0.4rem; margin-bottom: 0.6rem }
 h1 { margin: 0; color: var(--primary-text); font-size: clamp(1.5rem, 5vw, 2.1rem); font-style: italic }
 
@@ -16,7 +16,7 @@ main {
 .brief { grid-area: brief }
 .theater { grid-area: theater; padding: 0; overflow: hidden }
 .workbench { grid-area: workbench }
-.replay { grid-area: replay }
+.replay { grid-area: replay; display: flex; flex-direction: column }
 .timing { grid-area: timing }
 
 @media (width < 68rem) {

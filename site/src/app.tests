@@ -326,3 +326,36 @@ test "a stroke across the hub doesn't sweep round the cam" {
   tab.pointer_up()
   expect [100, 180, 260].map(degrees => drawn_radius(tab, degrees)) == [60, 40, 60]
 }
+
+test "the bench reads out the rod's lift" {
+  tab = open_tab("/")
+  expect tab.texts(css(".reading")) == ["At 0° this rod is at rest"]
+  tab.type("Crank angle", "180")
+  tab.press_in(css(".lathe"), "down")
+  expect tab.texts(css(".reading")) == ["At 180° this rod is down 1.0 mm"]
+  tab.click("Otto’s waist")
+  expect tab.texts(css(".reading")) == ["At 180° this rod is up 21.0 mm"]
+}
+
+test "the kiss is as long as the goal says" {
+  tab = open_tab("/")
+  tab.click("Trace Pia’s neck")
+  var frames = 0
+  for angle in 130..230 {
+    tab.type("Crank angle", "{angle}")
+    frames += tab.count(css(".on-left.is-smitten"))
+  }
+
+  expect 45 < frames < 100 and tab.has_text(css(".goals"), "So far it lasts for {frames}°.")
+}
+
+test "hats that are knocked off fall, and are back on when the crank is wound back" {
+  tab = open_tab("/")
+  tab.click(css("nav button:nth-child(2)"))
+  tab.click("Otto’s waist")
+  sweep(tab, 110, 200, 64)
+  expect tab.texts(css(".incidents strong")) == ["Both hats are knocked off"]
+  expect tab.count(css(".fallen")) == 2 and tab.count(css(".head .hat")) == 0
+  tab.type("Crank angle", "20")
+  expect tab.count(css(".fallen")) == 0 and tab.count(css(".head .hat")) == 2
+}

@@ -19,8 +19,9 @@ pub fn headline(what: Happening) -> Text {
 fn bump_headline(touch: Touch) -> Text {
   match (touch.left, touch.right) {
     (:hat, :hat) => "Both hats are knocked off"
-    (:hat, part) => "Pia’s {part.name} and Otto’s hat meet, and off it comes"
-    (part, :hat) => "Otto’s {part.name} and Pia’s hat meet, and off it comes"
+    (:hat, :lips) | (:lips, :hat) => "A hat is kissed, and falls off"
+    (:hat, part) => "Pia’s {part.name} knocks Otto’s hat off"
+    (part, :hat) => "Otto’s {part.name} knocks Pia’s hat off"
     (:nose, :nose) => "Noses bump"
     (:lips, part) => "Pia’s {part.name} bumps Otto’s lips"
     (his, hers) => "Otto’s {his.name} bumps Pia’s {hers.name}"

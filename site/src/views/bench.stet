@@ -1,13 +1,15 @@
 // The workbench, where a cam and a tool are chosen.
 import icons { Icon }
 import widgets/tabs
-import ../rules/cam { Cam }
+import ../playback
+import ../rules/cam { Cam, in_mm }
 import ../rules/carving { Tool }
 import ../rules/shaft { Drive, Joint }
 import ../workshop
 import ./lathe { Lathe }
+import ./stage { CloseUp }
 
-pub table tool_name(tool: Tool) -> Str {
+table tool_name(tool: Tool) -> Str {
   :shape  => "Shape"
   :pencil => "Pencil"
   :sand   => "Sand"
@@ -42,11 +44,25 @@ pub view Bench() {
     }
   </tabs.Tabs>
   <tabs.Panel id="cams" class="bench">
+    <CloseUp/>
     <Lathe/>
+    <Reading/>
     <Tools/>
     <p class="advice">"{tool_advice(workshop.tool)} {joint_advice(workshop.drive.joint)}"</p>
     <Replacements/>
   </tabs.Panel>
+}
+
+view Reading() {
+  live lift = in_mm(workshop.show.rod(workshop.drive, playback.frame).lift())
+  live direction = if @lift < 0.0 { "down" } else { "up" }
+
+  <p class="reading">
+    "At {playback.frame}° this rod is "
+    <strong>
+      if @lift == 0.0 { "at rest" } else { "{@direction} {@lift.abs().to_fixed(1)} mm" }
+    </strong>
+  </p>
 }
 
 view Tools() {

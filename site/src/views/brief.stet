@@ -35,8 +35,7 @@ fn demonstrate() {
 fn wording_of(goal: Heart) -> Text {
   match goal {
     :kiss => "Lips meet before anything else, and the crank goes all the way round."
-    :linger if workshop.outcome.held > 0 => "The kiss lasts for {workshop.scene.linger}° of the turn. Yours lasts {workshop.outcome.held}°."
-    :linger => "The kiss lasts for {workshop.scene.linger}° of the turn."
+    :linger => "The kiss lasts for {workshop.scene.linger}° of the turn. So far it lasts for {workshop.outcome.held}°."
     :flawless => "They part with hats on, and nothing bumps or bounces."
   }
 }

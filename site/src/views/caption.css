@@ -5,4 +5,4 @@ button { flex: none; background: var(--love); color: #1c130c; font-weight: 600 }
 span { font-size: 0.85rem }
 
 /* The words wrap here, and the cam below mustn't move under a finger when they change. */
-@media (width < 46rem) { .caption { min-height: 6rem } }
+@media (width < 46rem) { .caption { height: 6.2rem; overflow-y: auto } }

@@ -16,7 +16,7 @@ pub view Caption() {
       <CurtainCall/>
     } else {
       <p>
-        <strong>"One turn of the crank is one performance"</strong>
+        <strong>"Carve the cams so that Otto and Pia kiss"</strong>
         <span>"Each cam lifts a rod, and each rod bends the joint of the same color."</span>
       </p>
     }

@@ -10,7 +10,7 @@ pub view Scenery() {
     <stop class="zenith" offset="0"/>
     <stop class="horizon" offset="0.6"/>
   </linearGradient>
-  <rect fill="url(#sky)" x="-340" y="-390" width="700" height="630"/>
+  <rect fill="url(#sky)" x="-340" y="-420" width="700" height="660"/>
   for (x, y) in stars key x {
     <path class="star" d="M {x} {y} q 0 6 6 6 q -6 0 -6 6 q 0 -6 -6 -6 q 6 0 6 -6"/>
   }

@@ -17,7 +17,7 @@ pub view Spotlight(incident: Incident, age: Int) {
       <path class="thread-shadow" d={thread}/>
       <path class="thread" d={thread}/>
       if incident.what is :kiss(_) { <Hearts from={at} age={age}/> } else { <Burst at={at}/> }
-      <text transform={hinged(Point(at.x, -345.0), -5.0)}>{noise(incident.what)}</text>
+      <text transform={hinged(Point(-205.0, -352.0), -8.0)}>{noise(incident.what)}</text>
     } else {
       <text transform={hinged(Point(@wood.x, -4.0), -5.0)}>{noise(incident.what)}</text>
     }

@@ -1,5 +1,15 @@
 .stage { position: relative; user-select: none }
-svg { display: block; width: 100% }
+.stage svg { display: block; width: 100% }
+.close-up { border-radius: 10px; background: linear-gradient(var(--zenith), var(--horizon)) }
+
+@media (prefers-reduced-motion: no-preference) {
+  .jammed #sweethearts { animation: shudder 0.08s 6 }
+}
+
+@keyframes shudder {
+  25% { translate: 2px -1px }
+  75% { translate: -2px 0 }
+}
 
 .scene-gate { --zenith: #9ccfd8; --horizon: #fdeec8; --hill: #86ab72 }
 .scene-sunday { --zenith: #86b9e8; --horizon: #eaf4f0; --hill: #74ad85 }

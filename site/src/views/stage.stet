@@ -27,17 +27,33 @@ fn was_just_bumped() -> Bool {
 }
 
 pub view Stage() {
-  <div class="stage scene-{workshop.scene.id.name}">
-    <svg viewBox="-335 -385 690 620" role="img" aria-label="Otto and Pia, on a box of six cams">
+  <div
+    class="stage scene-{workshop.scene.id.name}"
+    class.jammed={playback.is_at_end and not workshop.show.is_complete()}
+  >
+    <svg viewBox="-335 -415 690 650" role="img" aria-label="Otto and Pia, on a box of six cams">
       <Scenery/>
       <Mechanism/>
-      for side in Side.all { <Sweetheart side={side}/> }
+      <g id="sweethearts">
+        for side in Side.all { <Sweetheart side={side}/> }
+      </g>
       if replay.current is some(incident) {
         <Spotlight incident={incident} age={playback.frame - incident.frame}/>
       }
     </svg>
     <CrankGrip/>
   </div>
+}
+
+// On a phone the stage is out of sight while a cam is carved, so the bench shows their faces.
+pub view CloseUp() {
+  <svg
+    class="close-up narrow-only scene-{workshop.scene.id.name}"
+    viewBox="-290 -370 580 225"
+    aria-hidden="true"
+  >
+    <use href="#sweethearts"/>
+  </svg>
 }
 
 view Sweetheart(side: Side) {
