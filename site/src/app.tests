@@ -125,12 +125,12 @@ test "the replay leads from a bumped nose to its frame, its cam and its wood" {
   expect tab.count(css(".thread")) == 0 and tab.count(css(".flag")) == 0
   tab.click(css(".incidents button"))
   expect tab.value("Crank angle") == "129" and tab.count(css(".thread")) == 1
-  expect tab.texts(css(".incidents small")) == ["Otto’s waist cam, at 132°"]
+  expect tab.texts(css(".incidents small")) == ["Otto’s waist cam, at 133°"]
   expect tab.texts(css("[role=tab][aria-selected=true]")) == ["Otto’s waist"]
 
-  // That wood is 23° down a ramp from 61 mm, so it's 52.675 mm out, and 3° short of the top.
-  expect tab.count(css(".flag path[d^='M 39.15 35.25 ']")) == 1
-  expect tab.count(css(".culprit[cx='-188.6'][cy='65.4']")) == 1
+  // That wood is 22° down a ramp from 61 mm, so it's 53.125 mm out, and 4° short of the top.
+  expect tab.count(css(".flag path[d^='M 38.85 36.23 ']")) == 1
+  expect tab.count(css(".culprit[cx='-188.1'][cy='65.0']")) == 1
   tab.click("Previous frame")
   expect tab.count(css(".thread")) == 0 and tab.count(css(".is-startled")) == 0
 }

@@ -1,11 +1,12 @@
 // Where a roller sits on a cam. The roller has a width, so it rests on whichever wood it meets
 // first, and that's often not the wood straight under its rod.
 import ./cam { Angle, Cam, Spoke, full_turn, mm, spoke_at, turn_between }
+import ./geometry { Point, polar }
 
 pub const radius = 8 * mm
 
 // Even at its lowest, a roller can't touch a spoke that's more degrees than this from its rod.
-const span = 12
+const span = 13
 
 // A dip that the roller misses by less than this isn't worth calling a notch.
 const shallowest_notch = 2 * mm
@@ -16,45 +17,69 @@ pub data Seat { height: Int, spoke: Spoke }
 // A stretch of the outline that the roller steps over, clockwise from one lip to the other.
 pub data Notch { from: Spoke, to: Spoke }
 
-data Slant { sine: F64, cosine: F64 }
+// The way that each spoke within the span points, and one more at each end.
+const directions: List<Point> =
+  List.filled_by(2 * span + 3, index => polar(1.0, F64(index - span - 1)))
 
-const slants: List<Slant> = List.filled_by(span + 1, degrees => slant_of(degrees))
+// How high the wood at one spoke would hold the roller, when it's `offset` degrees from the rod.
+// That's the spoke's tip, and the edges that slope down from it to its neighbors.
+fn support(wheel: Cam, spoke: Spoke, offset: Int) -> Int {
+  claim offset != 0 or result >= wheel.radii[spoke] + radius
 
-fn slant_of(degrees: Int) -> Slant {
-  angle = F64(degrees).to_radians()
-  Slant { sine: angle.sin(), cosine: angle.cos() }
+  length = wheel.radii[spoke]
+  (behind, ahead) = (wheel.radii[spoke_at(spoke - 1)], wheel.radii[spoke_at(spoke + 1)])
+  tip = corner(length, offset)
+  var height = height_on_corner(tip)
+  if behind < length {
+    height = max(height, height_on_edge(corner(behind, offset - 1), tip))
+  }
+
+  if ahead <= length {
+    height = max(height, height_on_edge(tip, corner(ahead, offset + 1)))
+  }
+
+  // Straight under the rod, no rounding may let the roller into the wood.
+  max(height.to_int_clamped(), if offset == 0 { length + radius } else { 0 })
 }
 
-// How high one spoke would hold the roller, when it's `offset` degrees from the rod.
-fn support(length: Int, offset: Int) -> Int {
-  if offset == 0 { return length + radius }
-  slant = slants[offset.abs()]
+fn corner(length: Int, offset: Int) -> Point { directions[offset + span + 1] * F64(length) }
 
-  // The roller meets a long spoke on its side, short of the tip.
-  touched = min(F64(length), F64(radius) * slant.cosine / slant.sine)
-  across = touched * slant.sine
-  (touched * slant.cosine + (F64(radius * radius) - across * across).sqrt()).to_int_clamped()
+// This and the next give 0 for wood that the roller would miss.
+fn height_on_corner(point: Point) -> F64 {
+  if point.x.abs() > F64(radius) { return 0.0 }
+  (F64(radius * radius) - point.x * point.x).sqrt() - point.y
+}
+
+fn height_on_edge(left: Point, right: Point) -> F64 {
+  along = right - left
+  if along.x <= 0.0 { return 0.0 }
+
+  // The roller touches an edge where its own rim is parallel to it.
+  rim = along * (F64(radius) / along.length())
+  touch_x = -rim.y
+  if not (left.x <= touch_x <= right.x) { return 0.0 }
+  rim.x - (left.y + along.y * (touch_x - left.x) / along.x)
 }
 
 // Lowers the roller onto a cam that has turned by `angle`.
 pub fn seat(wheel: Cam, angle: Angle) -> Seat {
   // It clears every spoke within its span, and rests on the one that it names.
   claim every offset in -span..=span {
-    result.height >= support(wheel.radii[spoke_at(angle + offset)], offset)
+    result.height >= support(wheel, spoke_at(angle + offset), offset)
   }
 
   claim any offset in -span..=span {
     result.spoke == spoke_at(angle + offset)
-      and result.height == support(wheel.radii[result.spoke], offset)
+      and result.height == support(wheel, result.spoke, offset)
   }
 
   // It never sinks into the wood under its rod.
   claim result.height - radius >= wheel.radii[spoke_at(angle)]
 
-  var best = Seat { height: support(wheel.radii[spoke_at(angle)], 0), spoke: spoke_at(angle) }
+  var best = Seat { height: support(wheel, spoke_at(angle), 0), spoke: spoke_at(angle) }
   for offset in -span..=span {
     spoke = spoke_at(angle + offset)
-    height = support(wheel.radii[spoke], offset)
+    height = support(wheel, spoke, offset)
     if height > best.height { best = Seat { height, spoke } }
   }
 

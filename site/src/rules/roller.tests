@@ -38,14 +38,14 @@ fn distance_to_outline(wheel: Cam, angle: Int, height: Int) -> F64 {
 
 test "the roller just touches the drawn outline" (cuts: List<(Spoke, u8, Radius)>, angle: Spoke) {
   wheel = hacked(cuts)
-  expect distance_to_outline(wheel, angle, seat(wheel, angle).height).is_near(8000.0, 600.0)
+  expect distance_to_outline(wheel, angle, seat(wheel, angle).height).is_near(8000.0, 1.0)
 }
 
-// The spokes' tips are up to 1.3 mm apart, and the roller sags 0.65² / 16 = 0.027 mm between two.
-test "on a smooth cam it's off by no more than its sag between two spokes" {
-  wheel = swept(:shape, 120, 240, 70 * mm)
+test "it does so all round a smooth cam, and a cam with cliffs" {
+  cliffs = hacked([(19, 17, 62413), (11, 24, 46181), (7, 27, 30000)])
+  wheel = each(swept(:shape, 120, 240, 70 * mm), cliffs)
   for angle in 0..360 {
-    expect distance_to_outline(wheel, angle, seat(wheel, angle).height).is_near(8000.0, 27.0)
+    expect distance_to_outline(wheel, angle, seat(wheel, angle).height).is_near(8000.0, 1.0)
   }
 }
 
@@ -66,5 +66,5 @@ test "a wide notch is followed to its floor" {
 }
 
 test "on a rise the roller rests on wood ahead of its rod" {
-  expect seat(swept(:shape, 120, 240, 60 * mm), 100).spoke == 103
+  expect seat(swept(:shape, 120, 240, 60 * mm), 100).spoke == 104
 }

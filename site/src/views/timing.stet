@@ -47,7 +47,7 @@ view Lane(drive: Drive) {
     class.chosen={drive == workshop.drive}
     viewBox="0 -76 {full_turn} 52"
     preserveAspectRatio="none"
-    aria-hidden="true"
+    role="presentation"
     on.click={look_at(event)}
   >
     <path class="wood" d="{@wood} V 0 H 0 Z"/>
