@@ -335,6 +335,7 @@ test "the bench reads out the rod's lift" {
   expect tab.texts(css(".reading")) == ["At 180° this rod is down 1.0 mm"]
   tab.click("Otto’s waist")
   expect tab.texts(css(".reading")) == ["At 180° this rod is up 21.0 mm"]
+  expect tab.attribute(css(".follower"), "transform") == "rotate(180) translate(0 -69)"
 }
 
 test "the kiss is as long as the goal says" {
@@ -358,4 +359,19 @@ test "hats that are knocked off fall, and are back on when the crank is wound ba
   expect tab.count(css(".fallen")) == 2 and tab.count(css(".head .hat")) == 0
   tab.type("Crank angle", "20")
   expect tab.count(css(".fallen")) == 0 and tab.count(css(".head .hat")) == 2
+}
+
+test "of two incidents in one frame, the one that's clicked is shown" {
+  tab = open_tab("/")
+  tab.click("Pencil")
+  tab.type("Crank angle", "60")
+  for name in ["Otto’s neck", "Otto’s arm"] {
+    tab.click(name)
+    for _ in 0..3 { tab.press_in(css(".lathe"), "down") }
+  }
+
+  for index, name in ["Otto’s neck", "Otto’s arm"] {
+    tab.click(css(".incidents li:nth-child({index + 1}) button"))
+    expect tab.texts(css(".caption strong")) == ["A notch is skipped · {name} cam, at 60°"]
+  }
 }

@@ -1,5 +1,7 @@
 import ./cam { Cam, mm }
 import ./carving { swept }
+import ./figure { Figure }
+import ./geometry { Point }
 import ./samples { lobe, mirrored, shaft_of, twins }
 
 test "blank cams turn once, and nobody moves" {
@@ -32,4 +34,11 @@ test "hats that meet fall off, and stay off" {
     == [(:hat, :hat)]
   expect not show.frames[360].embrace.left.wears_hat
     and not show.frames[360].embrace.right.wears_hat
+}
+
+test "a nose knocks off only the hat that it touches" {
+  var couple = twins(hat: :cartwheel)
+  couple.right = Figure { legs: 135.0, nose: Point(76.0, 2.0), hat: :pillbox }
+  ending = perform(couple, mirrored(lobe(150, 210, 47), Cam.blank())).frames[360].embrace
+  expect not ending.left.wears_hat and ending.right.wears_hat
 }

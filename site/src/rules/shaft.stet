@@ -24,6 +24,10 @@ pub fn Drive.label(self) -> Text { "{@side.owner}’s {@joint.name}" }
 // The same joint of the other figure.
 pub fn Drive.partner(self) -> Drive { Drive.all[5 - Int(self)] }
 
+claim every drive: Drive {
+  drive.partner().joint == drive.joint and drive.partner().side != drive.side
+}
+
 pub data Shaft { cams: List<Cam> } where cams.size == 6
 pub Shaft is Json
 
