@@ -19,7 +19,7 @@ It's written in Stet, whose pages are experimental. It has been tried only in Ch
 |-|-|-|
 | Every movement comes from a roller on the drawn outline, so a narrow notch is skipped. | A roller rests on whichever nearby wood holds it highest, and never sinks into the wood under its rod. In every frame, each rod is at or above that height, and exactly at it while it's rolling. | How high a piece of wood holds a roller, which is compared with the drawn polygon. That notches are skipped, and that each rod bends its own joint. |
 | All cams turn exactly once in a performance. | Every cam is at the same angle in each frame. The frames run from 0° to 360°, unless a rod jams, which stops all six. | That the motor and the handle stop there too. |
-| Rods jam on steep rises, and bounce off sudden drops. | A rod jams exactly when it meets a rise that's over the limit. Otherwise it goes where the wood or its own fall puts it, whichever is higher. | That the limit is 35°, and when and how high a rod bounces. |
+| Rods jam on steep rises, and bounce off sudden drops. | In a single step, a rod jams exactly when it meets a rise that's over the limit. Otherwise it goes where the wood or its own fall puts it, whichever is higher. | Joining those steps into a turn, that the limit is 35°, and when and how high a rod bounces. |
 | A kiss counts only if the lips meet before any other parts collide. | Of the touches that were found: the first heart is earned exactly when the turn is finished and lips touch lips with no other touch in that frame or before it. No heart is earned without that one, and a turn with any collision isn't flawless. | Finding the touches, and how long a kiss lasts. |
 | The replay connects each bump to the wood that's responsible. | Nothing. | All of it, including that planing the blamed wood away removes a bump. |
 | The sweethearts begin apart. | Nothing can change the wood under a cam's brass plate. | That this keeps the rods at rest at 0°. |

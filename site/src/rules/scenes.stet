@@ -84,7 +84,7 @@ const flowers = Scene {
   id: :flowers,
   title: "Hands Full",
   story: "They know the steps by now. But he has brought flowers, and she has brought a parasol.",
-  hint: "Only the arms need carving. Cut into a cam to swing an arm behind, or build it up to lift one overhead, and be done before they lean.",
+  hint: "Before they lean, cut into an arm cam to swing that arm behind, or build it up to lift it overhead. To linger, widen the lobes on both waists.",
   couple: Couple {
     left: Figure { nose: Point(88.0, -18.0), hat: :boater, prop: :bouquet },
     right: Figure { nose: Point(82.0, -24.0), hat: :pillbox, prop: :parasol },
