@@ -103,3 +103,33 @@ test "in every scene, a blank cam is never blamed" (
     expect carved.cams[Int(incident.cause.drive)] != Cam.blank()
   }
 }
+
+// What's blamed for the touches that begin in one frame of a scene.
+fn causes_at(frame: Int, scene: SceneId, carved: Shaft) -> List<Cause> {
+  couple = scenes.all[Int(scene)].couple
+  meetings(perform(couple, carved), couple).filter(it => it.frame == frame).map(it => it.cause)
+}
+
+test "a neck that lets the springs push a nose into a face is blamed, and not a waist that's still" {
+  carved = shaft_of([
+    (:left_waist, lobe(150, 240, 54)),
+    (:right_waist, lobe(90, 170, 66)),
+    (:right_neck, lobe(90, 140, 66)),
+  ])
+  expect causes_at(127, :sunday, carved) == [Cause { drive: :left_waist, spoke: 131 }]
+  expect causes_at(164, :sunday, carved) == [Cause { drive: :right_neck, spoke: 161 }]
+}
+
+test "a waist that draws back, and lets the other spring forward, is blamed" {
+  carved = shaft_of([(:left_waist, lobe(170, 200, 58)), (:right_waist, lobe(190, 270, 60))])
+  expect causes_at(218, :sunday, carved) == [Cause { drive: :left_waist, spoke: 214 }]
+}
+
+test "a bump long after both waists stopped is blamed on the neck that's moving" {
+  carved = shaft_of([
+    (:left_waist, lobe(140, 270, 68)),
+    (:right_waist, lobe(140, 240, 68)),
+    (:left_neck, lobe(90, 220, 52)),
+  ])
+  expect causes_at(237, :moonlight, carved) == [Cause { drive: :left_neck, spoke: 233 }]
+}
