@@ -31,7 +31,8 @@ That every scene can be won is only tested, and so are the tools, saving, links 
 - A jam stops the crank. That's an unfinished turn, and wins nothing, even after a kiss.
 - The waists are sprung. Figures that the cams press together are both held back to where they touch, so a waist can lean less than its rod asks. A hat that's touched falls off, and that counts as a collision.
 - Touches are looked for once in each degree, and only between the two figures. Lips that meet in the same frame as a collision are too late.
-- A bump is blamed on the rod that closed the gap most in that frame, at the wood that its roller touches. If the rod is in the air, it's the edge that it flew off.
+- A bump or a kiss is traced to the rod whose move in that frame closed the gap most, at the wood that its roller touches. If the rod is in the air, it's the edge that it flew off. What the sprung waists do in answer counts, so a rod that draws one part back, and lets the springs push two others together, is responsible. If rods closed the gap only by moving together, it's the one that would be missed most.
+- The springs move by at most 3° in a frame, so they can still be catching up with an earlier move. Only where no rod's move in a frame closed the gap, even through the springs, does the replay look back to the latest frame in which one did. The wood that it names is then where that roller was, and its rod may have stopped since.
 - Rods fall by degrees of the crank and not by seconds, so a performance is the same at any speed.
 
 ## The code

@@ -7,42 +7,45 @@ import ./shaft { Drive, pose_of }
 // One degree of one cam's outline.
 pub data Cause { drive: Drive, spoke: Spoke }
 
-// If no rod moved the two parts together in this frame, the springs did. They gave because
-// something else was pressed, or they were still catching up with an earlier step.
+// If no rod's move closed the gap in this frame, the springs were still catching up with an earlier
+// one, and the latest that closed it is blamed.
 pub fn cause_of(touch: Touch, couple: Couple, show: Performance, frame: Int) -> Cause? {
   for step in reverse 1..=frame {
-    if closer_of(touch, couple, show, step) is some(cause) { return cause }
-    if show.frames[step].embrace.give <= show.frames[step - 1].embrace.give { continue }
-    for pressed in show.frames[step].touches + show.frames[step - 1].touches {
-      if closer_of(pressed, couple, show, step) is some(cause) { return cause }
-    }
+    moving = Drive.all.filter(it => show.rod(it, step).height != show.rod(it, step - 1).height)
+    drive =
+      closer_among(moving, movers => gap_after(movers, touch, couple, show, step)) else continue
+    return Cause { drive, spoke: show.rod(drive, step).spoke }
   }
 
   none
 }
 
-// Replays the step into `frame` with one rod moving at a time, and blames the rod that brought the
-// two parts closest.
-fn closer_of(touch: Touch, couple: Couple, show: Performance, frame: Int) -> Cause? {
-  var closest = gap_after(none, touch, couple, show, frame)
-  var cause: Cause? = none
-  for drive in Drive.all {
-    gap = gap_after(drive, touch, couple, show, frame)
-    if gap < closest {
-      closest = gap
-      cause = Cause { drive, spoke: show.rod(drive, frame).spoke }
-    }
+// The rod whose move closes a gap most. `gap` says how wide it ends up if only some of them move.
+fn closer_among(moving: [Drive], gap: fn([Drive]) -> F64) -> Drive? {
+  unmoved = gap([])
+  strongest = try moving.min_by(drive => gap([drive]))
+  if gap([strongest]) < unmoved { return strongest }
+
+  // Rods can shift the springs together where none would alone. So they're held one after another,
+  // the most missed first, until the gap no longer closes.
+  var team = moving.list(), held: Drive? = none
+  while gap(team) < unmoved {
+    held = team.max_by(drive => gap(team.filter(it => it != drive)))
+    team.retain(it => it != held)
   }
 
-  cause
+  held
 }
 
-// How far apart a touch's two parts would be, if only `mover` had taken the step into a frame.
-fn gap_after(mover: Drive?, touch: Touch, couple: Couple, show: Performance, frame: Int) -> F64 {
-  lifts =
-    Drive.all.map(drive => show.rod(drive, if mover == drive { frame } else { frame - 1 }).lift())
+// How far apart a touch's two parts would be, if only `movers` had taken the step into a frame, and
+// the springs had answered.
+fn gap_after(movers: [Drive], touch: Touch, couple: Couple, show: Performance, frame: Int) -> F64 {
+  lifts = Drive.all.map(
+    drive => show.rod(drive, if movers.has(drive) { frame } else { frame - 1 }).lift()
+  )
   give = show.frames[frame - 1].embrace.give
-  embrace = Embrace { left: pose_of(:left, lifts), right: pose_of(:right, lifts), give }
+  var embrace = Embrace { left: pose_of(:left, lifts), right: pose_of(:right, lifts), give }
+  _ = embrace.settle(couple)
 
   var least = F64.infinity()
   right_pieces = couple.right.pieces(:right, embrace.pose(:right))

@@ -61,3 +61,11 @@ test "a touch is blamed on wood that moved its rod, and no other rod did more" (
     }
   }
 }
+
+test "where any two of three rods would close a gap, a fourth that's moving isn't blamed" {
+  moving: List<Drive> = [:left_waist, :left_neck, :left_arm, :right_arm]
+  idle = each(moving)
+  closer =
+    closer_among(moving, movers => if movers.count(it => it != idle) < 2 { 1.0 } else { 0.0 })
+  expect closer is some(drive) and drive != idle
+}

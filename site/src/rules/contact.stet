@@ -39,7 +39,8 @@ pub fn Embrace.advance(edit self, couple: Couple, left: Pose, right: Pose) -> Li
   found
 }
 
-fn Embrace.settle(edit self, couple: Couple) -> List<Touch> {
+// Lets the springs give or recover for one frame, and returns what then touches.
+pub fn Embrace.settle(edit self, couple: Couple) -> List<Touch> {
   var found = @touches(couple)
   for _ in 0..steps_in_a_frame {
     if is_pressed(found) {

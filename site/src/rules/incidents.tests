@@ -133,3 +133,25 @@ test "a bump long after both waists stopped is blamed on the neck that's moving"
   ])
   expect causes_at(237, :moonlight, carved) == [Cause { drive: :left_neck, spoke: 233 }]
 }
+
+test "lips that spring together as the noses part are traced to a neck" {
+  var carved = mirrored(lobe(90, 270, 64), lobe(90, 270, 66))
+  carved.cams[0] = lobe(90, 270, 62)
+  expect causes_at(78, :sunday, carved) == [Cause { drive: :left_neck, spoke: 81 }]
+}
+
+test "a bump that takes two rods is blamed on one of them, in its own frame" {
+  // At 87°, neither Otto's arm nor Pia's waist would close the gap without the other.
+  carved = shaft_of([
+    (:left_waist, lobe(110, 170, 60)),
+    (:left_arm, lobe(120, 210, 66)),
+    (:right_waist, lobe(120, 120, 68)),
+  ])
+  expect causes_at(87, :golden, carved) == [Cause { drive: :right_waist, spoke: 90 }]
+}
+
+test "springs that are still catching up are traced to the last move that closed the gap" {
+  // The noses slip apart at 190°, when Otto's roller is 3° behind his rod on the way down.
+  carved = shaft_of([(:left_waist, lobe(150, 180, 50)), (:right_waist, lobe(170, 260, 50))])
+  expect causes_at(191, :golden, carved) == List.filled(2, Cause { drive: :left_waist, spoke: 187 })
+}
