@@ -1,4 +1,5 @@
 import ./cam { mm }
+import ./rod { travel }
 
 fn steepest_step(wheel: Cam) -> Int {
   var steepest = 0
@@ -7,6 +8,11 @@ fn steepest_step(wheel: Cam) -> Int {
   }
 
   steepest
+}
+
+fn runs_smoothly(wheel: Cam) -> Bool {
+  turn = travel(wheel)
+  turn.jam is none and turn.bounces().is_empty()
 }
 
 test "the pencil joins two spots, in either direction, and leaves the rest" {
@@ -41,8 +47,43 @@ test "shaping reaches the spot by gentle ramps" (strokes: List<(u8, Radius)>) {
   expect steepest_step(wheel) <= 450
 }
 
-test "shaping beside the plate leaves a cliff" {
-  expect steepest_step(swept(:shape, 11, 20, 60 * mm)) == 20 * mm
+test "a sweep that begins too near the plate climbs from it by a ramp" {
+  wheel = swept(:shape, 40, 140, 68 * mm)
+  expect runs_smoothly(wheel)
+  expect 50 * mm < wheel.radii[40] < 60 * mm and wheel.radii[349] == 40 * mm
+  expect wheel.radii[90..141].all(radius => radius == 68 * mm)
+}
+
+test "a sweep that ends too near the plate raises nothing beyond it" {
+  wheel = swept(:shape, 220, 320, 68 * mm)
+  expect runs_smoothly(wheel) and wheel.radii[11] == 40 * mm
+  expect wheel.radii[220..271].all(radius => radius == 68 * mm)
+}
+
+test "a hollow that ends too near the plate climbs back to it by a ramp" {
+  wheel = swept(:shape, 200, 340, 30 * mm)
+  expect runs_smoothly(wheel) and wheel.radii[270] == 30 * mm
+}
+
+test "shaping over the plate carves nothing" {
+  before = each(Cam.blank(), swept(:pencil, 0, 359, 50 * mm))
+  spot = Spot { spoke: each(350, 0, 10), radius: 60 * mm }
+  var wheel = copy before
+  carve(edit wheel, :shape, spot, spot)
+  expect wheel == before
+}
+
+test "shaping frees a penciled jam beside the plate, and leaves the drop beyond it" {
+  var wheel = swept(:pencil, 11, 60, 60 * mm)
+  expect travel(wheel).jam == 11 and travel(wheel).rods.size == 2
+  carve(
+    edit wheel,
+    :shape,
+    Spot { spoke: 11, radius: 50 * mm },
+    Spot { spoke: 20, radius: 50 * mm },
+  )
+  turn = travel(wheel)
+  expect turn.jam is none and turn.bounces().map(frame => turn.rods[frame].spoke) == [60]
 }
 
 test "sanding wears a cliff down, and leaves the far side alone" {
