@@ -17,8 +17,16 @@ pub data Spot { spoke: Spoke, radius: Radius }
 
 pub fn nearest_radius(length: Int) -> Radius { length.clamp(cam.min_radius, cam.max_radius) }
 
+// The edge nowhere climbs or drops by more than 0.45 mm in a degree.
+spec fn is_gentle(wheel: Cam) -> Bool {
+  every spoke in 1..full_turn { -450 <= wheel.radii[spoke] - wheel.radii[spoke - 1] <= 450 }
+}
+
 // Moves a tool from one spot to another, the shorter way round.
 pub fn carve(edit wheel: Cam, tool: Tool, from: Spot, to: Spot) {
+  // Shape never makes a cliff, wherever it goes.
+  claim if tool == :shape and is_gentle(old wheel) { is_gentle(wheel) }
+
   match tool {
     :shape => for spot in spots_between(from, to) { shape(edit wheel, spot) }
     :pencil => for spot in spots_between(from, to) { wheel.cut(spot.spoke, spot.radius) }

@@ -1,5 +1,5 @@
 import ./cam { mm }
-import ./rod { travel }
+import ./rod { steep_spokes, travel }
 
 fn steepest_step(wheel: Cam) -> Int {
   var steepest = 0
@@ -45,6 +45,14 @@ test "shaping reaches the spot by gentle ramps" (strokes: List<(u8, Radius)>) {
   }
 
   expect steepest_step(wheel) <= 450
+}
+
+test "a cam that's carved with Shape alone never jams" (strokes: List<(Spot, Spot)>) {
+  var wheel = Cam.blank()
+  for (from, to) in strokes {
+    carve(edit wheel, :shape, from, to)
+    expect travel(wheel).jam is none and steep_spokes(wheel).is_empty()
+  }
 }
 
 test "a sweep that begins too near the plate climbs from it by a ramp" {
