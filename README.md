@@ -22,9 +22,10 @@ It's written in Stet, whose pages are experimental. It has been tried only in Ch
 | Rods jam on steep rises, and bounce off sudden drops. | In a single step, a rod jams exactly when it meets a rise that's over the limit. Otherwise it goes where the wood or its own fall puts it, whichever is higher. | Joining those steps into a turn, that the limit is 35°, and when and how high a rod bounces. |
 | A kiss counts only if the lips meet before any other parts collide. | Of the touches that were found: the first heart is earned exactly when the turn is finished and lips touch lips with no other touch in that frame or before it. No heart is earned without that one, and a turn with any collision isn't flawless. | Finding the touches, and how long a kiss lasts. |
 | The replay connects each bump to the wood that's responsible. | Nothing. | All of it, including that planing the blamed wood away removes a bump. |
+| A cam that's carved from a blank with Shape alone never jams. | If an edge nowhere climbs or drops by more than 0.45 mm in a degree, that's still so after any stroke of Shape. | That the edges it leaves are gentle enough for a roller, and where a stroke puts the edge. |
 | The sweethearts begin apart. | Nothing can change the wood under a cam's brass plate. | That this keeps the rods at rest at 0°. |
 
-That every scene can be won is only tested, and so are the tools, saving, links and all that the page draws. Nobody has listened to the sounds, and no test checks them.
+That every scene can be won is only tested, and so are Pencil, Sand, saving, links and all that the page draws. Nobody has listened to the sounds, and no test checks them.
 
 ## Where the brief is silent
 
@@ -33,6 +34,7 @@ That every scene can be won is only tested, and so are the tools, saving, links 
 - Touches are looked for once in each degree, and only between the two figures. Lips that meet in the same frame as a collision are too late.
 - A bump or a kiss is traced to the rod whose move in that frame closed the gap most, at the wood that its roller touches. If the rod is in the air, it's the edge that it flew off. What the sprung waists do in answer counts, so a rod that draws one part back, and lets the springs push two others together, is responsible. If rods closed the gap only by moving together, it's the one that would be missed most.
 - The springs move by at most 3° in a frame, so they can still be catching up with an earlier move. Only where no rod's move in a frame closed the gap, even through the springs, does the replay look back to the latest frame in which one did. The wood that it names is then where that roller was, and its rod may have stopped since.
+- Shape's ramps end at the brass plate, and a press of Shape over the plate carves nothing. Where a gentle ramp from the plate can't reach the pointer, Shape brings the edge as near to it as such a ramp can, cutting through any cliff on the way. The keys carve by the same rule. Pencil can draw a cliff anywhere but on the plate.
 - Rods fall by degrees of the crank and not by seconds, so a performance is the same at any speed.
 
 ## The code

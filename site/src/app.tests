@@ -375,3 +375,34 @@ test "of two incidents in one frame, the one that's clicked is shown" {
     expect tab.texts(css(".caption strong")) == ["A notch is skipped · {name} cam, at 60°"]
   }
 }
+
+test "a press of Shape over the plate leaves nothing to undo, as its hint says" {
+  tab = open_tab("/")
+  expect tab.has_text(css(".advice"), "a press over it carves nothing")
+  sweep(tab, 0, 0, 60)
+  raise(tab, 10, 2)
+  expect tab.is_disabled("Fresh blank") and tab.is_disabled("Undo")
+}
+
+test "near the plate, the keys raise the edge only as far as a ramp can" {
+  tab = open_tab("/")
+
+  // In 10°, a ramp climbs 2.475 mm and levels off.
+  raise(tab, 20, 6)
+  expect tab.texts(css(".reading")) == ["At 20° this rod is up 2.5 mm"]
+  expect tab.count(css(".steep")) == 0
+}
+
+test "shaping the red edge beside the plate frees the crank" {
+  tab = open_tab("/")
+  tab.click(css("nav button:nth-child(2)"))
+  tab.click("Pencil")
+  sweep(tab, 11, 60, 60)
+  expect tab.texts(css(".incidents strong")) == ["A rod jams"] and tab.value("Crank angle") == "1"
+  tab.click("Shape")
+  sweep(tab, 11, 20, 50)
+  tab.type("Crank angle", "360")
+  expect tab.value("Crank angle") == "360"
+  expect tab.texts(css(".incidents strong")) == ["A rod bounces"]
+  expect tab.texts(css(".incidents small")) == ["Otto’s neck cam, at 60°"]
+}

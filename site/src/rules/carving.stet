@@ -1,5 +1,5 @@
 // What each tool does to a cam.
-import ./cam { Cam, Radius, Spoke, full_turn, is_under_plate, spoke_at, turn_between }
+import ./cam { Cam, Radius, Spoke, full_turn, is_under_plate, plate_reach, spoke_at, turn_between }
 
 // The ramps that the Shape tool leaves climb this far in a degree, which any rod can follow.
 const ramp_slope = 450
@@ -46,13 +46,46 @@ fn spots_between(from: Spot, to: Spot) -> List<Spot> {
   })
 }
 
-// Brings the edge to a spot, and as much of the wood on each side as makes a gentle ramp.
+// Brings the edge to a spot, and as much of the wood on each side as makes a gentle ramp. If a ramp
+// from the plate can't reach the spot, the edge comes as near as one can.
 fn shape(edit wheel: Cam, spot: Spot) {
+  claim if is_gentle(old wheel) { is_gentle(wheel) }
+
+  if is_under_plate(spot.spoke) { return }
+  spec before = wheel.radii
   for spoke in 0..full_turn {
-    slack = ramp_height(turn_between(spot.spoke, spoke).abs())
-    ramped = wheel.radii[spoke].clamp(spot.radius - slack, spot.radius + slack)
-    wheel.cut(spoke, nearest_radius(ramped))
+    invariant every it in 0..spoke { wheel.radii[it] == shaped(before[it], it, spot) }
+    invariant every it in spoke..full_turn { wheel.radii[it] == before[it] }
+
+    proof meets_the_plate(spoke, spot)
+    wheel.cut(spoke, shaped(wheel.radii[spoke], spoke, spot))
   }
+
+  prove every it in 1..full_turn {
+    if is_gentle(old wheel) { -450 <= wheel.radii[it] - wheel.radii[it - 1] <= 450 }
+  } by {
+    stays_gentle(before[it - 1], before[it], it, spot)
+  }
+}
+
+// One spoke's radius, once Shape has been at a spot.
+fn shaped(radius: Radius, spoke: Spoke, spot: Spot) -> Radius {
+  plate_edge = if spot.spoke < full_turn / 2 { plate_reach } else { full_turn - plate_reach }
+  reached = near_rest(spot.radius, ramp_height((spot.spoke - plate_edge).abs()))
+
+  // This distance is never taken across the plate, so the ramps end there.
+  slack = ramp_height((spoke - spot.spoke).abs())
+
+  // Wood that a longer ramp has already brought nearer to the spot stays where it is.
+  ramped = radius.clamp(min(reached, spot.radius) - slack, max(reached, spot.radius) + slack)
+  if reached == spot.radius { return nearest_radius(ramped) }
+
+  // A ramp that's short of room runs right to the plate, through any cliff in its way.
+  nearest_radius(near_rest(ramped, ramp_slope * (spoke - plate_edge).abs()))
+}
+
+fn near_rest(length: Int, leeway: Int) -> Int {
+  length.clamp(cam.rest_radius - leeway, cam.rest_radius + leeway)
 }
 
 fn ramp_height(degrees: Int) -> Int {
@@ -86,4 +119,18 @@ pub fn swept(tool: Tool, from: Spoke, to: Spoke, radius: Radius) -> Cam {
   }
 
   wheel
+}
+
+// The ramps come to rest by the time they meet the plate, so it leaves no step in them.
+proof fn meets_the_plate(spoke: Spoke, spot: Spot) {
+  require not is_under_plate(spot.spoke)
+  claim if is_under_plate(spoke) { shaped(cam.rest_radius, spoke, spot) == cam.rest_radius }
+}
+
+// Nor do they make a cliff between any two neighboring spokes.
+proof fn stays_gentle(behind: Radius, radius: Radius, spoke: Spoke, spot: Spot) {
+  require spoke > 0
+  claim if -450 <= radius - behind <= 450 {
+    -450 <= shaped(radius, spoke, spot) - shaped(behind, spoke - 1, spot) <= 450
+  }
 }

@@ -73,6 +73,39 @@ test "a hollow that ends too near the plate climbs back to it by a ramp" {
   expect runs_smoothly(wheel) and wheel.radii[270] == 30 * mm
 }
 
+test "a spot that's out of reach gets the tallest ramp that there's room for" {
+  // Either spoke is 30° from the plate. That's 13.5 mm of ramp, less 2.025 mm for leveling off.
+  (radius, reached) = each((68 * mm, 51475), (51476, 51475), (51474, 51474))
+  spoke = each(40, 320)
+  wheel = swept(:shape, spoke, spoke, radius)
+  expect wheel.radii[spoke] == reached and wheel.radii.max() == reached
+}
+
+test "on shaped wood, the edge never moves away from the tool" (spots: List<Spot>) {
+  var wheel = Cam.blank()
+  for spot in spots {
+    before = wheel.radii[spot.spoke]
+    carve(edit wheel, :shape, spot, spot)
+    expect min(before, spot.radius) <= wheel.radii[spot.spoke] <= max(before, spot.radius)
+  }
+}
+
+test "a ramp ends at the plate, and spares a cliff on its far side" {
+  var wheel = swept(:pencil, 0, 359, 70 * mm)
+  (near, far) = each((11, 349), (349, 11))
+  spot = Spot { spoke: near, radius: each(30 * mm, 40 * mm, 70 * mm) }
+  carve(edit wheel, :shape, spot, spot)
+  expect (wheel.radii[near] - 40 * mm).abs() <= 450 and wheel.radii[far] == 70 * mm
+}
+
+test "a spot with room for its ramp spares a cliff that the ramp doesn't meet" {
+  before = swept(:pencil, 11, 120, 60 * mm)
+  var wheel = copy before
+  spot = Spot { spoke: 60, radius: 60 * mm }
+  carve(edit wheel, :shape, spot, spot)
+  expect wheel == before
+}
+
 test "shaping over the plate carves nothing" {
   before = each(Cam.blank(), swept(:pencil, 0, 359, 50 * mm))
   spot = Spot { spoke: each(350, 0, 10), radius: 60 * mm }
