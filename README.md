@@ -2,7 +2,7 @@
 
 Carve the cams of a wooden toy, so that two long-nosed sweethearts lean, tilt and kiss without knocking each other's hats off. There are five scenes, with three hearts to win in each: for a kiss, for a long one, and for a turn with no bump or bounce.
 
-- **Carve.** Choose one of the six cams, and drag where its edge should be. Shape cuts gentle ramps, Pencil draws exactly, and Sand smooths. The toy follows your tool.
+- **Carve.** Choose one of the six cams, and drag where its edge should be. Shape cuts gentle ramps, Pencil draws exactly, and Sand smooths. The toy follows your tool, and a rise that's too steep is marked in red.
 - **Turn the crank,** with the button or by winding its handle.
 - **Replay.** Click a bump, jam, bounce or skipped notch to stop on its frame. A thread runs from a bump to the degree of the cam that caused it, and you can step from there.
 - **Share.** Your cams are kept in the browser, and a link carries them to a friend. If you're stuck, each scene's hint can show the toy maker's cams. Help lists the keys.

@@ -406,3 +406,19 @@ test "shaping the red edge beside the plate frees the crank" {
   expect tab.texts(css(".incidents strong")) == ["A rod bounces"]
   expect tab.texts(css(".incidents small")) == ["Otto’s neck cam, at 60°"]
 }
+
+test "a jam's number is clear of the roller and the red edge, which nothing covers" {
+  tab = open_tab("/")
+  tab.click("Pencil")
+  (from, to, millimeters) = each((11, 60, 60), (90, 180, 70), (180, 200, 46), (300, 349, 30))
+  sweep(tab, from, to, millimeters)
+  tab.click(css(".incidents li:last-child button"))
+  expect tab.has_text(css(".caption"), "A rod jams")
+  expect tab.count(css(".lathe > .steep:last-child")) == 1
+
+  // The number's disc has a radius of 4.6 mm, and no edge or roller comes within 30 mm of the
+  // shaft.
+  number = css(".flag:last-of-type text")
+  place = ["x", "y"].map(axis => tab.attribute(number, axis)?.to_float() else panic("no {axis}"))
+  expect place[0].hypot(place[1]) + 4.6 < 28.0
+}

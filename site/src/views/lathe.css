@@ -15,7 +15,9 @@ text { text-anchor: middle; dominant-baseline: central }
 .engraving { fill: var(--ink); font-size: 5px; font-weight: 700 }
 .hub { fill: var(--joint) }
 .axle { fill: var(--ink) }
-.steep { fill: none; stroke: #ff3d3d; stroke-width: 2.2; stroke-linecap: round }
+.steep, .steep-halo { fill: none; stroke-linecap: round; pointer-events: none }
+.steep { stroke: #f01818; stroke-width: 3 }
+.steep-halo { stroke: #fff; stroke-width: 4.6 }
 
 .track { fill: none; stroke: var(--joint); stroke-width: 0.7; stroke-dasharray: 0.1 1.8; stroke-linecap: round }
 .roller { fill: #fdf5e3 }

@@ -5,6 +5,7 @@ import ../replay
 import ../rules/cam { Cam, full_turn, in_mm, mm, spoke_at }
 import ../rules/carving { Spot, nearest_radius }
 import ../rules/geometry { Point, polar }
+import ../rules/incidents { Incident }
 import ../rules/rod { steep_spokes }
 import ../rules/roller
 import ../wording { tone }
@@ -59,6 +60,7 @@ pub view Lathe() {
     if workshop.wheel == Cam.blank() { <Invitation/> }
     <Roller/>
     <Flags/>
+    <RedEdge/>
   </svg>
 }
 
@@ -101,12 +103,6 @@ view Invitation() {
 view Wood() {
   live edge = outline(workshop.wheel)
   live plate = arc(in_mm(cam.rest_radius), -cam.plate_reach, cam.plate_reach)
-  live steep = steep_spokes(workshop.wheel).map(spoke => {
-    line_through([
-      edge_point(workshop.wheel, spoke_at(spoke - 1)),
-      edge_point(workshop.wheel, spoke),
-    ])
-  })
 
   <clipPath id="wood"><path d={@edge}/></clipPath>
   <path class="thickness" d={@edge} transform="translate(0.8 1.8)"/>
@@ -121,7 +117,6 @@ view Wood() {
   <text class="engraving" transform="rotate(-90)" x="28.5">"START"</text>
   <circle class="hub" r={hub_radius}/>
   <rect class="axle" x="-4.5" y="-4.5" width="9" height="9" rx="1"/>
-  if not @steep.is_empty() { <path class="steep" d={@steep.join(" ")}/> }
 }
 
 view Roller() {
@@ -143,7 +138,7 @@ view Flags() {
   for index, incident in replay.all key index {
     if incident.cause.drive != workshop.drive { continue }
     wood = edge_point(workshop.wheel, incident.cause.spoke)
-    head = wood - polar(11.0, F64(incident.cause.spoke))
+    head = head_of_flag(incident, wood)
     <g class="flag {tone(incident.what)}">
       if replay.current == incident { <circle class="glow" cx={wood.x} cy={wood.y} r="5"/> }
       <path d="M {xy(wood)} L {xy(head)}"/>
@@ -151,5 +146,28 @@ view Flags() {
       <circle cx={head.x} cy={head.y} r="4.6"/>
       <text x={head.x} y={head.y}>{index + 1}</text>
     </g>
+  }
+}
+
+// A jam's roller is wedged against its red edge, so its number goes between the hub and the deepest
+// cut, where neither can be. It keeps off the plate too.
+fn head_of_flag(incident: Incident, wood: Point) -> Point {
+  degrees = F64(incident.cause.spoke)
+  if incident.what != :jam { return wood - polar(11.0, degrees) }
+  polar((hub_radius + in_mm(cam.min_radius)) / 2.0, degrees.clamp(25.0, 335.0))
+}
+
+// The wood that would jam a rod. It's drawn last, so that nothing covers it.
+view RedEdge() {
+  live steep = steep_spokes(workshop.wheel).map(spoke => {
+    line_through([
+      edge_point(workshop.wheel, spoke_at(spoke - 1)),
+      edge_point(workshop.wheel, spoke),
+    ])
+  })
+
+  if not @steep.is_empty() {
+    <path class="steep-halo" d={@steep.join(" ")}/>
+    <path class="steep" d={@steep.join(" ")}/>
   }
 }
