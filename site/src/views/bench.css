@@ -7,5 +7,5 @@
 .bench { display: grid; gap: 0.6rem; margin: 0; padding: 0.6rem 0 0 }
 .tools { display: flex; flex-wrap: wrap; align-items: center; gap: 0.4rem }
 .segmented { margin-inline-end: auto }
-.advice { min-height: 2lh; margin: 0; color: var(--muted-foreground); font-size: 0.85rem }
+.advice { min-height: 4lh; margin: 0; color: var(--muted-foreground); font-size: 0.85rem }
 .reading { margin: 0; text-align: center; font-variant-numeric: tabular-nums }
