@@ -422,3 +422,14 @@ test "a jam's number is clear of the roller and the red edge, which nothing cove
   place = ["x", "y"].map(axis => tab.attribute(number, axis)?.to_float() else panic("no {axis}"))
   expect place[0].hypot(place[1]) + 4.6 < 28.0
 }
+
+test "the replay names the moving wood for a bump that comes through the springs" {
+  tab = open_tab("/")
+  tab.click(css("nav button:nth-child(2)"))
+  tab.click("Otto’s waist")
+  sweep(tab, 170, 200, 58)
+  tab.click("Pia’s waist")
+  sweep(tab, 190, 270, 60)
+  tab.type("Crank angle", "218")
+  expect tab.has_text(css(".caption strong"), "Otto’s waist cam, at 214°")
+}
