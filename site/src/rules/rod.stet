@@ -31,10 +31,27 @@ pub fn is_too_steep(before: Seat, after: Seat) -> Bool {
   (after.height - before.height) * 1_000_000 > before.height * steepest_rise
 }
 
+// The wood rises too steeply in the degree that ends at `angle`.
+pub spec fn is_steep_at(wheel: Cam, angle: Int) -> Bool {
+  1 <= angle <= full_turn and is_too_steep(seat(wheel, angle - 1), seat(wheel, angle))
+}
+
 // All the wood that would jam a rod, including any beyond the first jam.
 pub fn steep_spokes(wheel: Cam) -> List<Spoke> {
+  claim every angle in 1..=full_turn {
+    if is_steep_at(wheel, angle) { result.has(seat(wheel, angle).spoke) }
+  }
+
+  claim every spoke in result {
+    any angle in 1..=full_turn {
+      is_steep_at(wheel, angle) and seat(wheel, angle).spoke == spoke
+    }
+  }
+
   var spokes = List<Spoke>(), before = seat(wheel, 0)
   for angle in 1..=full_turn {
+    invariant before == seat(wheel, angle - 1)
+
     after = seat(wheel, angle)
     if is_too_steep(before, after) { spokes.push(after.spoke) }
     before = after
@@ -45,9 +62,8 @@ pub fn steep_spokes(wheel: Cam) -> List<Spoke> {
 
 // Returns the rod a degree later, or none if it jams.
 fn Rod.advanced(self, before: Seat, after: Seat) -> Rod? {
-  spec meets_wood = @height + @speed - gravity <= after.height
-  claim (result is none) == (meets_wood and is_too_steep(before, after))
-  claim if result is some(rod) { rod.height == max(after.height, @height + @speed - gravity) }
+  claim (result is none) == (meets(self, after) and is_too_steep(before, after))
+  claim if result is some(rod) { follows(rod, self, before, after) }
 
   speed = @speed - gravity
   if @height + speed > after.height {
@@ -70,9 +86,27 @@ pub fn travel(wheel: Cam) -> Travel {
   claim 1 <= result.rods.size <= full_turn + 1
   claim (result.jam is none) == (result.rods.size == full_turn + 1)
   claim every angle, rod in result.rods { rides(rod, seat(wheel, angle)) }
-  claim if result.jam is some(spoke) {
-    spoke == seat(wheel, result.rods.size).spoke
-      and is_too_steep(seat(wheel, result.rods.size - 1), seat(wheel, result.rods.size))
+
+  // The rod starts at rest on the wood, and each degree follows from the one before.
+  claim result.rods[0].motion == :rolling and result.rods[0].speed == 0
+  claim every angle in 1..result.rods.size {
+    follows(result.rods[angle], result.rods[angle - 1], seat(wheel, angle - 1), seat(wheel, angle))
+  }
+
+  // It jams at the first steep rise that it meets, and nowhere else.
+  claim every angle in 1..=min(result.rods.size, full_turn) {
+    (angle == result.rods.size)
+      == (is_steep_at(wheel, angle) and meets(result.rods[angle - 1], seat(wheel, angle)))
+  }
+
+  claim if result.jam is some(spoke) { spoke == seat(wheel, result.rods.size).spoke }
+
+  // The only way past a steep rise is to be in the air already, and stay there.
+  claim every angle in 1..result.rods.size {
+    if is_steep_at(wheel, angle) {
+      result.rods[angle - 1].motion != :rolling
+        and result.rods[angle].height > seat(wheel, angle).height
+    }
   }
 
   var before = seat(wheel, 0)
@@ -81,6 +115,9 @@ pub fn travel(wheel: Cam) -> Travel {
   ]
   for angle in 1..=full_turn {
     invariant rods.size == angle and before == seat(wheel, angle - 1)
+    invariant if rods[angle - 1].motion == :rolling {
+      rods[angle - 1].speed * 1_000_000 <= before.height * steepest_rise
+    }
 
     after = seat(wheel, angle)
     rod = rods[angle - 1].advanced(before, after) else return Travel { rods, jam: after.spoke }
@@ -96,6 +133,27 @@ pub spec fn rides(rod: Rod, under: Seat) -> Bool {
   rod.height >= under.height
     and (rod.motion != :rolling or (rod.height == under.height and rod.spoke == under.spoke))
 }
+
+// Left to fall for a degree, a rod would come down to a seat or below it.
+spec fn meets(rod: Rod, under: Seat) -> Bool { rod.height + rod.speed - gravity <= under.height }
+
+// All that a degree does to a rod that doesn't jam, as its seat goes from `before` to `after`.
+spec fn follows(rod: Rod, last: Rod, before: Seat, after: Seat) -> Bool {
+  rise = after.height - before.height
+  impact = rise - (last.speed - gravity)
+  is_in_the_air = not meets(last, after)
+  lands_hard = not is_in_the_air and last.motion != :rolling and impact > hard_landing
+  rod.height == max(after.height, last.height + last.speed - gravity)
+    and rod.spoke == (if rod.motion == :rolling { after.spoke } else { last.spoke })
+    and match rod.motion {
+      :rolling => not is_in_the_air and not lands_hard and rod.speed == rise
+      :striking => lands_hard and rod.speed == rise + impact / 2
+      :falling => is_in_the_air and not has_bounced(last) and rod.speed == last.speed - gravity
+      :rebounding => is_in_the_air and has_bounced(last) and rod.speed == last.speed - gravity
+    }
+}
+
+spec fn has_bounced(rod: Rod) -> Bool { rod.motion is :striking | :rebounding }
 
 // The first frame of each bounce. A rod that's still plunging when the turn ends counts too.
 pub fn Travel.bounces(self) -> List<Int> {

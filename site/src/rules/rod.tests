@@ -45,3 +45,29 @@ test "a rod falls off a sudden drop, bounces and settles" {
 test "a drop at the very end of the turn is still a bounce" {
   expect travel(snail(400, edge: 349)).bounces() == [360]
 }
+
+test "a rod that's in the air clears a steep rise, which is still marked" {
+  var wheel = snail(400)
+  for spoke in 267..=268 { wheel.cut(spoke, 44 * mm) }
+  expect travel(wheel).jam is none and not steep_spokes(wheel).is_empty()
+
+  // Further on, the rod has come down by the time that it gets there.
+  for spoke in 330..=331 { wheel.cut(spoke, 44 * mm) }
+  expect travel(wheel).jam == 330
+}
+
+test "the limit is a slope of 35°" (height: Radius) {
+  // In one degree, the wood under a roller moves on by this much.
+  run = F64(height) * (1.0).to_radians()
+  for (degrees, jams) in [(34.9, false), (35.1, true)] {
+    rise = (run * degrees.to_radians().tan()).round().to_int_clamped()
+    expect is_too_steep(Seat { height, spoke: 0 }, Seat { height: height + rise, spoke: 1 }) == jams
+  }
+}
+
+test "a drop of 1 mm is gentle, and one of 4 mm bounces" {
+  (drop, bounces) = each((1 * mm, 0), (4 * mm, 1))
+  var wheel = swept(:shape, 120, 240, 60 * mm)
+  for spoke in 181..350 { wheel.cut(spoke, min(wheel.radii[spoke], 60 * mm - drop)) }
+  expect travel(wheel).bounces().size == bounces
+}
