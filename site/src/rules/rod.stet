@@ -23,7 +23,16 @@ pub type Motion = rolling | falling | striking | rebounding
 pub data Rod { height: Int, speed: Int, motion: Motion, spoke: Spoke }
 
 // `rods` has the rod at each degree that it reached, and `jam` is the wood that stopped it.
-pub data Travel { rods: List<Rod>, jam: Spoke? }
+pub type Travel { pub readonly rods: List<Rod>, pub readonly jam: Spoke? }
+  claim 1 <= @rods.size <= full_turn + 1 and (@jam is none) == (@rods.size == full_turn + 1)
+
+  // Every bounce begins with a fall and a hard landing.
+  claim @rods[0].motion == :rolling
+  claim every angle in 1..@rods.size {
+    if has_bounced(@rods[angle]) and not has_bounced(@rods[angle - 1]) {
+      @rods[angle - 1].motion == :falling and @rods[angle].motion == :striking
+    }
+  }
 
 pub fn Rod.lift(self) -> Int { @height - rest_height }
 
@@ -83,12 +92,10 @@ fn Rod.advanced(self, before: Seat, after: Seat) -> Rod? {
 
 // Turns a cam once, or until its rod jams.
 pub fn travel(wheel: Cam) -> Travel {
-  claim 1 <= result.rods.size <= full_turn + 1
-  claim (result.jam is none) == (result.rods.size == full_turn + 1)
   claim every angle, rod in result.rods { rides(rod, seat(wheel, angle)) }
 
   // The rod starts at rest on the wood, and each degree follows from the one before.
-  claim result.rods[0].motion == :rolling and result.rods[0].speed == 0
+  claim result.rods[0].speed == 0
   claim every angle in 1..result.rods.size {
     follows(result.rods[angle], result.rods[angle - 1], seat(wheel, angle - 1), seat(wheel, angle))
   }
@@ -155,10 +162,23 @@ spec fn follows(rod: Rod, last: Rod, before: Seat, after: Seat) -> Bool {
 
 spec fn has_bounced(rod: Rod) -> Bool { rod.motion is :striking | :rebounding }
 
+// The rod never lands hard, and isn't about to when the turn ends.
+pub spec fn is_smooth(rods: [Rod]) -> Bool {
+  every angle, rod in rods {
+    rod.motion == :rolling
+      or (rod.motion == :falling and (angle < full_turn or rod.speed >= -hard_landing))
+  }
+}
+
 // The first frame of each bounce. A rod that's still plunging when the turn ends counts too.
 pub fn Travel.bounces(self) -> List<Int> {
+  claim result.is_empty() == is_smooth(@rods)
+  claim every frame in result { 0 < frame < @rods.size and @rods[frame].motion != :rolling }
+
   var frames = List<Int>()
   for frame in 1..@rods.size {
+    invariant frames.is_empty() == is_smooth(@rods[..frame])
+
     rod = @rods[frame]
     lands_hard = rod.motion == :striking and @rods[frame - 1].motion == :falling
     is_plunging = rod.motion == :falling and rod.speed < -hard_landing

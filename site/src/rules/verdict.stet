@@ -1,5 +1,6 @@
 // Whether a kiss counts, and which hearts a performance earns.
 import ./performance { Frame, Performance }
+import ./rod { is_smooth }
 
 pub type Heart = kiss | linger | flawless
 
@@ -16,6 +17,18 @@ pub spec fn is_fair_kiss(frames: [Frame], at: Int) -> Bool {
   }
 }
 
+// A kiss that counts goes on without a break, in all the frames from one up to another.
+spec fn is_held(frames: [Frame], from: Int, to: Int) -> Bool {
+  every at in from..to { is_fair_kiss(frames, at) }
+}
+
+// No kiss that counts is longer than `length`, and one is just that long.
+spec fn is_longest_kiss(frames: [Frame], length: Int) -> Bool {
+  length >= 0
+    and (any to in 0..=frames.size { is_held(frames, to - length, to) })
+    and every to in 0..=frames.size { not is_held(frames, to - length - 1, to) }
+}
+
 // Whether the couple are in a kiss that counts. A collision in the very same frame spoils it.
 pub fn is_kissing(frames: [Frame], at: Int) -> Bool {
   require 0 <= at < frames.size
@@ -26,9 +39,15 @@ pub fn is_kissing(frames: [Frame], at: Int) -> Bool {
 
 fn longest_kiss(frames: [Frame]) -> Int {
   claim (result > 0) == any at in 0..frames.size { is_fair_kiss(frames, at) }
+  claim is_longest_kiss(frames, result)
 
   var longest = 0, current = 0
   for at in 0..frames.size {
+    invariant 0 <= current <= longest
+    invariant is_held(frames, at - current, at) and not is_fair_kiss(frames, at - current - 1)
+    invariant any to in 0..=at { is_held(frames, to - longest, to) }
+    invariant every to in 0..=at { not is_held(frames, to - longest - 1, to) }
+
     current = if is_kissing(frames, at) { current + 1 } else { 0 }
     longest = max(longest, current)
   }
@@ -42,12 +61,18 @@ pub fn judge(show: Performance, linger: Int) -> Verdict {
   claim result.hearts.has(:kiss) == is_earned
   claim is_earned or result.hearts.is_empty()
 
-  // A performance in which anything collides is never called flawless.
-  claim if result.hearts.has(:flawless) {
-    every frame in show.frames {
-      every touch in frame.touches { touch.left == :lips and touch.right == :lips }
-    }
+  claim is_longest_kiss(show.frames, result.held)
+  claim result.hearts.has(:linger) == (is_earned and result.held >= linger)
+
+  spec has_no_bump = every frame in show.frames {
+    every touch in frame.touches { touch.left == :lips and touch.right == :lips }
   }
+
+  spec has_no_bounce = every travel in show.travels { is_smooth(travel.rods) }
+  claim result.hearts.has(:flawless) == (is_earned and has_no_bump and has_no_bounce)
+
+  // The page counts the hearts and matches on their order.
+  claim every i in 1..result.hearts.size { Int(result.hearts[i - 1]) < Int(result.hearts[i]) }
 
   held = longest_kiss(show.frames)
   var hearts = List<Heart>()
