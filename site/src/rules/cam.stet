@@ -42,6 +42,8 @@ pub fn in_mm(length: Int) -> F64 { F64(length) / F64(mm) }
 
 // A plain wheel, which moves nothing.
 pub fn Cam.blank() -> Cam {
+  claim is_gentle(result) and every length in result.radii { length == rest_radius }
+
   radius: Radius = rest_radius
   Cam { radii: List.filled(full_turn, radius) }
 }
@@ -52,4 +54,9 @@ pub fn Cam.cut(edit self, spoke: Spoke, radius: Radius) {
   claim every other in 0..full_turn { other == spoke or @radii[other] == old @radii[other] }
 
   if not is_under_plate(spoke) { @radii[spoke] = radius }
+}
+
+// The edge nowhere climbs or drops by more than 0.45 mm in a degree.
+pub spec fn is_gentle(wheel: Cam) -> Bool {
+  every spoke in 1..full_turn { -450 <= wheel.radii[spoke] - wheel.radii[spoke - 1] <= 450 }
 }

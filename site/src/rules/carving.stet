@@ -1,5 +1,7 @@
 // What each tool does to a cam.
-import ./cam { Cam, Radius, Spoke, full_turn, is_under_plate, plate_reach, spoke_at, turn_between }
+import ./cam {
+  Cam, Radius, Spoke, full_turn, is_gentle, is_under_plate, plate_reach, spoke_at, turn_between,
+}
 
 // The ramps that the Shape tool leaves climb this far in a degree, which any rod can follow.
 const ramp_slope = 450
@@ -17,14 +19,10 @@ pub data Spot { spoke: Spoke, radius: Radius }
 
 pub fn nearest_radius(length: Int) -> Radius { length.clamp(cam.min_radius, cam.max_radius) }
 
-// The edge nowhere climbs or drops by more than 0.45 mm in a degree.
-spec fn is_gentle(wheel: Cam) -> Bool {
-  every spoke in 1..full_turn { -450 <= wheel.radii[spoke] - wheel.radii[spoke - 1] <= 450 }
-}
-
 // Moves a tool from one spot to another, the shorter way round.
 pub fn carve(edit wheel: Cam, tool: Tool, from: Spot, to: Spot) {
-  // Shape never makes a cliff, wherever it goes.
+  // Shape never makes a cliff, wherever it goes. A blank is gentle, and `travel` claims that a
+  // gentle cam never jams.
   claim if tool == :shape and is_gentle(old wheel) { is_gentle(wheel) }
 
   match tool {

@@ -1,6 +1,7 @@
 // How a rod moves as its cam turns. Time is counted in degrees of the crank, so a performance is
 // the same however fast it's played.
-import ./cam { Cam, Spoke, full_turn }
+import ./cam { Cam, Spoke, full_turn, is_gentle }
+import ./lemmas/gentle_seats { rises_gently }
 import ./roller { Seat, seat }
 
 pub const rest_height = cam.rest_radius + roller.radius
@@ -43,6 +44,18 @@ pub fn is_too_steep(before: Seat, after: Seat) -> Bool {
 // The wood rises too steeply in the degree that ends at `angle`.
 pub spec fn is_steep_at(wheel: Cam, angle: Int) -> Bool {
   1 <= angle <= full_turn and is_too_steep(seat(wheel, angle - 1), seat(wheel, angle))
+}
+
+proof fn gentle_is_never_steep(wheel: Cam) {
+  claim if is_gentle(wheel) {
+    every angle in 1..=full_turn { not is_steep_at(wheel, angle) }
+  }
+
+  if is_gentle(wheel) {
+    prove every angle in 1..=full_turn { not is_steep_at(wheel, angle) } by {
+      rises_gently(wheel, angle)
+    }
+  }
 }
 
 // All the wood that would jam a rod, including any beyond the first jam.
@@ -108,6 +121,8 @@ pub fn travel(wheel: Cam) -> Travel {
 
   claim if result.jam is some(spoke) { spoke == seat(wheel, result.rods.size).spoke }
 
+  claim if is_gentle(wheel) { result.jam is none }
+
   // The only way past a steep rise is to be in the air already, and stay there.
   claim every angle in 1..result.rods.size {
     if is_steep_at(wheel, angle) {
@@ -116,6 +131,7 @@ pub fn travel(wheel: Cam) -> Travel {
     }
   }
 
+  proof gentle_is_never_steep(wheel)
   var before = seat(wheel, 0)
   var rods: List<Rod> = [
     Rod { height: before.height, speed: 0, motion: :rolling, spoke: before.spoke },

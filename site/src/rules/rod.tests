@@ -71,3 +71,17 @@ test "a drop of 1 mm is gentle, and one of 4 mm bounces" {
   for spoke in 181..350 { wheel.cut(spoke, min(wheel.radii[spoke], 60 * mm - drop)) }
   expect travel(wheel).bounces().size == bounces
 }
+
+test "the steepest ramp that Shape may leave doesn't jam, even up from the deepest hollow" {
+  // Where the tips fall under the roller depends on the length of the ramp's first step.
+  first_step = each(0..9) * 50
+  var wheel = Cam.blank()
+  for spoke in 11..350 {
+    down = 40 * mm - 450 * (spoke - 10)
+    up = min(30 * mm + first_step + 450 * (spoke - 100), 40 * mm + 450 * (350 - spoke))
+    wheel.cut(spoke, nearest_radius(max(down, up)))
+  }
+
+  expect wheel.radii[60] == 30 * mm and wheel.radii[200] == 70 * mm
+  expect travel(wheel).jam is none
+}

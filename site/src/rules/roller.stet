@@ -1,12 +1,18 @@
 // Where a roller sits on a cam. The roller has a width, so it rests on whichever wood it meets
 // first, and that's often not the wood straight under its rod.
-import ./cam { Angle, Cam, Spoke, full_turn, mm, spoke_at, turn_between }
+import ./cam { Angle, Cam, Radius, Spoke, full_turn, mm, spoke_at, turn_between }
 import ./geometry { Point, polar }
 
 pub const radius = 8 * mm
 
+// This allows a micrometer for rounding.
+pub const highest_seat = cam.max_radius + radius + 1
+
 // Even at its lowest, a roller can't touch a spoke that's more degrees than this from its rod.
-const span = 13
+pub const span = 13
+
+// An edge that's less wide than this, as the roller sees it, is a wall or an overhang.
+const narrowest_edge = 0.001
 
 // A dip that the roller misses by less than this isn't worth calling a notch.
 const shallowest_notch = 2 * mm
@@ -18,47 +24,82 @@ pub data Seat { height: Int, spoke: Spoke }
 pub data Notch { from: Spoke, to: Spoke }
 
 // The way that each spoke within the span points, and one more at each end.
-const directions: List<Point> =
+pub const directions: List<Point> =
   List.filled_by(2 * span + 3, index => polar(1.0, F64(index - span - 1)))
 
 // How high the wood at one spoke would hold the roller, when it's `offset` degrees from the rod.
 // That's the spoke's tip, and the edges that slope down from it to its neighbors.
-fn support(wheel: Cam, spoke: Spoke, offset: Int) -> Int {
+pub fn support(wheel: Cam, spoke: Spoke, offset: Int) -> Int {
+  require -span <= offset <= span
   claim offset != 0 or result >= wheel.radii[spoke] + radius
+  claim 0 <= result <= highest_seat
 
   length = wheel.radii[spoke]
   (behind, ahead) = (wheel.radii[spoke_at(spoke - 1)], wheel.radii[spoke_at(spoke + 1)])
-  tip = corner(length, offset)
-  var height = height_on_corner(tip)
-  if behind < length {
-    height = max(height, height_on_edge(corner(behind, offset - 1), tip))
-  }
-
-  if ahead <= length {
-    height = max(height, height_on_edge(tip, corner(ahead, offset + 1)))
-  }
+  var height = on_tip(length, offset)
+  if behind < length { height = max(height, on_edge(behind, length, offset)) }
+  if ahead <= length { height = max(height, on_edge(length, ahead, offset + 1)) }
 
   // Straight under the rod, no rounding may let the roller into the wood.
-  max(height.to_int_clamped(), if offset == 0 { length + radius } else { 0 })
+  max(height, if offset == 0 { length + radius } else { 0 })
 }
 
-fn corner(length: Int, offset: Int) -> Point { directions[offset + span + 1] * F64(length) }
+// How high the tip of a spoke would hold the roller.
+pub fn on_tip(length: Radius, offset: Int) -> Int {
+  require -span - 1 <= offset <= span + 1
+  claim 0 <= result <= highest_seat
+
+  height_on_corner(corner(length, offset)).to_int_clamped()
+}
+
+// The same for the edge that runs to that tip from the one behind it.
+pub fn on_edge(behind: Radius, length: Radius, offset: Int) -> Int {
+  require -span <= offset <= span + 1
+  claim 0 <= result <= highest_seat
+
+  height_on_edge(corner(behind, offset - 1), corner(length, offset)).to_int_clamped()
+}
+
+pub fn corner(length: Radius, offset: Int) -> Point {
+  require -span - 1 <= offset <= span + 1
+  claim is_near_top(result)
+
+  directions[offset + span + 1] * F64(length)
+}
+
+// The wood that a roller could touch is all in this box.
+pub fn is_near_top(point: Point) -> Bool {
+  point.x.abs() <= 17_000.0 and -70_000.1 <= point.y <= -29_000.0
+}
 
 // This and the next give 0 for wood that the roller would miss.
-fn height_on_corner(point: Point) -> F64 {
+pub fn height_on_corner(point: Point) -> F64 {
+  require is_near_top(point)
+  claim 0.0 <= result <= 8000.5 - point.y
+
   if point.x.abs() > F64(radius) { return 0.0 }
   (F64(radius * radius) - point.x * point.x).sqrt() - point.y
 }
 
-fn height_on_edge(left: Point, right: Point) -> F64 {
+pub fn height_on_edge(left: Point, right: Point) -> F64 {
+  require is_near_top(left), is_near_top(right)
+  claim 0.0 <= result <= 8000.5 - min(left.y, right.y)
+
   along = right - left
-  if along.x <= 0.0 { return 0.0 }
+  if along.x < narrowest_edge { return 0.0 }
 
   // The roller touches an edge where its own rim is parallel to it.
   rim = along * (F64(radius) / along.length())
   touch_x = -rim.y
   if not (left.x <= touch_x <= right.x) { return 0.0 }
+  prove 0.0 <= rim.x <= 8000.1
+  proof is_a_share(along.y, touch_x - left.x, along.x)
   rim.x - (left.y + along.y * (touch_x - left.x) / along.x)
+}
+
+proof fn is_a_share(amount: F64, part: F64, whole: F64) {
+  require amount.abs() <= 1e6, narrowest_edge <= whole <= 1e5, 0.0 <= part <= whole
+  claim min(0.0, amount) - 0.01 <= amount * part / whole <= max(0.0, amount) + 0.01
 }
 
 // Lowers the roller onto a cam that has turned by `angle`.
@@ -75,6 +116,7 @@ pub fn seat(wheel: Cam, angle: Angle) -> Seat {
 
   // It never sinks into the wood under its rod.
   claim result.height - radius >= wheel.radii[spoke_at(angle)]
+  claim result.height <= highest_seat
 
   var best = Seat { height: support(wheel, spoke_at(angle), 0), spoke: spoke_at(angle) }
   for offset in -span..=span {
