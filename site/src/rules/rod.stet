@@ -1,6 +1,7 @@
 // How a rod moves as its cam turns. Time is counted in degrees of the crank, so a performance is
 // the same however fast it's played.
 import ./cam { Cam, Spoke, full_turn, is_gentle }
+import ./lemmas/first_seat { begins_at_rest }
 import ./lemmas/gentle_seats { rises_gently }
 import ./roller { Seat, seat }
 
@@ -108,7 +109,7 @@ pub fn travel(wheel: Cam) -> Travel {
   claim every angle, rod in result.rods { rides(rod, seat(wheel, angle)) }
 
   // The rod starts at rest on the wood, and each degree follows from the one before.
-  claim result.rods[0].speed == 0
+  claim result.rods[0].height == rest_height and result.rods[0].speed == 0
   claim every angle in 1..result.rods.size {
     follows(result.rods[angle], result.rods[angle - 1], seat(wheel, angle - 1), seat(wheel, angle))
   }
@@ -131,6 +132,7 @@ pub fn travel(wheel: Cam) -> Travel {
     }
   }
 
+  proof begins_at_rest(wheel)
   proof gentle_is_never_steep(wheel)
   var before = seat(wheel, 0)
   var rods: List<Rod> = [

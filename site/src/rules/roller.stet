@@ -97,7 +97,7 @@ pub fn height_on_edge(left: Point, right: Point) -> F64 {
   rim.x - (left.y + along.y * (touch_x - left.x) / along.x)
 }
 
-proof fn is_a_share(amount: F64, part: F64, whole: F64) {
+pub proof fn is_a_share(amount: F64, part: F64, whole: F64) {
   require amount.abs() <= 1e6, narrowest_edge <= whole <= 1e5, 0.0 <= part <= whole
   claim min(0.0, amount) - 0.01 <= amount * part / whole <= max(0.0, amount) + 0.01
 }
