@@ -65,9 +65,17 @@ fn Capsule.nearest_to(self, point: Point) -> Point {
 }
 
 fn Capsule.crossing(self, other: Capsule) -> Point? {
+  // Segments that are end to end on one line can seem to cross, once their sides are rounded.
+  if @lies_before(other) or other.lies_before(self) { return none }
   (start, end) = (other.side_of(@from), other.side_of(@to))
   if start * end >= 0.0 or @side_of(other.from) * @side_of(other.to) >= 0.0 { return none }
   @from + (@to - @from) * (start / (start - end))
+}
+
+// Its segment is all to the left of the other's, or all above it.
+fn Capsule.lies_before(self, other: Capsule) -> Bool {
+  max(@from.x, @to.x) < min(other.from.x, other.to.x)
+    or max(@from.y, @to.y) < min(other.from.y, other.to.y)
 }
 
 // This has one sign on each side of the segment's line, and grows with the distance from it.

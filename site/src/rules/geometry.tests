@@ -24,3 +24,40 @@ test "a gap is the least distance between points along two sticks" (ends: [(i8, 
   // The points that were tried are up to 1.81 apart.
   expect least - 1.81 <= a.gap_to(b).width <= least + 1e-9
 }
+
+// The least of a function on 0 to 1 that has only one dip.
+fn least_of(value_at: fn(F64) -> F64) -> F64 {
+  var low = 0.0, high = 1.0
+  for _ in 0..60 {
+    third = (high - low) / 3.0
+    if value_at(low + third) < value_at(high - third) { high -= third } else { low += third }
+  }
+
+  value_at(low)
+}
+
+// A slow model of a gap's width, which closes in on the nearest two points of two sticks.
+pub fn searched_width(a: Capsule, b: Capsule) -> F64 {
+  distance = least_of(i => least_of(j => {
+    (a.from.x + (a.to.x - a.from.x) * i - b.from.x - (b.to.x - b.from.x) * j).hypot(
+      a.from.y + (a.to.y - a.from.y) * i - b.from.y - (b.to.y - b.from.y) * j
+    )
+  }))
+
+  distance - a.radius - b.radius
+}
+
+test "a gap is as wide as a search finds it" (ends: [(i8, i8); 4], radii: (u8, u8), turn: u8) {
+  points = ends.map(((x, y)) => Point(F64(x), F64(y)).turned(F64(turn)))
+  a = Capsule(points[0], points[1], F64(radii.0))
+  b = Capsule(points[2], points[3], F64(radii.1))
+  expect a.gap_to(b).width.is_near(searched_width(a, b), 1e-5)
+}
+
+test "sticks that are end to end on one line don't cross, however the line's points are rounded" {
+  for degrees in 0..360 {
+    along = [-60.0, 0.0, 40.0, 100.0].map(x => Point(x, 0.0).turned(F64(degrees)))
+    gap = Capsule(along[0], along[1], 4.0).gap_to(Capsule(along[2], along[3], 4.0))
+    expect gap.width.is_near(32.0, 1e-9)
+  }
+}
