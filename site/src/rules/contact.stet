@@ -1,7 +1,7 @@
 // What happens where the two figures meet. A hat that's touched falls off. Anything else is solid,
 // and the waists are sprung, so figures that are pressed together stop where they touch.
-import ./figure { Figure, Part, Pose, Side }
-import ./geometry { Gap, Point }
+import ./figure { Figure, Part, Piece, Pose, Side }
+import ./geometry { Gap, Point, is_on_stage, left_is_apart }
 
 // The springs give or recover by this many degrees at a time, and only so often in one frame.
 const give_step = 0.1
@@ -63,12 +63,57 @@ fn is_pressed(touches: [Touch]) -> Bool {
   touches.any(touch => touch.left != :hat and touch.right != :hat and touch.gap.width < -squash)
 }
 
+spec fn overlap(left: Piece, right: Piece) -> Bool { left.shape.gap_to(right.shape).width <= 0.0 }
+
+spec fn is_between(touch: Touch, left: Piece, right: Piece) -> Bool {
+  touch.left == left.part
+    and touch.right == right.part
+    and identical(touch.gap, left.shape.gap_to(right.shape))
+}
+
+// No touch is made up, and none is missed.
+spec fn is_all_that_touches(found: [Touch], lefts: [Piece], rights: [Piece]) -> Bool {
+  (every touch in found {
+    any left in lefts {
+      any right in rights { overlap(left, right) and is_between(touch, left, right) }
+    }
+  })
+    and every left in lefts {
+      every right in rights { is_listed(found, left, right) }
+    }
+}
+
+spec fn is_listed(found: [Touch], left: Piece, right: Piece) -> Bool {
+  if is_on_stage(left.shape) and is_on_stage(right.shape) and overlap(left, right) {
+    any touch in found { is_between(touch, left, right) }
+  }
+}
+
+pub spec fn are_the_touches(found: [Touch], couple: Couple, embrace: Embrace) -> Bool {
+  is_all_that_touches(
+    found,
+    couple.left.pieces(:left, embrace.pose(:left)),
+    couple.right.pieces(:right, embrace.pose(:right)),
+  )
+}
+
 fn Embrace.touches(self, couple: Couple) -> List<Touch> {
+  claim are_the_touches(result, couple, self)
+
   var found = List<Touch>()
   right_pieces = couple.right.pieces(:right, @pose(:right))
   for left in couple.left.pieces(:left, @pose(:left)) {
     for right in right_pieces {
-      if left.shape.is_left_of(right.shape) { continue }
+      if left.shape.is_left_of(right.shape) {
+        prove if is_on_stage(left.shape) and is_on_stage(right.shape) {
+          not overlap(left, right)
+        } by {
+          left_is_apart(left.shape, right.shape)
+        }
+
+        continue
+      }
+
       gap = left.shape.gap_to(right.shape)
       if gap.width <= 0.0 {
         found.push(Touch { left: left.part, right: right.part, gap })

@@ -62,10 +62,22 @@ pub fn Side.place(self, point: Point) -> Point { Point(point.x * @facing, point.
 
 // Everything that the other figure could touch, where it is on the stage.
 pub fn Figure.pieces(self, side: Side, pose: Pose) -> List<Piece> {
+  // No part of it is left out, and a hat that has fallen isn't left in.
+  claim every part: Part { result.any(it => it.part == part) == @has(part, pose) }
+
   chest = piece(:chest, Point(0.0, -14.0), Point(0.0, -76.0), 24.0)
   pinned([chest], side, @hip(), pose.lean)
     + pinned(@head_pieces(pose), side, @on_torso(pose, head_pin), pose.lean - pose.tilt)
     + pinned(@arm_pieces(), side, @on_torso(pose, shoulder), pose.lean - pose.swing)
+}
+
+spec fn Figure.has(self, part: Part, pose: Pose) -> Bool {
+  match part {
+    :lips | :nose | :face | :chest | :arm => true
+    :hat => pose.wears_hat
+    :bouquet => @prop == :bouquet
+    :parasol => @prop == :parasol
+  }
 }
 
 fn pinned(pieces: [Piece], side: Side, pin: Point, degrees: F64) -> List<Piece> {

@@ -27,8 +27,46 @@ pub data Gap { width: F64, at: Point }
 pub fn Capsule.new(from: Point, to: Point, radius: F64) -> Capsule { Capsule { from, to, radius } }
 pub fn disc(center: Point, radius: F64) -> Capsule { Capsule(center, center, radius) }
 
+// The stage is under 700 units across, so this is far more room than any part needs.
+pub fn is_on_stage(shape: Capsule) -> Bool {
+  is_in_reach(shape.from, 1e4) and is_in_reach(shape.to, 1e4) and 0.0 <= shape.radius <= 1e4
+}
+
+fn is_in_reach(point: Point, reach: F64) -> Bool {
+  point.x.abs() <= reach and point.y.abs() <= reach
+}
+
+// This is a quick way to rule out a touch. It leaves a margin, so that rounding can't hide one.
 pub fn Capsule.is_left_of(self, other: Capsule) -> Bool {
-  max(@from.x, @to.x) + @radius < min(other.from.x, other.to.x) - other.radius
+  max(@from.x, @to.x) + @radius + 0.01 < min(other.from.x, other.to.x) - other.radius
+}
+
+pub proof fn left_is_apart(left: Capsule, right: Capsule) {
+  require is_on_stage(left), is_on_stage(right), left.is_left_of(right)
+  claim not (left.gap_to(right).width <= 0.0)
+
+  prove left.crossing(right) is none
+
+  spec pair = left.closest_points(right)
+  prove spans(left, pair.0) and spans(right, pair.1)
+  far_apart(pair.0, pair.1, left.radius, right.radius)
+}
+
+proof fn far_apart(left: Point, right: Point, left_radius: F64, right_radius: F64) {
+  require 0.0 <= left_radius <= 1e4, 0.0 <= right_radius <= 1e4
+  require left.x.is_nan()
+    or right.x.is_nan()
+    or (is_in_reach(left, 2e4)
+      and is_in_reach(right, 2e4)
+      and right.x - left.x >= left_radius + right_radius + 0.005)
+  claim not ((right - left).length() - left_radius - right_radius <= 0.0)
+}
+
+// The point is within the segment's bounds, unless it isn't a number at all.
+spec fn spans(shape: Capsule, point: Point) -> Bool {
+  point.x.is_nan()
+    or (min(shape.from.x, shape.to.x) - 0.001 <= point.x <= max(shape.from.x, shape.to.x) + 0.001
+      and point.y.abs() <= 2e4)
 }
 
 pub fn Capsule.gap_to(self, other: Capsule) -> Gap {
@@ -40,6 +78,10 @@ pub fn Capsule.gap_to(self, other: Capsule) -> Gap {
 }
 
 fn Capsule.closest_points(self, other: Capsule) -> (Point, Point) {
+  claim if is_on_stage(self) and is_on_stage(other) and @crossing(other) is none {
+    spans(self, result.0) and spans(other, result.1)
+  }
+
   if @crossing(other) is some(point) { return (point, point) }
 
   // Segments that don't cross are closest at an end of one of them.
@@ -59,6 +101,8 @@ fn Capsule.closest_points(self, other: Capsule) -> (Point, Point) {
 }
 
 fn Capsule.nearest_to(self, point: Point) -> Point {
+  claim if is_on_stage(self) { spans(self, result) }
+
   along = @to - @from
   if along == Point {} { return @from }
   @from + along * (dot(point - @from, along) / dot(along, along)).clamp(0.0, 1.0)
