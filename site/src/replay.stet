@@ -8,7 +8,7 @@ const afterglow = 45
 
 var picked: Incident? = none
 
-pub live all = incidents_in(workshop.show, workshop.scene.couple, workshop.shaft)
+pub live all = incidents_in(workshop.show)
 
 pub live current = incident_on_show()
 

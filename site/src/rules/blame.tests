@@ -25,11 +25,11 @@ fn random_toy(seed: u32, index: Int) -> Shaft {
 }
 
 // Acts a frame again with every rod but `mover` held, and says how far two parts then overlap.
-fn overlap(mover: Drive?, touch: Touch, couple: Couple, show: Performance, frame: Int) -> F64 {
+fn overlap(mover: Drive?, touch: Touch, show: Performance, frame: Int) -> F64 {
   var lifts = show.travels.map(it => it.rods[frame - 1].lift())
   if mover is some(drive) { lifts[Int(drive)] = show.rod(drive, frame).lift() }
   var embrace = copy show.frames[frame - 1].embrace
-  found = embrace.advance(couple, pose_of(:left, lifts), pose_of(:right, lifts))
+  found = embrace.advance(show.couple, pose_of(:left, lifts), pose_of(:right, lifts))
   same = found.filter(it => it.left == touch.left and it.right == touch.right)
   same.map(it => -it.gap.width).max() else 0.0
 }
@@ -42,13 +42,12 @@ fn is_moving_wood(cause: Cause, show: Performance, frame: Int) -> Bool {
 test "a touch is blamed on wood that moved its rod, and no other rod did more" (seed: u32) {
   set_time_limit(120s)
   for index, scene in scenes.all {
-    (couple, carved) = (scene.couple, random_toy(seed, index))
-    show = perform(couple, carved)
-    for incident in incidents_in(show, couple, carved) {
+    show = perform(scene.couple, random_toy(seed, index))
+    for incident in incidents_in(show) {
       touch = incident.touch() else continue
       (cause, frame) = (incident.cause, incident.frame)
-      unaided = overlap(none, touch, couple, show, frame)
-      aided = Drive.all.map(drive => overlap(drive, touch, couple, show, frame))
+      unaided = overlap(none, touch, show, frame)
+      aided = Drive.all.map(drive => overlap(drive, touch, show, frame))
       if aided.any(it => it > unaided) {
         expect is_moving_wood(cause, show, frame) and aided.max() == aided[Int(cause.drive)]
       } else if unaided == 0.0 {

@@ -14,7 +14,7 @@ pub data Couple { left: Figure, right: Figure }
 
 // `left` and `right` are the poses that the rods ask for, and `give` is how many steps the springs
 // hold both waists back from them.
-pub data Embrace { left: Pose = Pose {}, right: Pose = Pose {}, give: Int = 0 }
+pub data Embrace { left: Pose = Pose {}, right: Pose = Pose {}, give: Size = 0 }
 
 pub data Touch { left: Part, right: Part, gap: Gap }
 
@@ -25,12 +25,24 @@ pub fn Couple.on(self, side: Side) -> Figure {
 }
 
 pub fn Embrace.pose(self, side: Side) -> Pose {
+  // The springs only ever change the lean, by a tenth of a degree for each step.
+  spec own = match side {
+    :left => @left
+    :right => @right
+  }
+
+  claim identical(result, Pose { ..own, lean: own.lean - F64(@give) * 0.1 })
+
   asked = if side == :left { @left } else { @right }
   Pose { ..asked, lean: asked.lean - F64(@give) * give_step }
 }
 
 // Moves the couple on by a frame, toward two new poses, and returns what touched.
 pub fn Embrace.advance(edit self, couple: Couple, left: Pose, right: Pose) -> List<Touch> {
+  claim identical(@left, Pose { ..left, wears_hat: @left.wears_hat })
+  claim identical(@right, Pose { ..right, wears_hat: @right.wears_hat })
+  claim comes_after(self, result, old self, couple)
+
   @left = Pose { ..left, wears_hat: @left.wears_hat }
   @right = Pose { ..right, wears_hat: @right.wears_hat }
   found = @settle(couple)
@@ -39,10 +51,55 @@ pub fn Embrace.advance(edit self, couple: Couple, left: Pose, right: Pose) -> Li
   found
 }
 
+// All that happens in a frame, apart from the poses that the rods ask for. The touches are those of
+// the couple as they're shown, but with the hats that they wore in the last frame.
+pub spec fn comes_after(embrace: Embrace, found: [Touch], last: Embrace, couple: Couple) -> Bool {
+  opaque
+
+  hatted = Embrace {
+    left: Pose { ..embrace.left, wears_hat: last.left.wears_hat },
+    right: Pose { ..embrace.right, wears_hat: last.right.wears_hat },
+    give: embrace.give,
+  }
+
+  are_the_touches(found, couple, hatted)
+    and has_sprung(hatted, last.give, couple)
+    and embrace.left.wears_hat == (last.left.wears_hat and found.all(it => it.left != :hat))
+    and embrace.right.wears_hat == (last.right.wears_hat and found.all(it => it.right != :hat))
+}
+
+// The springs, which had given `before` steps, give only while the couple are pressed together, and
+// recover only into room that's free. They go on until they've settled, or have moved 3°.
+spec fn has_sprung(embrace: Embrace, before: Size, couple: Couple) -> Bool {
+  opaque
+
+  give = embrace.give
+  is_settled = not is_pressed_at(give, embrace, couple)
+    and (give == 0 or is_pressed_at(give - 1, embrace, couple))
+  before - 30 <= give <= before + 30
+    and (is_settled or give == before - 30 or give == before + 30)
+    and (every step in before..give { is_pressed_at(step, embrace, couple) })
+    and every step in give..before { not is_pressed_at(step, embrace, couple) }
+}
+
+fn is_pressed_at(give: Size, embrace: Embrace, couple: Couple) -> Bool {
+  is_pressed(Embrace { ..embrace, give }.touches(couple))
+}
+
 // Lets the springs give or recover for one frame, and returns what then touches.
 pub fn Embrace.settle(edit self, couple: Couple) -> List<Touch> {
+  claim identical(self, Embrace { ..old self, give: @give })
+  claim are_the_touches(result, couple, self)
+  claim has_sprung(self, old @give, couple)
+
   var found = @touches(couple)
-  for _ in 0..steps_in_a_frame {
+  for steps in 0..steps_in_a_frame {
+    invariant identical(self, Embrace { ..old self, give: @give })
+      and identical(found, @touches(couple))
+    invariant @give == old @give + steps or @give == old @give - steps
+    invariant every step in (old @give)..@give { is_pressed_at(step, old self, couple) }
+    invariant every step in @give..(old @give) { not is_pressed_at(step, old self, couple) }
+
     if is_pressed(found) {
       @give += 1
       found = @touches(couple)
@@ -90,6 +147,8 @@ spec fn is_listed(found: [Touch], left: Piece, right: Piece) -> Bool {
 }
 
 pub spec fn are_the_touches(found: [Touch], couple: Couple, embrace: Embrace) -> Bool {
+  opaque
+
   is_all_that_touches(
     found,
     couple.left.pieces(:left, embrace.pose(:left)),

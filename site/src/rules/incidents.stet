@@ -1,9 +1,9 @@
 // Everything in a performance that's worth replaying, each with the wood that's responsible.
 import ./blame { Cause, cause_of }
-import ./contact { Couple, Touch }
+import ./contact { Touch }
 import ./performance { Performance }
 import ./roller { skipped_notches }
-import ./shaft { Drive, Shaft }
+import ./shaft { Drive }
 import ./verdict { is_kissing }
 
 // Two parts that touch again within this many frames are still in the same scrape.
@@ -21,23 +21,23 @@ pub fn Incident.touch(self) -> Touch? {
 }
 
 // They're in the order that they happen.
-pub fn incidents_in(show: Performance, couple: Couple, carved: Shaft) -> List<Incident> {
-  var found = meetings(show, couple)
-  for drive in Drive.all { found.append(faults(show, carved, drive)) }
+pub fn incidents_in(show: Performance) -> List<Incident> {
+  var found = meetings(show)
+  for drive in Drive.all { found.append(faults(show, drive)) }
 
   // The crank never reaches what lies beyond a jam.
   found.retain(incident => incident.frame <= show.last_frame())
   found.sorted_by(incident => incident.frame)
 }
 
-fn meetings(show: Performance, couple: Couple) -> List<Incident> {
+fn meetings(show: Performance) -> List<Incident> {
   var found = List<Incident>()
   for frame in 0..show.frames.size {
     var seen = show.frames[max(0, frame - scrape_frames)..frame].flat_map(it => it.touches)
     for touch in show.frames[frame].touches {
       if seen.any(it => it.left == touch.left and it.right == touch.right) { continue }
       seen.push(touch)
-      cause = cause_of(touch, couple, show, frame) else panic("the couple always begin apart")
+      cause = cause_of(touch, show, frame) else panic("the couple always begin apart")
       found.push(Incident { frame, what: meaning_of(touch, show, frame), cause })
     }
   }
@@ -50,10 +50,10 @@ fn meaning_of(touch: Touch, show: Performance, frame: Int) -> Happening {
   if is_kissing(show.frames, frame) { :kiss(touch) } else { :late_kiss(touch) }
 }
 
-fn faults(show: Performance, carved: Shaft, drive: Drive) -> List<Incident> {
+fn faults(show: Performance, drive: Drive) -> List<Incident> {
   travel = show.travels[Int(drive)]
   var found = List<Incident>()
-  for notch in skipped_notches(carved.cams[Int(drive)]) {
+  for notch in skipped_notches(show.carved.cams[Int(drive)]) {
     spoke = notch.middle()
     found.push(Incident { frame: spoke, what: :skipped_notch, cause: Cause { drive, spoke } })
   }

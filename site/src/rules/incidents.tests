@@ -1,14 +1,14 @@
 import ./cam { Cam, Radius, mm }
 import ./carving { Spot, carve, swept }
+import ./contact { Couple }
 import ./figure { Figure }
 import ./geometry { Point }
 import ./performance { perform }
 import ./samples { lobe, mirrored, shaft_of, twins }
 import ./scenes { SceneId }
+import ./shaft { Shaft }
 
-fn replay(carved: Shaft) -> List<Incident> {
-  incidents_in(perform(twins(), carved), twins(), carved)
-}
+fn replay(carved: Shaft) -> List<Incident> { incidents_in(perform(twins(), carved)) }
 
 test "a bump is blamed on the cam that was moving, and not on one that had already stopped" {
   (early, late) = each((Drive.left_waist, Drive.right_waist), (Drive.right_waist, Drive.left_waist))
@@ -69,7 +69,7 @@ test "every pair of parts that touches is in the replay" (strokes: List<(Drive, 
   }
 
   show = perform(twins(), carved)
-  reported = incidents_in(show, twins(), carved).filter_map(it => it.touch())
+  reported = incidents_in(show).filter_map(it => it.touch())
   for touch in show.frames.flat_map(frame => frame.touches) {
     expect reported.any(it => it.left == touch.left and it.right == touch.right)
   }
@@ -83,7 +83,7 @@ test "noses that meet only because the springs gave are blamed on the cam that p
   }
 
   carved = shaft_of([(:right_arm, lobe(150, 210, 70))])
-  found = incidents_in(perform(couple, carved), couple, carved)
+  found = incidents_in(perform(couple, carved))
   expect found.any(it => it.what is :bump(Touch { left: :nose, right: :nose, .. }))
   expect found.all(it => it.cause.drive == :right_arm)
 }
@@ -99,7 +99,7 @@ test "in every scene, a blank cam is never blamed" (
   }
 
   couple = scenes.all[Int(scene)].couple
-  for incident in incidents_in(perform(couple, carved), couple, carved) {
+  for incident in incidents_in(perform(couple, carved)) {
     expect carved.cams[Int(incident.cause.drive)] != Cam.blank()
   }
 }
@@ -107,7 +107,7 @@ test "in every scene, a blank cam is never blamed" (
 // What's blamed for the touches that begin in one frame of a scene.
 fn causes_at(frame: Int, scene: SceneId, carved: Shaft) -> List<Cause> {
   couple = scenes.all[Int(scene)].couple
-  meetings(perform(couple, carved), couple).filter(it => it.frame == frame).map(it => it.cause)
+  meetings(perform(couple, carved)).filter(it => it.frame == frame).map(it => it.cause)
 }
 
 test "a neck that lets the springs push a nose into a face is blamed, and not a waist that's still" {

@@ -1,19 +1,55 @@
 // One turn of the crank, worked out frame by frame. There's a frame for each degree, from 0° to
 // 360°, so a frame's number is the angle of the shaft and of every cam on it.
 import ./cam { full_turn }
-import ./contact { Couple, Embrace, Touch }
+import ./contact { Couple, Embrace, Touch, comes_after }
 import ./figure { Pose, Side }
 import ./rod { Rod, Travel, rides, travel }
 import ./roller { seat }
-import ./shaft { Drive, Shaft, pose_of }
+import ./shaft { Drive, Shaft, is_driven_by, pose_of }
 
 pub data Frame { embrace: Embrace, touches: List<Touch> }
 
-pub type Performance { pub readonly travels: List<Travel>, pub readonly frames: List<Frame> }
+// It keeps the couple and the cams that it came from, so that its claims can tie it to them.
+pub type Performance {
+  pub readonly couple: Couple,
+  pub readonly carved: Shaft,
+  pub readonly travels: List<Travel>,
+  pub readonly frames: List<Frame>,
+}
   claim @travels.size == 6 and 1 <= @frames.size <= full_turn + 1
   claim every each_travel in @travels { each_travel.rods.size >= @frames.size }
 
+  // Each rod moves as its own cam drives it, and each frame follows from the rods.
+  claim every index in 0..6 { identical(@travels[index], travel(@carved.cams[index])) }
+  claim every angle in 0..@frames.size { is_acted(@frames, angle, @travels, @couple) }
+
+// A frame's poses are the ones that the six rods ask for at its angle. Nothing else moves the
+// couple but the springs, and its touches and hats are those of where that leaves them.
+pub spec fn is_acted(frames: [Frame], angle: Int, travels: [Travel], couple: Couple) -> Bool {
+  opaque
+
+  if not (0 <= angle < frames.size and travels.size == 6) { return false }
+  if not (every it in travels { angle < it.rods.size }) { return false }
+  embrace = frames[angle].embrace
+  last = if angle == 0 { Embrace {} } else { frames[angle - 1].embrace }
+  is_driven_by(
+    embrace.left,
+    travels[0].rods[angle].lift(),
+    travels[1].rods[angle].lift(),
+    travels[2].rods[angle].lift(),
+  )
+    and is_driven_by(
+      embrace.right,
+      travels[5].rods[angle].lift(),
+      travels[4].rods[angle].lift(),
+      travels[3].rods[angle].lift(),
+    )
+    and comes_after(embrace, frames[angle].touches, last, couple)
+}
+
 pub fn perform(couple: Couple, carved: Shaft) -> Performance {
+  claim identical(result.couple, couple) and identical(result.carved, carved)
+
   // The shaft makes exactly one turn, unless a rod jams, which stops all of its cams together.
   claim result.is_complete() == result.travels.all(it => it.jam is none)
   claim result.travels.any(it => it.rods.size == result.frames.size)
@@ -29,15 +65,20 @@ pub fn perform(couple: Couple, carved: Shaft) -> Performance {
   var length = full_turn + 1
   for each_travel in travels { length = min(length, each_travel.rods.size) }
 
-  Performance { frames: act_out(couple, travels, length), travels }
+  Performance { couple, carved, frames: act_out(couple, travels, length), travels }
 }
 
 fn act_out(couple: Couple, travels: [Travel], length: Int) -> List<Frame> {
-  require length >= 0
+  require length >= 0, travels.size == 6, travels.all(it => it.rods.size >= length)
   claim result.size == length
+  claim every angle in 0..length { is_acted(result, angle, travels, couple) }
 
   var frames = List<Frame>(), embrace = Embrace {}
   for angle in 0..length {
+    invariant frames.size == angle
+    invariant identical(embrace, if angle == 0 { Embrace {} } else { frames[angle - 1].embrace })
+    invariant every earlier in 0..angle { is_acted(frames, earlier, travels, couple) }
+
     lifts = travels.map(it => it.rods[angle].lift())
     touches = embrace.advance(couple, pose_of(:left, lifts), pose_of(:right, lifts))
     frames.push(Frame { embrace, touches })

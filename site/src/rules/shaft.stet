@@ -33,8 +33,20 @@ pub Shaft is Json
 
 pub fn Shaft.blank() -> Shaft { Shaft { cams: List.filled(6, Cam.blank()) } }
 
+// A pose's three angles are those that these lifts of its waist, neck and arm rods ask for.
+pub spec fn is_driven_by(pose: Pose, waist: Int, neck: Int, arm: Int) -> Bool {
+  identical(pose.lean, F64(waist) / 1000.0 * 1.3)
+    and identical(pose.tilt, F64(neck) / 1000.0 * 3.0)
+    and identical(pose.swing, F64(arm) / 1000.0 * 6.0)
+}
+
 // `lifts` says how far each of the six rods is above its rest.
 pub fn pose_of(side: Side, lifts: [Int]) -> Pose {
+  require lifts.size == 6
+  claim result.wears_hat
+  claim if side == :left { is_driven_by(result, lifts[0], lifts[1], lifts[2]) }
+  claim if side == :right { is_driven_by(result, lifts[5], lifts[4], lifts[3]) }
+
   var pose = Pose {}
   for drive in Drive.all {
     if drive.side != side { continue }
