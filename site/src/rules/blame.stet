@@ -2,25 +2,118 @@
 import ./cam { Spoke }
 import ./contact { Embrace, Touch }
 import ./performance { Performance }
+import ./rod { is_wood_behind, keeps_its_wood }
 import ./shaft { Drive, pose_of }
 
 // One degree of one cam's outline.
 pub data Cause { drive: Drive, spoke: Spoke }
 
+// One rod's step into one frame.
+data Move { drive: Drive, frame: Int }
+
+pub fn cause_of(touch: Touch, show: Performance, frame: Int) -> Cause? {
+  require 0 <= frame < show.frames.size
+  claim if result is some(cause) {
+    any step in 1..=frame { is_moving_wood(cause, show, step) }
+  }
+
+  // A rod that stood still is never blamed for a gap that moving rods closed.
+  claim if frame > 0 and is_closed_by_rods(touch, show, frame) {
+    result is some(cause) and is_moving_wood(cause, show, frame)
+  }
+
+  move = try closing_move(touch, show, frame)
+  proof keeps_its_wood(show.carved.cams[Int(move.drive)], move.frame)
+  Cause { drive: move.drive, spoke: show.rod(move.drive, move.frame).spoke }
+}
+
+// The cam moved its rod in this frame, and this is the wood that its roller touched or flew off.
+pub spec fn is_moving_wood(cause: Cause, show: Performance, frame: Int) -> Bool {
+  index = Int(cause.drive)
+  has_moved(cause.drive, show, frame)
+    and is_wood_behind(cause.spoke, show.travels[index].rods, frame, show.carved.cams[index])
+}
+
+spec fn has_moved(drive: Drive, show: Performance, frame: Int) -> Bool {
+  rods = show.travels[Int(drive)].rods
+  1 <= frame < show.frames.size and rods[frame].height != rods[frame - 1].height
+}
+
 // If no rod's move closed the gap in this frame, the springs were still catching up with an earlier
 // one, and the latest that closed it is blamed.
-pub fn cause_of(touch: Touch, show: Performance, frame: Int) -> Cause? {
+fn closing_move(touch: Touch, show: Performance, frame: Int) -> Move? {
+  require 0 <= frame < show.frames.size
+  claim if result is some(move) {
+    1 <= move.frame <= frame
+      and has_moved(move.drive, show, move.frame)
+      and is_closed_by_rods(touch, show, move.frame)
+      and is_strongest(move.drive, touch, show, move.frame)
+  }
+
+  claim every later in ((result?.frame else 0) + 1)..=frame {
+    not is_closed_by_rods(touch, show, later)
+  }
+
   for step in reverse 1..=frame {
-    moving = Drive.all.filter(it => show.rod(it, step).height != show.rod(it, step - 1).height)
-    drive = closer_among(moving, movers => gap_after(movers, touch, show, step)) else continue
-    return Cause { drive, spoke: show.rod(drive, step).spoke }
+    drive = closer_in(touch, show, step) else continue
+    return Move { drive, frame: step }
   }
 
   none
 }
 
+// One rod's move closed a touch's gap in this frame, or all of their moves together did.
+pub spec fn is_closed_by_rods(touch: Touch, show: Performance, frame: Int) -> Bool {
+  opaque
+
+  1 <= frame < show.frames.size
+    and ((any drive: Drive { closes_alone(drive, touch, show, frame) })
+      or gap_after(moving_in(show, frame), touch, show, frame) < gap_after([], touch, show, frame))
+}
+
+spec fn closes_alone(drive: Drive, touch: Touch, show: Performance, frame: Int) -> Bool {
+  has_moved(drive, show, frame)
+    and gap_after([drive], touch, show, frame) < gap_after([], touch, show, frame)
+}
+
+// No other rod's move closed the gap more than this one's.
+spec fn is_strongest(drive: Drive, touch: Touch, show: Performance, frame: Int) -> Bool {
+  opaque
+
+  every other: Drive {
+    if closes_alone(other, touch, show, frame) {
+      gap_after([drive], touch, show, frame) <= gap_after([other], touch, show, frame)
+    }
+  }
+}
+
+fn closer_in(touch: Touch, show: Performance, frame: Int) -> Drive? {
+  require 1 <= frame < show.frames.size
+  claim (result is not none) == is_closed_by_rods(touch, show, frame)
+  claim if result is some(drive) {
+    has_moved(drive, show, frame) and is_strongest(drive, touch, show, frame)
+  }
+
+  closer_among(moving_in(show, frame), movers => gap_after(movers, touch, show, frame))
+}
+
+fn moving_in(show: Performance, frame: Int) -> List<Drive> {
+  require 1 <= frame < show.frames.size
+  claim every drive: Drive { result.has(drive) == has_moved(drive, show, frame) }
+
+  Drive.all.filter(it => show.rod(it, frame).height != show.rod(it, frame - 1).height)
+}
+
 // The rod whose move closes a gap most. `gap` says how wide it ends up if only some of them move.
 fn closer_among(moving: [Drive], gap: fn([Drive]) -> F64) -> Drive? {
+  spec is_closed = gap(moving) < gap([]) or any drive in moving { gap([drive]) < gap([]) }
+  claim (result is not none) == is_closed
+  claim if result is some(drive) {
+    moving.has(drive) and every other in moving {
+      if gap([other]) < gap([]) { gap([drive]) <= gap([other]) }
+    }
+  }
+
   unmoved = gap([])
   strongest = try moving.min_by(drive => gap([drive]))
   if gap([strongest]) < unmoved { return strongest }
@@ -29,6 +122,14 @@ fn closer_among(moving: [Drive], gap: fn([Drive]) -> F64) -> Drive? {
   // the most missed first, until the gap no longer closes.
   var team = moving.list(), held: Drive? = none
   while gap(team) < unmoved {
+    invariant every drive in team { moving.has(drive) }
+    invariant match held {
+      none => identical(team, moving.list())
+      some(drive) => moving.has(drive) and gap(moving) < unmoved
+    }
+
+    decreases team.size
+
     held = team.max_by(drive => gap(team.filter(it => it != drive)))
     team.retain(it => it != held)
   }
@@ -39,6 +140,10 @@ fn closer_among(moving: [Drive], gap: fn([Drive]) -> F64) -> Drive? {
 // How far apart a touch's two parts would be, if only `movers` had taken the step into a frame, and
 // the springs had answered.
 fn gap_after(movers: [Drive], touch: Touch, show: Performance, frame: Int) -> F64 {
+  require 1 <= frame < show.frames.size
+  claim never panics
+  claim terminates
+
   lifts = Drive.all.map(
     drive => show.rod(drive, if movers.has(drive) { frame } else { frame - 1 }).lift()
   )

@@ -1,11 +1,15 @@
 // What happens where the two figures meet. A hat that's touched falls off. Anything else is solid,
 // and the waists are sprung, so figures that are pressed together stop where they touch.
+import ./cam { full_turn }
 import ./figure { Figure, Part, Piece, Pose, Side }
 import ./geometry { Gap, Point, is_on_stage, left_is_apart }
 
 // The springs give or recover by this many degrees at a time, and only so often in one frame.
 const give_step = 0.1
 const steps_in_a_frame = 30
+
+// They can't give by more than this in a whole turn.
+pub const most_give = steps_in_a_frame * (full_turn + 1)
 
 // How far two parts may squash together before the springs give.
 const squash = 1.5
@@ -39,6 +43,8 @@ pub fn Embrace.pose(self, side: Side) -> Pose {
 
 // Moves the couple on by a frame, toward two new poses, and returns what touched.
 pub fn Embrace.advance(edit self, couple: Couple, left: Pose, right: Pose) -> List<Touch> {
+  require @give <= most_give
+  claim @give <= old @give + steps_in_a_frame
   claim identical(@left, Pose { ..left, wears_hat: @left.wears_hat })
   claim identical(@right, Pose { ..right, wears_hat: @right.wears_hat })
   claim comes_after(self, result, old self, couple)
@@ -88,6 +94,9 @@ fn is_pressed_at(give: Size, embrace: Embrace, couple: Couple) -> Bool {
 
 // Lets the springs give or recover for one frame, and returns what then touches.
 pub fn Embrace.settle(edit self, couple: Couple) -> List<Touch> {
+  require @give <= most_give
+  claim never panics
+  claim terminates
   claim identical(self, Embrace { ..old self, give: @give })
   claim are_the_touches(result, couple, self)
   claim has_sprung(self, old @give, couple)

@@ -1,7 +1,7 @@
 // One turn of the crank, worked out frame by frame. There's a frame for each degree, from 0° to
 // 360°, so a frame's number is the angle of the shaft and of every cam on it.
 import ./cam { full_turn }
-import ./contact { Couple, Embrace, Touch, comes_after }
+import ./contact { Couple, Embrace, Touch, comes_after, most_give }
 import ./figure { Pose, Side }
 import ./rod { Rod, Travel, rides, travel }
 import ./roller { seat }
@@ -18,6 +18,7 @@ pub type Performance {
 }
   claim @travels.size == 6 and 1 <= @frames.size <= full_turn + 1
   claim every each_travel in @travels { each_travel.rods.size >= @frames.size }
+  claim every frame in @frames { frame.embrace.give <= most_give }
 
   // Each rod moves as its own cam drives it, and each frame follows from the rods.
   claim every index in 0..6 { identical(@travels[index], travel(@carved.cams[index])) }
@@ -48,6 +49,7 @@ pub spec fn is_acted(frames: [Frame], angle: Int, travels: [Travel], couple: Cou
 }
 
 pub fn perform(couple: Couple, carved: Shaft) -> Performance {
+  claim never panics
   claim identical(result.couple, couple) and identical(result.carved, carved)
 
   // The shaft makes exactly one turn, unless a rod jams, which stops all of its cams together.
@@ -69,13 +71,13 @@ pub fn perform(couple: Couple, carved: Shaft) -> Performance {
 }
 
 fn act_out(couple: Couple, travels: [Travel], length: Int) -> List<Frame> {
-  require length >= 0, travels.size == 6, travels.all(it => it.rods.size >= length)
-  claim result.size == length
+  require 0 <= length <= full_turn + 1, travels.size == 6, travels.all(it => it.rods.size >= length)
+  claim result.size == length and every frame in result { frame.embrace.give <= most_give }
   claim every angle in 0..length { is_acted(result, angle, travels, couple) }
 
   var frames = List<Frame>(), embrace = Embrace {}
   for angle in 0..length {
-    invariant frames.size == angle
+    invariant frames.size == angle and embrace.give <= 30 * angle
     invariant identical(embrace, if angle == 0 { Embrace {} } else { frames[angle - 1].embrace })
     invariant every earlier in 0..angle { is_acted(frames, earlier, travels, couple) }
 

@@ -28,6 +28,8 @@ pub data Rod { height: Int, speed: Int, motion: Motion, spoke: Spoke }
 pub type Travel { pub readonly rods: List<Rod>, pub readonly jam: Spoke? }
   claim 1 <= @rods.size <= full_turn + 1 and (@jam is none) == (@rods.size == full_turn + 1)
 
+  claim every rod in @rods { rod.height > 0 }
+
   // Every bounce begins with a fall and a hard landing.
   claim @rods[0].motion == :rolling
   claim every angle in 1..@rods.size {
@@ -106,6 +108,8 @@ fn Rod.advanced(self, before: Seat, after: Seat) -> Rod? {
 
 // Turns a cam once, or until its rod jams.
 pub fn travel(wheel: Cam) -> Travel {
+  claim never panics
+  claim terminates
   claim every angle, rod in result.rods { rides(rod, seat(wheel, angle)) }
 
   // The rod starts at rest on the wood, and each degree follows from the one before.
@@ -140,6 +144,8 @@ pub fn travel(wheel: Cam) -> Travel {
   ]
   for angle in 1..=full_turn {
     invariant rods.size == angle and before == seat(wheel, angle - 1)
+    invariant rods[angle - 1].speed.abs() <= 200_000 + gravity * angle
+      and rods[angle - 1].height <= 250_000 * angle
     invariant if rods[angle - 1].motion == :rolling {
       rods[angle - 1].speed * 1_000_000 <= before.height * steepest_rise
     }
@@ -157,6 +163,27 @@ pub fn travel(wheel: Cam) -> Travel {
 pub spec fn rides(rod: Rod, under: Seat) -> Bool {
   rod.height >= under.height
     and (rod.motion != :rolling or (rod.height == under.height and rod.spoke == under.spoke))
+}
+
+// A rod's roller is on this wood at `angle`, or was last on it, and hasn't rolled since.
+pub spec fn is_wood_behind(spoke: Spoke, rods: [Rod], angle: Int, wheel: Cam) -> Bool {
+  opaque
+
+  angle < rods.size and angle <= full_turn and any last in 0..=angle {
+    rods[last].motion == :rolling
+      and seat(wheel, last) == Seat { height: rods[last].height, spoke }
+      and every later in (last + 1)..=angle { rods[later].motion != :rolling }
+  }
+}
+
+pub proof fn keeps_its_wood(wheel: Cam, angle: Int) {
+  spec rods = travel(wheel).rods
+
+  require 0 <= angle < rods.size
+
+  claim is_wood_behind(rods[angle].spoke, rods, angle, wheel)
+
+  if rods[angle].motion != :rolling { keeps_its_wood(wheel, angle - 1) }
 }
 
 // Left to fall for a degree, a rod would come down to a seat or below it.
