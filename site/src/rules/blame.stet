@@ -1,7 +1,7 @@
 // Traces a touch back to the wood that caused it.
 import ./cam { Spoke }
 import ./contact { Embrace, Touch }
-import ./performance { Performance }
+import ./performance { Performance, has_moved, waits_for_a_rod }
 import ./rod { is_wood_behind, keeps_its_wood }
 import ./shaft { Drive, pose_of }
 
@@ -11,32 +11,47 @@ pub data Cause { drive: Drive, spoke: Spoke }
 // One rod's step into one frame.
 data Move { drive: Drive, frame: Int }
 
-pub fn cause_of(touch: Touch, show: Performance, frame: Int) -> Cause? {
-  require 0 <= frame < show.frames.size
-  claim if result is some(cause) {
-    any step in 1..=frame { is_moving_wood(cause, show, step) }
-  }
+// Something has to touch in `frame`.
+pub fn cause_of(touch: Touch, show: Performance, frame: Int) -> Cause {
+  require 0 <= frame < show.frames.size, not show.frames[frame].touches.is_empty()
+  claim never panics
+  claim terminates
+  claim is_to_blame(result, touch, show, frame)
 
-  // A rod that stood still is never blamed for a gap that moving rods closed.
-  claim if frame > 0 and is_closed_by_rods(touch, show, frame) {
-    result is some(cause) and is_moving_wood(cause, show, frame)
-  }
-
-  move = try closing_move(touch, show, frame)
+  move = closing_move(touch, show, frame) else latest_move(show, frame)
   proof keeps_its_wood(show.carved.cams[Int(move.drive)], move.frame)
-  Cause { drive: move.drive, spoke: show.rod(move.drive, move.frame).spoke }
+  cause = Cause { drive: move.drive, spoke: show.rod(move.drive, move.frame).spoke }
+  prove is_moving_wood(cause, show, move.frame)
+  prove if not is_closed_by_rods(touch, show, move.frame) {
+    is_strongest(move.drive, touch, show, move.frame)
+  }
+
+  prove is_blamed_in(move.frame, cause, touch, show, frame)
+  cause
+}
+
+pub spec fn is_to_blame(cause: Cause, touch: Touch, show: Performance, frame: Int) -> Bool {
+  opaque
+
+  any step in 1..=frame { is_blamed_in(step, cause, touch, show, frame) }
+}
+
+// The wood moved its rod in `step`, which is the latest frame in which rods closed the gap, if they
+// ever did. So a rod that stood still is never blamed for what moving ones brought about.
+spec fn is_blamed_in(step: Int, cause: Cause, touch: Touch, show: Performance, frame: Int) -> Bool {
+  opaque
+
+  since = if is_closed_by_rods(touch, show, step) { step } else { 0 }
+  is_moving_wood(cause, show, step)
+    and is_strongest(cause.drive, touch, show, step)
+    and every later in (since + 1)..=frame { not is_closed_by_rods(touch, show, later) }
 }
 
 // The cam moved its rod in this frame, and this is the wood that its roller touched or flew off.
-pub spec fn is_moving_wood(cause: Cause, show: Performance, frame: Int) -> Bool {
+spec fn is_moving_wood(cause: Cause, show: Performance, frame: Int) -> Bool {
   index = Int(cause.drive)
   has_moved(cause.drive, show, frame)
     and is_wood_behind(cause.spoke, show.travels[index].rods, frame, show.carved.cams[index])
-}
-
-spec fn has_moved(drive: Drive, show: Performance, frame: Int) -> Bool {
-  rods = show.travels[Int(drive)].rods
-  1 <= frame < show.frames.size and rods[frame].height != rods[frame - 1].height
 }
 
 // If no rod's move closed the gap in this frame, the springs were still catching up with an earlier
@@ -62,8 +77,30 @@ fn closing_move(touch: Touch, show: Performance, frame: Int) -> Move? {
   none
 }
 
+// Springs that are catching up could close a gap that no rod ever narrowed. It was a rod that set
+// them going, so the last to move is blamed, or of several, the one that moved furthest.
+fn latest_move(show: Performance, frame: Int) -> Move {
+  require 0 <= frame < show.frames.size, not show.frames[frame].touches.is_empty()
+  claim never panics
+  claim 1 <= result.frame <= frame and has_moved(result.drive, show, result.frame)
+
+  for step in reverse 1..=frame {
+    invariant every later in (step + 1)..=frame {
+      every drive: Drive { not has_moved(drive, show, later) }
+    }
+
+    moving = moving_in(show, step)
+    drive = moving.max_by(it => (show.rod(it, step).height - show.rod(it, step - 1).height).abs())
+      else continue
+    return Move { drive, frame: step }
+  }
+
+  proof waits_for_a_rod(show, frame)
+  panic("nothing touches until a rod has moved")
+}
+
 // One rod's move closed a touch's gap in this frame, or all of their moves together did.
-pub spec fn is_closed_by_rods(touch: Touch, show: Performance, frame: Int) -> Bool {
+spec fn is_closed_by_rods(touch: Touch, show: Performance, frame: Int) -> Bool {
   opaque
 
   1 <= frame < show.frames.size

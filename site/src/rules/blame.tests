@@ -2,7 +2,7 @@ import random
 import ./cam { rest_radius }
 import ./incidents { incidents_in }
 import ./performance { perform }
-import ./samples { lobe }
+import ./samples { lobe, shaft_of, twins }
 import ./scenes
 import ./shaft { Shaft }
 
@@ -67,4 +67,21 @@ test "where any two of three rods would close a gap, a fourth that's moving isn'
   closer =
     closer_among(moving, movers => if movers.count(it => it != idle) < 2 { 1.0 } else { 0.0 })
   expect closer is some(drive) and drive != idle
+}
+
+test "a gap that no rod ever narrowed is blamed on the last rod to move, or the furthest" {
+  carved = shaft_of([
+    (:left_waist, lobe(100, 260, 55)),
+    (:right_waist, lobe(100, 260, 55)),
+    (:left_arm, lobe(140, 170, 44)),
+    (:right_arm, lobe(150, 160, 44)),
+  ])
+  show = perform(twins(), carved)
+
+  // The twins carry no flowers, so this gap is the same whatever the rods do.
+  touch = Touch { ..show.frames[200].touches[0], left: :bouquet, right: :bouquet }
+
+  // Otto's arm is the last to come down. At 138° it's leveling off, while Pia's is still climbing.
+  expect cause_of(touch, show, 200) == Cause { drive: :left_arm, spoke: 187 }
+  expect cause_of(touch, show, 138) == Cause { drive: :right_arm, spoke: 143 }
 }

@@ -14,7 +14,14 @@ pub const most_give = steps_in_a_frame * (full_turn + 1)
 // How far two parts may squash together before the springs give.
 const squash = 1.5
 
-pub data Couple { left: Figure, right: Figure }
+pub data Couple { left: Figure, right: Figure } where stand_apart(left, right)
+
+// With every rod at rest, no part of one touches any part of the other.
+fn stand_apart(left: Figure, right: Figure) -> Bool {
+  right_pieces = right.pieces(:right, Pose {})
+  left.pieces(:left, Pose {})
+    .all(his => right_pieces.all(hers => his.shape.gap_to(hers.shape).width > 0.0))
+}
 
 // `left` and `right` are the poses that the rods ask for, and `give` is how many steps the springs
 // hold both waists back from them.
@@ -72,6 +79,26 @@ pub spec fn comes_after(embrace: Embrace, found: [Touch], last: Embrace, couple:
     and has_sprung(hatted, last.give, couple)
     and embrace.left.wears_hat == (last.left.wears_hat and found.all(it => it.left != :hat))
     and embrace.right.wears_hat == (last.right.wears_hat and found.all(it => it.right != :hat))
+}
+
+// Neither the springs nor anything else disturbs a couple whose rods all stay at rest.
+pub proof fn stays_at_rest(embrace: Embrace, found: [Touch], couple: Couple) {
+  require comes_after(embrace, found, Embrace {}, couple)
+  require identical(Pose { ..embrace.left, wears_hat: true }, Pose {})
+  require identical(Pose { ..embrace.right, wears_hat: true }, Pose {})
+  claim identical(embrace, Embrace {}) and found.is_empty()
+
+  prove identical(Embrace {}.pose(:left), Pose {}) and identical(Embrace {}.pose(:right), Pose {})
+
+  nothing_touches_at_rest(Embrace {}.touches(couple), couple)
+  prove not is_pressed_at(0, Embrace { give: embrace.give }, couple)
+  prove embrace.give == 0
+  nothing_touches_at_rest(found, couple)
+}
+
+proof fn nothing_touches_at_rest(found: [Touch], couple: Couple) {
+  require are_the_touches(found, couple, Embrace {})
+  claim found.is_empty()
 }
 
 // The springs, which had given `before` steps, give only while the couple are pressed together, and

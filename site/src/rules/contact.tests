@@ -26,3 +26,11 @@ test "the touches are the overlaps that a search of every two pieces finds" (
 
   expect embrace.touches(couple).map(touch => (touch.left, touch.right)) == expected
 }
+
+test "figures whose noses would begin crossed can't be a couple" {
+  doll = scenes.all[0].couple.left
+
+  // His nose reaches 80 + 6 of the 228 between their hips, which leaves 136 + 6 for hers.
+  expect not stand_apart(doll, Figure { ..doll, nose: Point(137.0, -7.0) })
+  expect stand_apart(doll, Figure { ..doll, nose: Point(135.0, -7.0) })
+}

@@ -22,6 +22,9 @@ pub fn Incident.touch(self) -> Touch? {
 
 // They're in the order that they happen.
 pub fn incidents_in(show: Performance) -> List<Incident> {
+  claim never panics
+  claim terminates
+
   var found = meetings(show)
   for drive in Drive.all { found.append(faults(show, drive)) }
 
@@ -37,7 +40,7 @@ fn meetings(show: Performance) -> List<Incident> {
     for touch in show.frames[frame].touches {
       if seen.any(it => it.left == touch.left and it.right == touch.right) { continue }
       seen.push(touch)
-      cause = cause_of(touch, show, frame) else panic("the couple always begin apart")
+      cause = cause_of(touch, show, frame)
       found.push(Incident { frame, what: meaning_of(touch, show, frame), cause })
     }
   }

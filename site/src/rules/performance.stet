@@ -1,11 +1,11 @@
 // One turn of the crank, worked out frame by frame. There's a frame for each degree, from 0° to
 // 360°, so a frame's number is the angle of the shaft and of every cam on it.
 import ./cam { full_turn }
-import ./contact { Couple, Embrace, Touch, comes_after, most_give }
+import ./contact { Couple, Embrace, Touch, comes_after, most_give, stays_at_rest }
 import ./figure { Pose, Side }
 import ./rod { Rod, Travel, rides, travel }
 import ./roller { seat }
-import ./shaft { Drive, Shaft, is_driven_by, pose_of }
+import ./shaft { Drive, Shaft, is_driven_by, no_lift_is_rest, pose_of }
 
 pub data Frame { embrace: Embrace, touches: List<Touch> }
 
@@ -46,6 +46,35 @@ pub spec fn is_acted(frames: [Frame], angle: Int, travels: [Travel], couple: Cou
       travels[3].rods[angle].lift(),
     )
     and comes_after(embrace, frames[angle].touches, last, couple)
+}
+
+// A rod isn't where it was in the frame before.
+pub spec fn has_moved(drive: Drive, show: Performance, frame: Int) -> Bool {
+  rods = show.travels[Int(drive)].rods
+  1 <= frame < show.frames.size and rods[frame].height != rods[frame - 1].height
+}
+
+// The couple begin apart, and until a rod has moved, they don't move and nothing touches.
+pub proof fn waits_for_a_rod(show: Performance, frame: Int) {
+  require 0 <= frame < show.frames.size
+  require every step in 1..=frame {
+    every drive: Drive { not has_moved(drive, show, step) }
+  }
+
+  claim identical(show.frames[frame].embrace, Embrace {}) and show.frames[frame].touches.is_empty()
+  claim every drive: Drive { show.rod(drive, frame).lift() == 0 }
+
+  if frame > 0 { waits_for_a_rod(show, frame - 1) }
+  prove every drive: Drive { not has_moved(drive, show, frame) }
+  prove every index in 0..6 { show.travels[index].rods[frame].lift() == 0 } by {
+    prove not has_moved(Drive.all[index], show, frame)
+    prove Int(Drive.all[index]) == index
+  }
+
+  prove is_acted(show.frames, frame, show.travels, show.couple)
+  no_lift_is_rest(show.frames[frame].embrace.left)
+  no_lift_is_rest(show.frames[frame].embrace.right)
+  stays_at_rest(show.frames[frame].embrace, show.frames[frame].touches, show.couple)
 }
 
 pub fn perform(couple: Couple, carved: Shaft) -> Performance {

@@ -40,6 +40,11 @@ pub spec fn is_driven_by(pose: Pose, waist: Int, neck: Int, arm: Int) -> Bool {
     and identical(pose.swing, F64(arm) / 1000.0 * 6.0)
 }
 
+pub proof fn no_lift_is_rest(pose: Pose) {
+  require is_driven_by(pose, 0, 0, 0)
+  claim identical(Pose { ..pose, wears_hat: true }, Pose {})
+}
+
 // `lifts` says how far each of the six rods is above its rest.
 pub fn pose_of(side: Side, lifts: [Int]) -> Pose {
   require lifts.size == 6
