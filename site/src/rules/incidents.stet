@@ -1,10 +1,11 @@
 // Everything in a performance that's worth replaying, each with the wood that's responsible.
-import ./blame { Cause, cause_of }
+import ./blame { Cause, cause_of, is_to_blame }
 import ./contact { Touch }
 import ./performance { Performance }
+import ./rod { is_wood_behind, keeps_its_wood }
 import ./roller { skipped_notches }
 import ./shaft { Drive }
-import ./verdict { is_kissing }
+import ./verdict { is_fair_kiss, is_kissing }
 
 // Two parts that touch again within this many frames are still in the same scrape.
 const scrape_frames = 12
@@ -20,10 +21,77 @@ pub fn Incident.touch(self) -> Touch? {
   }
 }
 
+// It really happened, in that frame, and that's the wood that did it.
+spec fn is_true(incident: Incident, show: Performance) -> Bool {
+  opaque
+
+  (frame, cause) = (incident.frame, incident.cause)
+  travel = show.travels[Int(cause.drive)]
+  match incident.what {
+    :kiss(touch) => is_traced(touch, incident, show) and is_fair_kiss(show.frames, frame)
+    :late_kiss(touch) =>
+      is_traced(touch, incident, show) and touch.is_kiss() and not is_fair_kiss(show.frames, frame)
+    :bump(touch) => is_traced(touch, incident, show) and not touch.is_kiss()
+    :jam => travel.jam == cause.spoke and frame == travel.rods.size - 1
+    :bounce => travel.bounces().has(frame)
+      and is_wood_behind(cause.spoke, travel.rods, frame, show.carved.cams[Int(cause.drive)])
+    :skipped_notch => frame == cause.spoke
+  }
+}
+
+spec fn is_traced(touch: Touch, incident: Incident, show: Performance) -> Bool {
+  0 <= incident.frame < show.frames.size
+    and (any found in show.frames[incident.frame].touches { identical(found, touch) })
+    and is_to_blame(incident.cause, touch, show, incident.frame)
+}
+
+spec fn are_same_parts(a: Touch, b: Touch) -> Bool { a.left == b.left and a.right == b.right }
+
+// A touch is listed in its own frame, unless those parts also touched in the 12 frames before.
+spec fn is_covered(touch: Touch, frame: Int, incidents: [Incident], show: Performance) -> Bool {
+  (any incident in incidents { is_about(incident, touch, frame) })
+    or any earlier in show.frames[max(0, frame - 12)..frame] {
+      any other in earlier.touches { are_same_parts(other, touch) }
+    }
+}
+
+spec fn is_about(incident: Incident, touch: Touch, frame: Int) -> Bool {
+  incident.frame == frame and incident.touch() is some(listed) and are_same_parts(listed, touch)
+}
+
+spec fn covers(incidents: [Incident], show: Performance, frames: Int) -> Bool {
+  every frame in 0..min(frames, show.frames.size) {
+    every touch in show.frames[frame].touches { is_covered(touch, frame, incidents, show) }
+  }
+}
+
+// Each bounce that the crank reaches is listed, and so is a jam that stops it.
+spec fn has_faults_of(drive: Drive, incidents: [Incident], show: Performance) -> Bool {
+  travel = show.travels[Int(drive)]
+  stops_crank = travel.jam is not none and travel.rods.size == show.frames.size
+  (not stops_crank or has_fault(incidents, :jam, drive, show.last_frame()))
+    and every frame in travel.bounces() {
+      frame >= show.frames.size or has_fault(incidents, :bounce, drive, frame)
+    }
+}
+
+spec fn has_fault(incidents: [Incident], what: Happening, drive: Drive, frame: Int) -> Bool {
+  any it in incidents {
+    identical(it.what, what) and it.cause.drive == drive and it.frame == frame
+  }
+}
+
 // They're in the order that they happen.
 pub fn incidents_in(show: Performance) -> List<Incident> {
   claim never panics
   claim terminates
+  claim every incident in result {
+    0 <= incident.frame < show.frames.size and is_true(incident, show)
+  }
+
+  claim covers(result, show, show.frames.size)
+  claim every drive: Drive { has_faults_of(drive, result, show) }
+  claim every i in 1..result.size { result[i - 1].frame <= result[i].frame }
 
   var found = meetings(show)
   for drive in Drive.all { found.append(faults(show, drive)) }
@@ -34,10 +102,21 @@ pub fn incidents_in(show: Performance) -> List<Incident> {
 }
 
 fn meetings(show: Performance) -> List<Incident> {
+  claim every incident in result { incident.frame >= 0 and is_true(incident, show) }
+  claim covers(result, show, show.frames.size)
+
   var found = List<Incident>()
   for frame in 0..show.frames.size {
+    invariant covers(found, show, frame)
+
     var seen = show.frames[max(0, frame - scrape_frames)..frame].flat_map(it => it.touches)
-    for touch in show.frames[frame].touches {
+    for index, touch in show.frames[frame].touches {
+      invariant covers(found, show, frame)
+      invariant every it in seen { is_covered(it, frame, found, show) }
+      invariant every it in show.frames[frame].touches[..index] {
+        is_covered(it, frame, found, show)
+      }
+
       if seen.any(it => it.left == touch.left and it.right == touch.right) { continue }
       seen.push(touch)
       cause = cause_of(touch, show, frame)
@@ -54,6 +133,9 @@ fn meaning_of(touch: Touch, show: Performance, frame: Int) -> Happening {
 }
 
 fn faults(show: Performance, drive: Drive) -> List<Incident> {
+  claim every incident in result { incident.frame >= 0 and is_true(incident, show) }
+  claim has_faults_of(drive, result, show)
+
   travel = show.travels[Int(drive)]
   var found = List<Incident>()
   for notch in skipped_notches(show.carved.cams[Int(drive)]) {
@@ -62,6 +144,7 @@ fn faults(show: Performance, drive: Drive) -> List<Incident> {
   }
 
   for frame in travel.bounces() {
+    proof keeps_its_wood(show.carved.cams[Int(drive)], frame)
     spoke = travel.rods[frame].spoke
     found.push(Incident { frame, what: :bounce, cause: Cause { drive, spoke } })
   }

@@ -219,6 +219,9 @@ pub spec fn is_smooth(rods: [Rod]) -> Bool {
 pub fn Travel.bounces(self) -> List<Int> {
   claim result.is_empty() == is_smooth(@rods)
   claim every frame in result { 0 < frame < @rods.size and @rods[frame].motion != :rolling }
+  claim every frame in 1..min(@rods.size, full_turn) {
+    result.has(frame) == (has_bounced(@rods[frame]) and not has_bounced(@rods[frame - 1]))
+  }
 
   var frames = List<Int>()
   for frame in 1..@rods.size {
