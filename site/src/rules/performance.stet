@@ -25,7 +25,8 @@ pub type Performance {
   claim every angle in 0..@frames.size { is_acted(@frames, angle, @travels, @couple) }
 
 // A frame's poses are the ones that the six rods ask for at its angle. Nothing else moves the
-// couple but the springs, and its touches and hats are those of where that leaves them.
+// couple but the springs, and its touches and hats are those of where that leaves them. A roller
+// rests at 48 mm.
 pub spec fn is_acted(frames: [Frame], angle: Int, travels: [Travel], couple: Couple) -> Bool {
   opaque
 
@@ -33,18 +34,9 @@ pub spec fn is_acted(frames: [Frame], angle: Int, travels: [Travel], couple: Cou
   if not (every it in travels { angle < it.rods.size }) { return false }
   embrace = frames[angle].embrace
   last = if angle == 0 { Embrace {} } else { frames[angle - 1].embrace }
-  is_driven_by(
-    embrace.left,
-    travels[0].rods[angle].lift(),
-    travels[1].rods[angle].lift(),
-    travels[2].rods[angle].lift(),
-  )
-    and is_driven_by(
-      embrace.right,
-      travels[5].rods[angle].lift(),
-      travels[4].rods[angle].lift(),
-      travels[3].rods[angle].lift(),
-    )
+  lifts = travels.map(it => it.rods[angle].height - 48_000)
+  is_driven_by(embrace.left, lifts[0], lifts[1], lifts[2])
+    and is_driven_by(embrace.right, lifts[5], lifts[4], lifts[3])
     and comes_after(embrace, frames[angle].touches, last, couple)
 }
 
