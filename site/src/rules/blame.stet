@@ -21,7 +21,6 @@ pub fn cause_of(touch: Touch, show: Performance, frame: Int) -> Cause {
   move = closing_move(touch, show, frame) else latest_move(show, frame)
   proof keeps_its_wood(show.carved.cams[Int(move.drive)], move.frame)
   cause = Cause { drive: move.drive, spoke: show.rod(move.drive, move.frame).spoke }
-  prove is_moving_wood(cause, show, move.frame)
   prove if not is_closed_by_rods(touch, show, move.frame) {
     is_strongest(move.drive, touch, show, move.frame)
   }
@@ -85,10 +84,6 @@ fn latest_move(show: Performance, frame: Int) -> Move {
   claim 1 <= result.frame <= frame and has_moved(result.drive, show, result.frame)
 
   for step in reverse 1..=frame {
-    invariant every later in (step + 1)..=frame {
-      every drive: Drive { not has_moved(drive, show, later) }
-    }
-
     moving = moving_in(show, step)
     drive = moving.max_by(it => (show.rod(it, step).height - show.rod(it, step - 1).height).abs())
       else continue

@@ -88,11 +88,7 @@ pub proof fn stays_at_rest(embrace: Embrace, found: [Touch], couple: Couple) {
   require identical(Pose { ..embrace.right, wears_hat: true }, Pose {})
   claim identical(embrace, Embrace {}) and found.is_empty()
 
-  prove identical(Embrace {}.pose(:left), Pose {}) and identical(Embrace {}.pose(:right), Pose {})
-
   nothing_touches_at_rest(Embrace {}.touches(couple), couple)
-  prove not is_pressed_at(0, Embrace { give: embrace.give }, couple)
-  prove embrace.give == 0
   nothing_touches_at_rest(found, couple)
 }
 

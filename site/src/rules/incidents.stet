@@ -107,11 +107,8 @@ fn meetings(show: Performance) -> List<Incident> {
 
   var found = List<Incident>()
   for frame in 0..show.frames.size {
-    invariant covers(found, show, frame)
-
     var seen = show.frames[max(0, frame - scrape_frames)..frame].flat_map(it => it.touches)
     for index, touch in show.frames[frame].touches {
-      invariant covers(found, show, frame)
       invariant every it in seen { is_covered(it, frame, found, show) }
       invariant every it in show.frames[frame].touches[..index] {
         is_covered(it, frame, found, show)

@@ -25,8 +25,7 @@ pub type Performance {
   claim every angle in 0..@frames.size { is_acted(@frames, angle, @travels, @couple) }
 
 // A frame's poses are the ones that the six rods ask for at its angle. Nothing else moves the
-// couple but the springs, and its touches and hats are those of where that leaves them. A roller
-// rests at 48 mm.
+// couple but the springs, and its touches and hats are those of where that leaves them.
 pub spec fn is_acted(frames: [Frame], angle: Int, travels: [Travel], couple: Couple) -> Bool {
   opaque
 
@@ -34,6 +33,8 @@ pub spec fn is_acted(frames: [Frame], angle: Int, travels: [Travel], couple: Cou
   if not (every it in travels { angle < it.rods.size }) { return false }
   embrace = frames[angle].embrace
   last = if angle == 0 { Embrace {} } else { frames[angle - 1].embrace }
+
+  // On a blank, a roller's axle is 48 mm from the shaft.
   lifts = travels.map(it => it.rods[angle].height - 48_000)
   is_driven_by(embrace.left, lifts[0], lifts[1], lifts[2])
     and is_driven_by(embrace.right, lifts[5], lifts[4], lifts[3])
@@ -57,13 +58,9 @@ pub proof fn waits_for_a_rod(show: Performance, frame: Int) {
   claim every drive: Drive { show.rod(drive, frame).lift() == 0 }
 
   if frame > 0 { waits_for_a_rod(show, frame - 1) }
-  prove every drive: Drive { not has_moved(drive, show, frame) }
-  prove every index in 0..6 { show.travels[index].rods[frame].lift() == 0 } by {
-    prove not has_moved(Drive.all[index], show, frame)
-    prove Int(Drive.all[index]) == index
-  }
-
   prove is_acted(show.frames, frame, show.travels, show.couple)
+
+  // No rod is lifted, so both figures are asked to stand at rest.
   no_lift_is_rest(show.frames[frame].embrace.left)
   no_lift_is_rest(show.frames[frame].embrace.right)
   stays_at_rest(show.frames[frame].embrace, show.frames[frame].touches, show.couple)
@@ -98,7 +95,6 @@ fn act_out(couple: Couple, travels: [Travel], length: Int) -> List<Frame> {
 
   var frames = List<Frame>(), embrace = Embrace {}
   for angle in 0..length {
-    invariant frames.size == angle and embrace.give <= 30 * angle
     invariant identical(embrace, if angle == 0 { Embrace {} } else { frames[angle - 1].embrace })
     invariant every earlier in 0..angle { is_acted(frames, earlier, travels, couple) }
 

@@ -45,6 +45,8 @@ fn longest_kiss(frames: [Frame]) -> Int {
   for at in 0..frames.size {
     invariant 0 <= current <= longest
     invariant is_held(frames, at - current, at) and not is_fair_kiss(frames, at - current - 1)
+
+    // `longest` is right for the frames so far.
     invariant any to in 0..=at { is_held(frames, to - longest, to) }
     invariant every to in 0..=at { not is_held(frames, to - longest - 1, to) }
 

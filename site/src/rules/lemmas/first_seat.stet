@@ -14,9 +14,12 @@ pub proof fn begins_at_rest(wheel: Cam) {
   claim seat(wheel, 0).height == at_rest
 
   prove every offset in -span..=span { support(wheel, spoke_at(offset), offset) <= at_rest } by {
+    // Each spoke holds the roller by its tip, or by the edge on one side of it.
     support_is_one_of_three(wheel, 0, offset)
     tip_is_low(length_at(wheel, offset), offset)
     edge_is_low(length_at(wheel, offset - 1), length_at(wheel, offset), offset)
+
+    // This is the edge ahead, which the next spoke has behind it.
     edge_is_low(length_at(wheel, offset), length_at(wheel, offset + 1), offset + 1)
   }
 }

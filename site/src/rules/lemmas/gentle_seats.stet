@@ -30,6 +30,8 @@ pub proof fn rises_gently(wheel: Cam, angle: Angle) {
     if after == support(wheel, spoke_at(angle + offset), offset) { is_small_rise(before, after) }
   } by {
     neighbors(wheel, angle)
+
+    // Each spoke holds the roller by its tip, or by the edge on one side of it.
     support_is_one_of_three(wheel, angle, offset)
     from_tip(wheel, angle, offset)
     from_edge(wheel, angle, offset)
@@ -53,8 +55,6 @@ proof fn from_tip(wheel: Cam, angle: Angle, offset: Int) {
   }
 
   spec inward = if offset > 0 { offset - 1 } else { offset + 1 }
-  neighbors(wheel, angle + offset)
-  neighbors(wheel, angle + offset + 1)
   clears_tip(wheel, angle - 1, offset)
   clears_tip(wheel, angle, inward)
   tip_rises_gently(
@@ -72,8 +72,7 @@ proof fn from_edge(wheel: Cam, angle: Angle, offset: Int) {
   spec length = length_at(wheel, angle + offset)
   claim is_small_rise(seat(wheel, angle - 1).height, on_edge(behind, length, offset))
 
-  neighbors(wheel, angle + offset - 1)
-  neighbors(wheel, angle + offset)
+  // A degree earlier, the roller cleared the tips that were where this edge's two ends are now.
   if offset > -span { clears_tip(wheel, angle - 1, offset - 1) }
   if offset <= span { clears_tip(wheel, angle - 1, offset) }
   edge_rises_gently(length_at(wheel, angle + offset - 2), behind, length, offset)
@@ -120,7 +119,6 @@ proof fn edge_rises_gently(earlier: Radius, behind: Radius, length: Radius, offs
   spec left = corner(behind, offset - 1)
   spec right = corner(length, offset)
   spec exact = height_on_edge(left, right)
-  prove F64(height) <= exact
   if exact != 0.0 {
     touched_edge_is_shallow(behind, length, offset)
     edge_is_short(behind, length, offset)
@@ -340,6 +338,4 @@ proof fn near_the_rim(end: Point, height: F64, square: F64) {
   require depth * depth + end.x * end.x <= 64e6 + square / 4.0 + 1.0
 
   claim is_just_above(height, end, square / 44_000.0)
-
-  prove depth <= rim_depth(end.x) + square / 44_000.0 - 0.01
 }

@@ -20,6 +20,4 @@ pub proof fn support_is_one_of_three(wheel: Cam, angle: Angle, offset: Int) {
 pub proof fn clears_tip(wheel: Cam, angle: Angle, offset: Int) {
   require -span <= offset <= span
   claim seat(wheel, angle).height >= on_tip(length_at(wheel, angle + offset), offset)
-
-  prove seat(wheel, angle).height >= support(wheel, spoke_at(angle + offset), offset)
 }
