@@ -126,6 +126,7 @@ pub fn travel(wheel: Cam) -> Travel {
 
   claim if result.jam is some(spoke) { spoke == seat(wheel, result.rods.size).spoke }
 
+  // A cam that's carved from a blank with Shape alone is gentle, as `carve` claims.
   claim if is_gentle(wheel) { result.jam is none }
 
   // The only way past a steep rise is to be in the air already, and stay there.
@@ -144,8 +145,12 @@ pub fn travel(wheel: Cam) -> Travel {
   ]
   for angle in 1..=full_turn {
     invariant rods.size == angle and before == seat(wheel, angle - 1)
+
+    // These loose bounds only rule out an overflow.
     invariant rods[angle - 1].speed.abs() <= 200_000 + gravity * angle
       and rods[angle - 1].height <= 250_000 * angle
+
+    // A rolling rod never has the speed to clear a steep rise.
     invariant if rods[angle - 1].motion == :rolling {
       rods[angle - 1].speed * 1_000_000 <= before.height * steepest_rise
     }

@@ -68,22 +68,21 @@ pub fn corner(length: Radius, offset: Int) -> Point {
 }
 
 // The wood that a roller could touch is all in this box.
-pub fn is_near_top(point: Point) -> Bool {
+pub spec fn is_near_top(point: Point) -> Bool {
   point.x.abs() <= 17_000.0 and -70_000.1 <= point.y <= -29_000.0
 }
 
 // This and the next give 0 for wood that the roller would miss.
 pub fn height_on_corner(point: Point) -> F64 {
-  require is_near_top(point)
-  claim 0.0 <= result <= 8000.5 - point.y
+  claim if is_near_top(point) { 0.0 <= result <= 8000.5 - point.y }
 
   if point.x.abs() > F64(radius) { return 0.0 }
   (F64(radius * radius) - point.x * point.x).sqrt() - point.y
 }
 
 pub fn height_on_edge(left: Point, right: Point) -> F64 {
-  require is_near_top(left), is_near_top(right)
-  claim 0.0 <= result <= 8000.5 - min(left.y, right.y)
+  spec are_near_top = is_near_top(left) and is_near_top(right)
+  claim if are_near_top { 0.0 <= result <= 8000.5 - min(left.y, right.y) }
 
   along = right - left
   if along.x < narrowest_edge { return 0.0 }
@@ -92,14 +91,15 @@ pub fn height_on_edge(left: Point, right: Point) -> F64 {
   rim = along * (F64(radius) / along.length())
   touch_x = -rim.y
   if not (left.x <= touch_x <= right.x) { return 0.0 }
-  prove 0.0 <= rim.x <= 8000.1
+  prove if are_near_top { 0.0 <= rim.x <= 8000.1 }
   proof is_a_share(along.y, touch_x - left.x, along.x)
   rim.x - (left.y + along.y * (touch_x - left.x) / along.x)
 }
 
 pub proof fn is_a_share(amount: F64, part: F64, whole: F64) {
-  require amount.abs() <= 1e6, narrowest_edge <= whole <= 1e5, 0.0 <= part <= whole
-  claim min(0.0, amount) - 0.01 <= amount * part / whole <= max(0.0, amount) + 0.01
+  claim if amount.abs() <= 1e6 and narrowest_edge <= whole <= 1e5 and 0.0 <= part <= whole {
+    min(0.0, amount) - 0.01 <= amount * part / whole <= max(0.0, amount) + 0.01
+  }
 }
 
 // Lowers the roller onto a cam that has turned by `angle`.
