@@ -17,13 +17,17 @@ It's written in Stet, whose pages are experimental. It has been tried only in Ch
 
 | Rule | Proved | Only tested |
 |-|-|-|
-| Every movement comes from a roller on the drawn outline, so a narrow notch is skipped. | A roller rests on whichever nearby wood holds it highest, and never sinks into the wood under its rod. In every frame, each rod is at or above that height, and exactly at it while it's rolling. | How high a piece of wood holds a roller, which is compared with the drawn polygon. That notches are skipped, and that each rod bends its own joint. |
+| A roller follows the drawn outline, so a narrow notch is skipped. | A roller rests on whichever nearby wood holds it highest, and never sinks into the wood under its rod. In every frame, each rod is at or above that height, and exactly at it while it's rolling. | How high a piece of wood holds a roller, which is compared with the drawn polygon. That notches are skipped, and which ones the replay lists. |
+| Every movement comes from a roller. | In each frame, each waist, neck and arm is at the angle that its own rod gives it, apart from what the springs take from the waists. They give only while the couple are pressed together, recover only into free room, and move by at most 3° in a frame. A hat falls just when it's touched, and stays off. | How hard a touch has to be to count as pressing. |
 | All cams turn exactly once in a performance. | Every cam is at the same angle in each frame. The frames run from 0° to 360°, unless a rod jams, which stops all six. | That the motor and the handle stop there too. |
-| Rods jam on steep rises, and bounce off sudden drops. | In a single step, a rod jams exactly when it meets a rise that's over the limit. Otherwise it goes where the wood or its own fall puts it, whichever is higher. | Joining those steps into a turn, that the limit is 35°, and when and how high a rod bounces. |
-| A kiss counts only if the lips meet before any other parts collide. | Of the touches that were found: the first heart is earned exactly when the turn is finished and lips touch lips with no other touch in that frame or before it. No heart is earned without that one, and a turn with any collision isn't flawless. | Finding the touches, and how long a kiss lasts. |
-| The replay connects each bump to the wood that's responsible. | Nothing. | All of it, including that planing the blamed wood away removes a bump. |
-| A cam that's carved from a blank with Shape alone never jams. | If an edge nowhere climbs or drops by more than 0.45 mm in a degree, that's still so after any stroke of Shape. | That the edges it leaves are gentle enough for a roller, and where a stroke puts the edge. |
-| The sweethearts begin apart. | Nothing can change the wood under a cam's brass plate. | That this keeps the rods at rest at 0°. |
+| Rods jam on steep rises, and bounce off sudden drops. | Over the whole turn, a rod jams at the first steep rise that it meets, and nowhere else. It only passes one if it's in the air already, and stays there. In each degree it goes where the wood or its own fall puts it, whichever is higher, and if it lands hard, it comes back with half the impact. The wood that's found for the red marks is just the wood at the steep rises. | That steep means over 35°, how fast a rod falls, and how far it has to fall to land hard. |
+| A kiss counts only if the lips meet before any other parts collide. | A frame's touches are just the pieces of the two figures that have no gap between them, in the poses of that frame, and every part has a piece. The first heart is earned exactly when the turn is finished and lips touch lips with no other touch in that frame or before it. | Where a pose puts each piece, and how wide a gap is, which is compared with a slow search. That pieces stay within 10,000 units of the stage's middle, which the proof that no touch is missed takes for granted. |
+| The other hearts are for a long kiss, and for no bump or bounce. | A kiss's length is the longest unbroken run of frames in which it counts. Neither heart is earned without the first. Given that, the second is earned exactly when the kiss is as long as asked, and the third exactly when nothing collides, no rod lands hard, and none is still plunging at 360°. | That the page asks for the scene's own length, and keeps the hearts. |
+| The replay connects each bump to the wood that's responsible. | A bump or a kiss is blamed on a rod that moved, at the wood that its roller was on or had last rolled on. That move is in the latest frame, up to the touch, in which rods closed the gap, if they ever did, and no other rod's move closed it more. Every touch is listed, unless those parts also touched in the 12 frames before, and so is every bounce and jam that the crank reaches. They're in order, and none is made up. | How much a move closes a gap, which is compared with acting the frame again. Which of the moving rods is blamed where none closes it alone. That planing the blamed wood away removes a bump. |
+| A cam that's carved from a blank with Shape alone never jams. | A blank's edge nowhere climbs or drops by more than 0.45 mm in a degree, that's still so after any stroke of Shape, and no such edge jams a rod. | Where a stroke puts the edge. |
+| The sweethearts begin apart. | Nothing can change the wood under a cam's brass plate, and every rod is at rest at 0°, whatever else is carved. Until a rod moves, nobody moves and nothing touches. | Nothing. That two figures stand apart at rest is checked whenever a couple is made, which for the five scenes is as the page is built. |
+
+It's also proved that working out a performance and listing its incidents never panic, whatever the cams.
 
 That every scene can be won is only tested, and so are Pencil, Sand, saving, links and all that the page draws. Nobody has listened to the sounds, and no test checks them.
 
@@ -33,12 +37,12 @@ That every scene can be won is only tested, and so are Pencil, Sand, saving, lin
 - The waists are sprung. Figures that the cams press together are both held back to where they touch, so a waist can lean less than its rod asks. A hat that's touched falls off, and that counts as a collision.
 - Touches are looked for once in each degree, and only between the two figures. Lips that meet in the same frame as a collision are too late.
 - A bump or a kiss is traced to the rod whose move in that frame closed the gap most, at the wood that its roller touches. If the rod is in the air, it's the edge that it flew off. What the sprung waists do in answer counts, so a rod that draws one part back, and lets the springs push two others together, is responsible. If rods closed the gap only by moving together, it's the one that would be missed most.
-- The springs move by at most 3° in a frame, so they can still be catching up with an earlier move. Only where no rod's move in a frame closed the gap, even through the springs, does the replay look back to the latest frame in which one did. The wood that it names is then where that roller was, and its rod may have stopped since.
+- The springs move by at most 3° in a frame, so they can still be catching up with an earlier move. Only where no rod's move in a frame closed the gap, even through the springs, does the replay look back to the latest frame in which one did. The wood that it names is then where that roller was, and its rod may have stopped since. If no move ever closed that gap, it's the last rod to move, or of several, the one that moved furthest. No toy is known to need that.
 - Shape's ramps end at the brass plate, and a press of Shape over the plate carves nothing. Where a gentle ramp from the plate can't reach the pointer, Shape brings the edge as near to it as such a ramp can, cutting through any cliff on the way. The keys carve by the same rule. Pencil can draw a cliff anywhere but on the plate.
 - Rods fall by degrees of the crank and not by seconds, so a performance is the same at any speed.
 
 ## The code
 
-site/src/rules has the mechanism, with no vars or views. Read it in this order: cam, roller, rod, figure, contact, performance, verdict, blame. The page's state is in site/src, and its drawings are in site/src/views.
+site/src/rules has the mechanism, with no vars or views. Read it in this order: cam, roller, rod, figure, contact, performance, verdict, blame, incidents. Its folder lemmas has the two long proofs about a roller's geometry, which aren't built into the page. The page's state is in site/src, and its drawings are in site/src/views.
 
 It uses Stet's look, icons, tabs, dialog, toasts, tooltips, shortcuts and extra/undo. It leaves out extra/gestures, which pans and zooms where this page needs the pointer's place on a cam, and extra/panes, since the stage and the cam have fixed proportions.
