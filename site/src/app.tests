@@ -199,6 +199,15 @@ test "hearts are won at the end of the turn, and the best are kept" {
   expect tab.attribute(won, "aria-label") == "3 of 3 hearts"
 }
 
+test "hearts that are earned while the crank stands at the end are kept" {
+  tab = open_tab("/")
+  tab.type("Crank angle", "360")
+  tab.click("Trace Pia’s neck")
+  expect tab.is_visible("The end · 3 of 3 hearts")
+  tab.click("Next scene")
+  expect tab.attribute(css("nav button:first-child .won"), "aria-label") == "3 of 3 hearts"
+}
+
 test "each scene keeps its own cams after a reload" {
   tab = open_tab("/")
   tab.click("Trace Pia’s neck")
