@@ -208,6 +208,37 @@ test "hearts that are earned while the crank stands at the end are kept" {
   expect tab.attribute(css("nav button:first-child .won"), "aria-label") == "3 of 3 hearts"
 }
 
+table Control | label: Str {
+  trace       | "Trace Pia’s neck"
+  blank       | "Fresh blank"
+  undo        | "Undo"
+  redo        | "Redo"
+  borrow      | "Watch the toy maker’s cams"
+  give_back   | "Back to mine"
+  keep        | "Replace mine with these"
+}
+
+test "the hearts that are kept are the most that an ending has announced for one's own cams" (
+  steps: [(Control, Bool); 6],
+) {
+  set_time_limit(180s)
+  tab = open_tab("/")
+  tab.click("A hint")
+  var best = 0
+  for (control, winds_to_end) in steps {
+    if winds_to_end { tab.type("Crank angle", "360") }
+    for is_clicked in [false, true] {
+      if is_clicked and tab.is_visible(control.label) and not tab.is_disabled(control.label) {
+        tab.click(control.label)
+      }
+
+      announced = [1, 2, 3].first_where(it => tab.is_visible("The end · {it} of 3 hearts")) else 0
+      if tab.count(css(".loan")) == 0 { best = max(best, announced) }
+      expect tab.count(css(".won .full")) == best
+    }
+  }
+}
+
 test "each scene keeps its own cams after a reload" {
   tab = open_tab("/")
   tab.click("Trace Pia’s neck")
