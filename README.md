@@ -34,6 +34,7 @@ That every scene can be won is only tested, and so are Pencil, Sand, saving, lin
 ## Where the brief is silent
 
 - A jam stops the crank. That's an unfinished turn, and wins nothing, even after a kiss.
+- Hearts are kept whenever your own cams earn them with the crank at 360°, however it got there.
 - The waists are sprung. Figures that the cams press together are both held back to where they touch, so a waist can lean less than its rod asks. A hat that's touched falls off, and that counts as a collision.
 - Touches are looked for once in each degree, and only between the two figures. Lips that meet in the same frame as a collision are too late.
 - A bump or a kiss is traced to the rod whose move in that frame closed the gap most, at the wood that its roller touches. If the rod is in the air, it's the edge that it flew off. What the sprung waists do in answer counts, so a rod that draws one part back, and lets the springs push two others together, is responsible. If rods closed the gap only by moving together, it's the one that would be missed most.

@@ -41,10 +41,14 @@ pub fn wind(degrees: Int) {
   music_box.play_between(before, @frame)
 }
 
-// Hearts are won by taking the crank to the end of its turn.
-fn turn_to(degrees: Int) {
-  @wanted_frame = degrees.clamp(0, workshop.show.last_frame())
-  if @is_at_end { workshop.collect_hearts() }
+fn turn_to(degrees: Int) { @wanted_frame = degrees.clamp(0, workshop.show.last_frame()) }
+
+// Hearts are won at the end of the turn, also by cams that are changed while the crank is there.
+task win_hearts {
+  run while @is_at_end
+  restart on workshop.outcome, workshop.lender
+
+  workshop.collect_hearts()
 }
 
 task run_motor {
