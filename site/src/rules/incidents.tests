@@ -155,3 +155,17 @@ test "springs that are still catching up are traced to the last move that closed
   carved = shaft_of([(:left_waist, lobe(150, 180, 50)), (:right_waist, lobe(170, 260, 50))])
   expect causes_at(191, :golden, carved) == List.filled(2, Cause { drive: :left_waist, spoke: 187 })
 }
+
+test "noses that part, and are soon bumped again by another cam, are listed again" {
+  carved = shaft_of([
+    (:left_waist, lobe(144, 191, 67)),
+    (:right_arm, lobe(96, 159, 60)),
+    (:right_waist, lobe(147, 223, 67)),
+  ])
+
+  // Pia's parasol pries the noses apart after 183°, and lets them spring together at 190°.
+  noses = incidents_in(perform(scenes.all[Int(SceneId.flowers)].couple, carved))
+    .filter(it => it.what is :bump(Touch { left: :nose, right: :nose, .. }))
+  expect noses.map(it => it.frame) == [95, 190, 209]
+  expect noses.map(it => it.cause.drive) == [:right_waist, :right_arm, :right_arm]
+}
