@@ -47,10 +47,10 @@ spec fn is_traced(touch: Touch, incident: Incident, show: Performance) -> Bool {
 
 spec fn are_same_parts(a: Touch, b: Touch) -> Bool { a.left == b.left and a.right == b.right }
 
-// A touch is listed in its own frame, unless those parts also touched in the 12 frames before.
+// A touch is listed in its own frame, unless those parts were touching already.
 spec fn is_covered(touch: Touch, frame: Int, incidents: [Incident], show: Performance) -> Bool {
   (any incident in incidents { is_about(incident, touch, frame) })
-    or any earlier in show.frames[max(0, frame - 12)..frame] {
+    or any earlier in show.frames[max(0, frame - 1)..frame] {
       any other in earlier.touches { are_same_parts(other, touch) }
     }
 }
