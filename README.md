@@ -23,7 +23,7 @@ It's written in Stet, whose pages are experimental. It has been tried only in Ch
 | Rods jam on steep rises, and bounce off sudden drops. | Over the whole turn, a rod jams at the first steep rise that it meets, and nowhere else. It only passes one if it's in the air already, and stays there. In each degree it goes where the wood or its own fall puts it, whichever is higher, and if it lands hard, it comes back with half the impact. The wood that's found for the red marks is just the wood at the steep rises. | That steep means over 35°, how fast a rod falls, and how far it has to fall to land hard. |
 | A kiss counts only if the lips meet before any other parts collide. | A frame's touches are just the pieces of the two figures that have no gap between them, in the poses of that frame, and every part has a piece. The first heart is earned exactly when the turn is finished and lips touch lips with no other touch in that frame or before it. | Where a pose puts each piece, and how wide a gap is, which is compared with a slow search. That pieces stay within 10,000 units of the stage's middle, which the proof that no touch is missed takes for granted. |
 | The other hearts are for a long kiss, and for no bump or bounce. | A kiss's length is the longest unbroken run of frames in which it counts. Neither heart is earned without the first. Given that, the second is earned exactly when the kiss is as long as asked, and the third exactly when nothing collides, no rod lands hard, and none is still plunging at 360°. | That the page asks for the scene's own length, and keeps the hearts. |
-| The replay connects each bump to the wood that's responsible. | A bump or a kiss is blamed on a rod that moved, at the wood that its roller was on or had last rolled on. That move is in the latest frame, up to the touch, in which rods closed the gap, if they ever did, and no other rod's move closed it more. Every touch is listed, unless those parts also touched in the 12 frames before, and so is every bounce and jam that the crank reaches. They're in order, and none of those is made up. | How much a move closes a gap, which is compared with acting the frame again. Which of the moving rods is blamed where none closes it alone. That planing the blamed wood away removes a bump. |
+| The replay connects each bump to the wood that's responsible. | A bump or a kiss is blamed on a rod that moved, at the wood that its roller was on or had last rolled on. That move is in the latest frame, up to the touch, in which rods closed the gap, if they ever did, and no other rod's move closed it more. Every touch is listed in the frame where it begins, and so is every bounce and jam that the crank reaches. They're in order, and none of those is made up. | How much a move closes a gap, which is compared with acting the frame again. Which of the moving rods is blamed where none closes it alone. That planing the blamed wood away removes a bump. |
 | A cam that's carved from a blank with Shape alone never jams. | A blank's edge nowhere climbs or drops by more than 0.45 mm in a degree, that's still so after any stroke of Shape, and no such edge jams a rod. | Where a stroke puts the edge. |
 | The sweethearts begin apart. | Nothing can change the wood under a cam's brass plate, and every rod is at rest at 0°, whatever else is carved. Until a rod moves, nobody moves and nothing touches. | Nothing. That two figures stand apart at rest is checked whenever a couple is made, which for the five scenes is as the page is built. |
 

@@ -7,9 +7,6 @@ import ./roller { skipped_notches }
 import ./shaft { Drive }
 import ./verdict { is_fair_kiss, is_kissing }
 
-// Two parts that touch again within this many frames are still in the same scrape.
-const scrape_frames = 12
-
 pub type Happening = kiss(Touch) | late_kiss(Touch) | bump(Touch) | jam | bounce | skipped_notch
 
 pub data Incident { frame: Int, what: Happening, cause: Cause }
@@ -50,9 +47,7 @@ spec fn are_same_parts(a: Touch, b: Touch) -> Bool { a.left == b.left and a.righ
 // A touch is listed in its own frame, unless those parts were touching already.
 spec fn is_covered(touch: Touch, frame: Int, incidents: [Incident], show: Performance) -> Bool {
   (any incident in incidents { is_about(incident, touch, frame) })
-    or any earlier in show.frames[max(0, frame - 1)..frame] {
-      any other in earlier.touches { are_same_parts(other, touch) }
-    }
+    or (frame > 0 and any other in show.frames[frame - 1].touches { are_same_parts(other, touch) })
 }
 
 spec fn is_about(incident: Incident, touch: Touch, frame: Int) -> Bool {
@@ -107,7 +102,7 @@ fn meetings(show: Performance) -> List<Incident> {
 
   var found = List<Incident>()
   for frame in 0..show.frames.size {
-    var seen = show.frames[max(0, frame - scrape_frames)..frame].flat_map(it => it.touches)
+    var seen = if frame == 0 { [] } else { copy show.frames[frame - 1].touches }
     for index, touch in show.frames[frame].touches {
       invariant every it in seen { is_covered(it, frame, found, show) }
       invariant every it in show.frames[frame].touches[..index] {

@@ -122,7 +122,10 @@ test "a neck that lets the springs push a nose into a face is blamed, and not a 
 
 test "a waist that draws back, and lets the other spring forward, is blamed" {
   carved = shaft_of([(:left_waist, lobe(170, 200, 58)), (:right_waist, lobe(190, 270, 60))])
-  expect causes_at(218, :sunday, carved) == [Cause { drive: :left_waist, spoke: 214 }]
+
+  // The noses slip apart for a frame, and meet again just as his nose reaches her face.
+  expect causes_at(218, :sunday, carved)
+    == [Cause { drive: :left_waist, spoke: 211 }, Cause { drive: :left_waist, spoke: 214 }]
 }
 
 test "a bump long after both waists stopped is blamed on the neck that's moving" {
