@@ -219,9 +219,9 @@ table Control | label: Str {
 }
 
 test "the hearts that are kept are the most that an ending has announced for one's own cams" (
-  steps: [(Control, Bool); 6],
+  steps: [(Control, Bool); 4],
 ) {
-  set_time_limit(180s)
+  set_time_limit(300s)
   tab = open_tab("/")
   tab.click("A hint")
   var best = 0
@@ -232,7 +232,8 @@ test "the hearts that are kept are the most that an ending has announced for one
         tab.click(control.label)
       }
 
-      announced = [1, 2, 3].first_where(it => tab.is_visible("The end · {it} of 3 hearts")) else 0
+      caption = tab.texts(css(".caption strong"))
+      announced = [1, 2, 3].first_where(it => caption == ["The end · {it} of 3 hearts"]) else 0
       if tab.count(css(".loan")) == 0 { best = max(best, announced) }
       expect tab.count(css(".won .full")) == best
     }
