@@ -172,3 +172,18 @@ test "noses that part, and are soon bumped again by another cam, are listed agai
   expect noses.map(it => it.frame) == [95, 190, 209]
   expect noses.map(it => it.cause.drive) == [:right_waist, :right_arm, :right_arm]
 }
+
+test "a notch that the roller jams in isn't said to be skipped" {
+  found = replay(shaft_of([(:left_neck, swept(:pencil, 50, 66, 30 * mm))]))
+  expect found.map(it => it.what) == [:jam]
+}
+
+test "a skipped notch at the foot of a cliff is named where it is" {
+  var wheel = lobe(120, 200, 60)
+  for spoke in 201..350 {
+    wheel.cut(spoke, if spoke <= 203 { 30 * mm } else { 40 * mm })
+  }
+
+  notches = replay(shaft_of([(:left_arm, wheel)])).filter(it => it.what == :skipped_notch)
+  expect notches.map(it => it.cause.spoke) == [202]
+}
