@@ -3,7 +3,7 @@ import ./blame { Cause, cause_of, is_to_blame }
 import ./contact { Touch }
 import ./performance { Performance }
 import ./rod { is_wood_behind, keeps_its_wood }
-import ./roller { skipped_notches }
+import ./roller { is_ridden_over, skipped_notches }
 import ./shaft { Drive }
 import ./verdict { is_fair_kiss, is_kissing }
 
@@ -33,6 +33,7 @@ spec fn is_true(incident: Incident, show: Performance) -> Bool {
     :bounce => travel.bounces().has(frame)
       and is_wood_behind(cause.spoke, travel.rods, frame, show.carved.cams[Int(cause.drive)])
     :skipped_notch => frame == cause.spoke
+      and is_ridden_over(cause.spoke, show.carved.cams[Int(cause.drive)], show.last_frame())
   }
 }
 

@@ -187,3 +187,17 @@ test "a skipped notch at the foot of a cliff is named where it is" {
   notches = replay(shaft_of([(:left_arm, wheel)])).filter(it => it.what == :skipped_notch)
   expect notches.map(it => it.cause.spoke) == [202]
 }
+
+test "a penciled notch is never both skipped and jammed in, and is named within its walls" (
+  level: Radius,
+  floor: Radius,
+  size: u8,
+) {
+  last = 170 + Int(size) % 30
+  var wheel = swept(:shape, 120, 240, level)
+  for spoke in 170..=last { wheel.cut(spoke, min(level, floor)) }
+  show = perform(twins(), shaft_of([(:left_arm, wheel)]))
+  notches = incidents_in(show).filter(it => it.what == :skipped_notch)
+  if level - floor >= 2 * mm and last < 174 { expect notches.size == 1 }
+  expect notches.all(it => show.is_complete() and 170 <= it.cause.spoke <= last)
+}

@@ -128,6 +128,16 @@ pub fn seat(wheel: Cam, angle: Angle) -> Seat {
   best
 }
 
+// The roller steps from one lip to another, over this wood, which is 2 mm or more below both. A
+// crank that stops at `last_angle` takes it all the way across.
+pub spec fn is_ridden_over(spoke: Spoke, wheel: Cam, last_angle: Int) -> Bool {
+  any angle in 1..=full_turn {
+    (from, to) = (seat(wheel, angle - 1).spoke, seat(wheel, angle).spoke)
+    from < spoke < to <= last_angle
+      and wheel.radii[spoke] + 2000 <= min(wheel.radii[from], wheel.radii[to])
+  }
+}
+
 pub fn skipped_notches(wheel: Cam) -> List<Notch> {
   var notches = List<Notch>(), from = seat(wheel, 0).spoke
   for angle in 1..=full_turn {
