@@ -17,7 +17,7 @@ It's written in Stet, whose pages are experimental. It has been tried only in Ch
 
 | Rule | Proved | Only tested |
 |-|-|-|
-| A roller follows the drawn outline, so a narrow notch is skipped. | A roller rests on whichever nearby wood holds it highest, and never sinks into the wood under its rod. In every frame, each rod is at or above that height, and exactly at it while it's rolling. | How high a piece of wood holds a roller, which is compared with the drawn polygon. That notches are skipped, and which ones the replay lists. |
+| A roller follows the drawn outline, so a narrow notch is skipped. | A roller rests on whichever nearby wood holds it highest, and never sinks into the wood under its rod. In every frame, each rod is at or above that height, and exactly at it while it's rolling. A notch that the replay lists as skipped is at the wood that it names, and the roller got across it. | How high a piece of wood holds a roller, which is compared with the drawn polygon. That narrow notches are skipped, and that the replay lists every one. |
 | Every movement comes from a roller. | In each frame, each waist, neck and arm is at the angle that its own rod gives it, apart from what the springs take from the waists. They give only while the couple are pressed together, recover only into free room, and move by at most 3° in a frame. A hat falls just when it's touched, and stays off. | How hard a touch has to be to count as pressing. |
 | All cams turn exactly once in a performance. | Every cam is at the same angle in each frame. The frames run from 0° to 360°, unless a rod jams, which stops all six. | That the motor and the handle stop there too. |
 | Rods jam on steep rises, and bounce off sudden drops. | Over the whole turn, a rod jams at the first steep rise that it meets, and nowhere else. It only passes one if it's in the air already, and stays there. In each degree it goes where the wood or its own fall puts it, whichever is higher, and if it lands hard, it comes back with half the impact. The wood that's found for the red marks is just the wood at the steep rises. | That steep means over 35°, how fast a rod falls, and how far it has to fall to land hard. |

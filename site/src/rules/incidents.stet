@@ -131,8 +131,7 @@ fn faults(show: Performance, drive: Drive) -> List<Incident> {
 
   travel = show.travels[Int(drive)]
   var found = List<Incident>()
-  for notch in skipped_notches(show.carved.cams[Int(drive)]) {
-    spoke = notch.middle()
+  for spoke in skipped_notches(show.carved.cams[Int(drive)], show.last_frame()) {
     found.push(Incident { frame: spoke, what: :skipped_notch, cause: Cause { drive, spoke } })
   }
 

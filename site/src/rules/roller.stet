@@ -1,6 +1,6 @@
 // Where a roller sits on a cam. The roller has a width, so it rests on whichever wood it meets
 // first, and that's often not the wood straight under its rod.
-import ./cam { Angle, Cam, Radius, Spoke, full_turn, mm, spoke_at, turn_between }
+import ./cam { Angle, Cam, Radius, Spoke, full_turn, mm, spoke_at }
 import ./geometry { Point, polar }
 
 pub const radius = 8 * mm
@@ -19,9 +19,6 @@ const shallowest_notch = 2 * mm
 
 // `height` is from the shaft to the roller's axle, and `spoke` is the wood that holds it there.
 pub data Seat { height: Int, spoke: Spoke }
-
-// A stretch of the outline that the roller steps over, clockwise from one lip to the other.
-pub data Notch { from: Spoke, to: Spoke }
 
 // The way that each spoke within the span points, and one more at each end.
 pub const directions: List<Point> =
@@ -138,25 +135,34 @@ pub spec fn is_ridden_over(spoke: Spoke, wheel: Cam, last_angle: Int) -> Bool {
   }
 }
 
-pub fn skipped_notches(wheel: Cam) -> List<Notch> {
-  var notches = List<Notch>(), from = seat(wheel, 0).spoke
+// The middle of each notch that the roller has crossed by `last_angle`. One that it jams in, or
+// never gets to the end of, isn't skipped.
+pub fn skipped_notches(wheel: Cam, last_angle: Int) -> List<Spoke> {
+  claim every spoke in result { is_ridden_over(spoke, wheel, last_angle) }
+
+  var middles = List<Spoke>(), from = seat(wheel, 0).spoke
   for angle in 1..=full_turn {
-    notch = Notch { from, to: seat(wheel, angle).spoke }
-    if notch.depth(wheel) >= shallowest_notch { notches.push(notch) }
-    from = notch.to
+    invariant from == seat(wheel, angle - 1).spoke
+
+    to = seat(wheel, angle).spoke
+    if to <= last_angle and middle_of_notch(wheel, from, to) is some(spoke) { middles.push(spoke) }
+    from = to
   }
 
-  notches
+  middles
 }
 
-pub fn Notch.width(self) -> Int { turn_between(@from, @to) }
-pub fn Notch.middle(self) -> Spoke { spoke_at(@from + @width() / 2) }
+// Only the sunken wood between two lips counts. Below a cliff, the roller skips level wood too.
+fn middle_of_notch(wheel: Cam, from: Spoke, to: Spoke) -> Spoke? {
+  claim if result is some(spoke) {
+    from < spoke < to and wheel.radii[spoke] + 2000 <= min(wheel.radii[from], wheel.radii[to])
+  }
 
-// How far its floor lies below its lower lip.
-fn Notch.depth(self, wheel: Cam) -> Int {
-  lip = min(wheel.radii[@from], wheel.radii[@to])
-  var floor = lip
-  for offset in 0..@width() { floor = min(floor, wheel.radii[spoke_at(@from + offset)]) }
+  lip = min(wheel.radii[from], wheel.radii[to])
+  var sunken = List<Spoke>()
+  for spoke in (from + 1)..to {
+    if lip - wheel.radii[spoke] >= shallowest_notch { sunken.push(spoke) }
+  }
 
-  lip - floor
+  sunken.get(sunken.size / 2)
 }

@@ -57,12 +57,15 @@ test "no carving lifts the roller at the start" (cuts: List<(Spoke, u8, Radius)>
 test "a narrow notch is skipped" {
   // The lips are 3° to each side, so the axle is at 60 cos 3° + √(8² − (60 sin 3°)²) = 67.27 mm.
   expect seat(notched(2), 180).height / 10 == 6727
-  expect skipped_notches(notched(2)) == [Notch { from: 177, to: 183 }]
+  expect skipped_notches(notched(2), 360) == [180]
+
+  // It's across once its rod is over the far lip.
+  expect skipped_notches(notched(2), 183) == [180] and skipped_notches(notched(2), 182).is_empty()
 }
 
 test "a wide notch is followed to its floor" {
   expect seat(notched(20), 180) == Seat { height: 48 * mm, spoke: 180 }
-  expect skipped_notches(notched(20)).is_empty()
+  expect skipped_notches(notched(20), 360).is_empty()
 }
 
 test "on a rise the roller rests on wood ahead of its rod" {
