@@ -474,3 +474,23 @@ test "the replay names the moving wood for a bump that comes through the springs
   tab.type("Crank angle", "218")
   expect tab.has_text(css(".caption strong"), "Otto’s waist cam, at 214°")
 }
+
+test "the up arrow goes on carving in one place, even once that has jammed the crank" {
+  tab = open_tab("/")
+  tab.click("Pencil")
+  raise(tab, 90, 6)
+  expect tab.has_text(css(".caption"), "A rod jams")
+  expect drawn_radius(tab, 90) == 46 and drawn_radius(tab, 82) == 40
+}
+
+test "the keys reach a red edge beside the plate, and free the crank" {
+  tab = open_tab("/")
+  tab.click("Pencil")
+  sweep(tab, 11, 60, 60)
+  tab.type("Crank angle", "0")
+  tab.click("Shape")
+  for _ in 0..11 { tab.press_in(css(".lathe"), "right") }
+  tab.press_in(css(".lathe"), "down")
+  tab.type("Crank angle", "360")
+  expect tab.value("Crank angle") == "360"
+}
