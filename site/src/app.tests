@@ -1,5 +1,6 @@
+import random
 import test_tabs { css, open_blank_tab, open_tab, wait }
-import ./gestures { aim, drawn_radius, raise, sweep }
+import ./gestures { aim, drawn_radii, drawn_radius, raise, sweep }
 
 with test_tabs
 
@@ -493,4 +494,25 @@ test "the keys reach a red edge beside the plate, and free the crank" {
   tab.press_in(css(".lathe"), "down")
   tab.type("Crank angle", "360")
   expect tab.value("Crank angle") == "360"
+}
+
+test "any run of arrows pencils just where the left and right ones have led" {
+  set_time_limit(120s)
+  start = each(13, 90, 200, 347)
+  tab = open_tab("/")
+  tab.click("Pencil")
+  tab.type("Crank angle", "{start}")
+  var rng = random.new(start), place = start, radii = List.filled(360, 40), has_jammed = false
+  for _ in 0..40 {
+    // Mostly it goes up, so that it builds a cliff.
+    (key, turn, change) =
+      [("left", -1, 0), ("right", 1, 0), ("down", 0, -1), ("up", 0, 1)][min(3, rng.below(7))]
+    tab.press_in(css(".lathe"), key)
+    place += turn
+    if 10 < place < 350 { radii[place] = (radii[place] + change).clamp(30, 70) }
+    expect drawn_radii(tab) == radii
+    has_jammed = has_jammed or tab.is_disabled("Next frame")
+  }
+
+  expect has_jammed
 }

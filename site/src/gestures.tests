@@ -17,11 +17,13 @@ pub fn sweep(tab: BrowserTab, from: Int, to: Int, millimeters: Int) {
 }
 
 // Reads the drawn outline back, to the nearest millimeter.
-pub fn drawn_radius(tab: BrowserTab, degrees: Int) -> Int {
+pub fn drawn_radii(tab: BrowserTab) -> List<Int> {
   path = tab.attribute(css(".lathe .outline"), "d") else panic("there's no outline")
   numbers = path.words().list().filter_map(word => word.to_float())
-  numbers[2 * degrees].hypot(numbers[2 * degrees + 1]).round().to_int_clamped()
+  List.filled_by(360, it => numbers[2 * it].hypot(numbers[2 * it + 1]).round().to_int_clamped())
 }
+
+pub fn drawn_radius(tab: BrowserTab, degrees: Int) -> Int { drawn_radii(tab)[degrees] }
 
 // Carves by the keyboard, which needs no layout.
 pub fn raise(tab: BrowserTab, degrees: Int, millimeters: Int) {
