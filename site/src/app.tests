@@ -482,6 +482,9 @@ test "the up arrow goes on carving in one place, even once that has jammed the c
   raise(tab, 90, 6)
   expect tab.has_text(css(".caption"), "A rod jams")
   expect drawn_radius(tab, 90) == 46 and drawn_radius(tab, 82) == 40
+  expect tab.attribute(css(".chisel"), "transform") == "rotate(90) translate(0 -46)"
+  for _ in 0..6 { tab.press_in(css(".lathe"), "down") }
+  expect tab.is_disabled("Fresh blank") and tab.count(css(".chisel")) == 0
 }
 
 test "the keys reach a red edge beside the plate, and free the crank" {

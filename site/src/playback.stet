@@ -1,14 +1,15 @@
 // How far the crank has been turned, and the motor that can turn it.
 import ./music_box
+import ./rules/cam { full_turn }
 import ./rules/scenes { Scene }
 import ./workshop
 
 const degrees_a_second = 45.0
 
-var wanted_frame = 0
+// The keys carve here, and it's where the crank is, unless a jam holds that back.
+pub var wanted_frame = 0
 pub var is_playing = false
 
-// Carving can move a jam to before the wanted frame, and the crank can't be past a jam.
 pub live frame: Int = min(@wanted_frame, workshop.show.last_frame())
 pub live is_at_end = @frame == workshop.show.last_frame()
 
@@ -23,6 +24,12 @@ pub fn seek(degrees: Int) {
 }
 
 pub fn step(frames: Int) { seek(@frame + frames) }
+
+// Unlike a step, this goes on past a jam, since the wood to be mended is ahead of the roller.
+pub fn move_tool(degrees: Int) {
+  @is_playing = false
+  @wanted_frame = (@wanted_frame + degrees).clamp(0, full_turn)
+}
 
 pub fn toggle() {
   if @is_at_end { turn_to(0) }

@@ -22,7 +22,10 @@ pub view Help(on.close) {
         </li>
         <li>"The brass plate can’t be carved, so the sweethearts always begin apart."</li>
       </ul>
-      <p>"With the focus on a cam, ← and → move its roller, and ↑ and ↓ carve there."</p>
+      <p>
+        "With the focus on a cam, ← and → move its roller, and ↑ and ↓ carve there. Past a jam, a "
+        "chisel goes on in the roller’s place."
+      </p>
       <shortcuts.Sheet commands={commands.all}/>
     </div>
   </Dialog>

@@ -21,6 +21,8 @@ text { text-anchor: middle; dominant-baseline: central }
 
 .track { fill: none; stroke: var(--joint); stroke-width: 0.7; stroke-dasharray: 0.1 1.8; stroke-linecap: round }
 .roller { fill: #fdf5e3 }
+.chisel { fill: #ffe9b8; stroke: var(--ink); stroke-width: 0.6; stroke-linejoin: round }
+.lathe:not(:focus) .chisel { display: none }
 
 .flag { fill: var(--tone); stroke: var(--ink); stroke-width: 0.6 }
 .flag text { fill: #1c130c; stroke: none; font-size: 5.6px; font-weight: 700 }

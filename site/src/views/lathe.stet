@@ -45,13 +45,13 @@ pub view Lathe() {
     viewBox="{-mat_width / 2.0} {-mat_width / 2.0} {mat_width} {mat_width}"
     role="application"
     tabindex="0"
-    aria-label="{workshop.drive.label()} cam. The up and down arrows carve it at the roller."
+    aria-label="{workshop.drive.label()} cam. The up and down arrows carve it at {playback.wanted_frame}°."
     on.pointerdown={press(event)}
     on.pointermove={drag(event)}
     on.pointerup={if event.id == @pointer_id { workshop.end_stroke() }}
     on.pointercancel={if event.id == @pointer_id { workshop.cancel_stroke() }}
-    on.keydown.left.prevent={playback.step(-1)}
-    on.keydown.right.prevent={playback.step(1)}
+    on.keydown.left.prevent={playback.move_tool(-1)}
+    on.keydown.right.prevent={playback.move_tool(1)}
     on.keydown.up.prevent={nudge(mm)}
     on.keydown.down.prevent={nudge(-mm)}
   >
@@ -60,6 +60,7 @@ pub view Lathe() {
     if workshop.wheel == Cam.blank() { <Invitation/> }
     <Roller/>
     <Flags/>
+    if playback.wanted_frame != playback.frame { <Chisel/> }
     <RedEdge/>
   </svg>
 }
@@ -74,7 +75,7 @@ fn spot_under(event: PointerEvent) -> Spot? {
 }
 
 fn nudge(change: Int) {
-  spoke = spoke_at(playback.frame)
+  spoke = spoke_at(playback.wanted_frame)
   workshop.begin_stroke(Spot {
     spoke,
     radius: nearest_radius(workshop.wheel.radii[spoke] + change),
@@ -130,6 +131,17 @@ view Roller() {
     <circle class="roller" r={in_mm(roller.radius)}/>
     <rect class="hub" x="-1.8" y="-19" width="3.6" height="21" rx="1.8"/>
   </g>
+}
+
+// Shows where the keys will carve, while a jam keeps the roller from getting there.
+view Chisel() {
+  live tip = in_mm(workshop.wheel.radii[spoke_at(playback.wanted_frame)])
+
+  <path
+    class="chisel"
+    d="M 0 0 l -2.5 -6 v -10 h 5 v 10 Z"
+    transform="rotate({playback.wanted_frame}) translate(0 {-@tip})"
+  />
 }
 
 // Each incident that this cam caused is pinned to its edge, with the number that the replay gives
