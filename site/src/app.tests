@@ -519,3 +519,17 @@ test "any run of arrows pencils just where the left and right ones have led" {
 
   expect has_jammed
 }
+
+test "a bounce at 360° that was looked at doesn't hide the next turn's verdict" {
+  tab = open_tab("/")
+  tab.click("Trace Pia’s neck")
+  tab.click("Otto’s arm")
+  sweep(tab, 280, 300, 55)
+  tab.click("Pencil")
+  sweep(tab, 295, 349, 55)
+  tab.click(css(".incidents li:last-child button"))
+  expect tab.texts(css(".caption strong")) == ["A rod bounces · Otto’s arm cam, at 349°"]
+  tab.type("Crank angle", "0")
+  tab.type("Crank angle", "360")
+  expect tab.is_visible("The end · 2 of 3 hearts") and tab.is_visible("Next scene")
+}
