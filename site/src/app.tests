@@ -533,3 +533,28 @@ test "a bounce at 360° that was looked at doesn't hide the next turn's verdict"
   tab.type("Crank angle", "360")
   expect tab.is_visible("The end · 2 of 3 hearts") and tab.is_visible("Next scene")
 }
+
+test "a new turn ends the same way, whichever incident was looked at before it" {
+  set_time_limit(120s)
+  tab = open_tab("/")
+
+  // Both arms do the same, so two bounces or two jams share the last frame.
+  tab.click("Otto’s arm")
+  if each(true, false) { sweep(tab, 280, 300, 55) }
+  tab.click("Pencil")
+  sweep(tab, 295, 349, 55)
+  tab.click("Pia’s arm")
+  tab.click("Trace Otto’s arm")
+  tab.type("Crank angle", "360")
+  ending = tab.texts(css(".caption"))
+  expect tab.count(css(".incidents li")) == 3
+  for row in 1..=3 {
+    tab.click(css(".incidents li:nth-child({row}) button"))
+
+    // A step away and back stays with the one that was clicked.
+    for name in ["Previous frame", "Next frame"] { tab.click(name) }
+    expect tab.count(css(".incidents li:nth-child({row}) [aria-current=true]")) == 1
+    for angle in ["0", "360"] { tab.type("Crank angle", angle) }
+    expect tab.texts(css(".caption")) == ending
+  }
+}
