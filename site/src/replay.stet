@@ -20,6 +20,13 @@ fn incident_on_show() -> Incident? {
   if playback.is_at_end { recent.first_where(it => it.what == :jam) } else { recent.last() }
 }
 
+// A pick lasts through a few steps to either side, but not into another turn.
+task forget_pick {
+  run while @picked is some(incident) and (playback.frame - incident.frame).abs() >= afterglow
+
+  @picked = none
+}
+
 // Stops the toy at an incident, and puts the cam that's responsible on the bench.
 pub fn inspect(incident: Incident) {
   @picked = incident
