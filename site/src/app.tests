@@ -558,3 +558,11 @@ test "a new turn ends the same way, whichever incident was looked at before it" 
     expect tab.texts(css(".caption")) == ending
   }
 }
+
+test "in a narrow window, the cam stays under the pointer as a stroke makes a kiss" {
+  tab = open_tab("/")
+  tab.resize(390, 1700)
+  top = tab.bounding_box(css(".lathe")).y
+  sweep(tab, 100, 200, 64)
+  expect tab.count(css(".goals .met")) > 0 and tab.bounding_box(css(".lathe")).y == top
+}
