@@ -1,5 +1,5 @@
 import random
-import test_tabs { css, open_blank_tab, open_tab, wait }
+import test_tabs { BrowserTab, css, open_blank_tab, open_tab, wait }
 import ./gestures { aim, drawn_radii, drawn_radius, raise, sweep }
 
 with test_tabs
@@ -565,4 +565,31 @@ test "in a narrow window, the cam stays under the pointer as a stroke makes a ki
   top = tab.bounding_box(css(".lathe")).y
   sweep(tab, 100, 200, 64)
   expect tab.count(css(".goals .met")) > 0 and tab.bounding_box(css(".lathe")).y == top
+}
+
+fn places_of_cam(tab: BrowserTab) -> List<Int> {
+  var places = List<Int>()
+  for width in 320..=440 by 5 {
+    tab.resize(width, 1700)
+    places.push(tab.bounding_box(css(".lathe")).y.round().to_int_clamped())
+  }
+
+  places
+}
+
+test "at any phone's width, nothing that a stroke changes moves the cam" {
+  set_time_limit(120s)
+  tab = open_tab("/")
+  at_first = places_of_cam(tab)
+
+  // These make a kiss, a jam and a bump, so the goals, the caption and the replay all change.
+  for (tool, from, to, millimeters) in [
+    ("Shape", 100, 200, 64),
+    ("Pencil", 280, 290, 70),
+    ("Shape", 100, 130, 30),
+  ] {
+    tab.click(tool)
+    sweep(tab, from, to, millimeters)
+    expect places_of_cam(tab) == at_first
+  }
 }
