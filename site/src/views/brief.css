@@ -3,6 +3,10 @@ p { margin: 0.3rem 0 0.7rem }
 .goals { display: grid; gap: 0.4rem; margin: 0 0 0.5rem; padding: 0; list-style: none; font-size: 0.85rem; line-height: 1.3 }
 li { display: flex; gap: 0.5rem; margin: 0; color: var(--muted-foreground) }
 .met { color: inherit }
+
+/* On a line of its own, a longer number can't wrap, and move the cam below under a finger. */
+.so-far { display: block }
+
 details { margin: 0; padding: 0; border: 0 }
 summary { padding-block: 0.2rem; color: var(--primary-text) }
 

@@ -15,7 +15,11 @@ pub view Brief() {
       <li class.met={is_met}>
         <HeartIcon is_full={is_met}/>
         <span>
-          {wording_of(goal)} if is_met { <span class="sr-only">" Done."</span> }
+          {wording_of(goal)}
+          if goal == :linger {
+            <span class="so-far">" So far it lasts for {workshop.outcome.held}°."</span>
+          }
+          if is_met { <span class="sr-only">" Done."</span> }
         </span>
       </li>
     }
@@ -35,7 +39,7 @@ fn demonstrate() {
 fn wording_of(goal: Heart) -> Text {
   match goal {
     :kiss => "Lips meet before anything else, and the crank goes all the way round."
-    :linger => "The kiss lasts for {workshop.scene.linger}° of the turn. So far it lasts for {workshop.outcome.held}°."
+    :linger => "The kiss lasts for {workshop.scene.linger}° of the turn."
     :flawless => "They part with hats on, and nothing bumps or bounces."
   }
 }
