@@ -13,18 +13,21 @@ It's written in Stet, whose pages are experimental. It has been tried only in Ch
     stet test
     stet prove
 
+## Limits
+
+- The roller follows the outline. A notch is "too narrow for it" when the roller rides across. One that it drops into may bounce or jam the rod, as on a real cam.
+- A performance is its frames, one to a degree. A graze that no frame shows isn't a collision.
+- Hooked parts may slip through each other. That counts as a bump, and the crank goes on.
+
 ## Questions for the owner
 
-1. **Should every notch that's narrower than the roller be skipped cleanly?** The roller is 16 mm wide, and dips into any notch. One of up to about 5 mm does no harm, one of 5 to 10 mm can bounce the rod and cost the third heart, and a wider one jams it on the far lip. To skip them all, the roller would have to stop following the outline there.
-2. **Should a graze between two frames spoil a kiss?** Touches are looked for once in each degree. A parasol or bouquet that falls off a penciled cliff can clip a face between two frames, and the kiss still counts. The deepest that's been seen is 3 units, where a nose is 12 thick, and no frame shows it. Looking between frames would catch it, but the replay would then list bumps in frames where nothing touches.
-3. **May parts that are hooked together pass through each other?** The springs can only lean both figures back, by 3° in a frame, so a nose or a prop that's caught behind another can sink in or slip through. That happens in about one random toy in ten. It still counts as a bump. The alternative is to stop the crank there.
 4. **Should Undo outlast a loan or a change of scene?** Watching the toy maker's cams, opening a link, changing scene or reloading clears it, so cams that were replaced before then are gone. Whatever is carved on borrowed cams is dropped in the same ways, unless you first choose "Replace mine with these". The alternative is a history for each scene, and a question before borrowed work is dropped.
 
 ## The rules that it keeps
 
 | Rule | Proved | Only tested |
 |-|-|-|
-| A roller follows the drawn outline, so a narrow notch is skipped. | A roller rests on whichever nearby wood holds it highest, and never sinks into the wood under its rod. In every frame, each rod is at or above that height, and exactly at it while it's rolling. A notch that the replay lists as skipped is at the wood that it names, and the roller got across it. | How high a piece of wood holds a roller, which is compared with the drawn polygon. That the narrowest notches are skipped and listed. For wider ones, see question 1. |
+| A roller follows the drawn outline, so a narrow notch is skipped. | A roller rests on whichever nearby wood holds it highest, and never sinks into the wood under its rod. In every frame, each rod is at or above that height, and exactly at it while it's rolling. A notch that the replay lists as skipped is at the wood that it names, and the roller got across it. | How high a piece of wood holds a roller, which is compared with the drawn polygon. That the narrowest notches are skipped and listed. |
 | Every movement comes from a roller. | In each frame, each waist, neck and arm is at the angle that its own rod gives it, apart from what the springs take from the waists. They give only while the couple are pressed together, recover only into free room, and move by at most 3° in a frame. A hat falls just when it's touched, and stays off. | How hard a touch has to be to count as pressing. |
 | All cams turn exactly once in a performance. | Every cam is at the same angle in each frame. The frames run from 0° to 360°, unless a rod jams, which stops all six. | That the motor and the handle stop there too. |
 | Rods jam on steep rises, and bounce off sudden drops. | Over the whole turn, a rod jams at the first steep rise that it meets, and nowhere else. It only passes one if it's in the air already, and stays there. In each degree it goes where the wood or its own fall puts it, whichever is higher, and if it lands hard, it comes back with half the impact. The wood that's found for the red marks is just the wood at the steep rises. | That steep means over 35°, how fast a rod falls, and how far it has to fall to land hard. |
@@ -42,7 +45,7 @@ That every scene can be won is only tested, and so are Pencil, Sand, saving, lin
 
 - A jam stops the crank. That's an unfinished turn, and wins nothing, even after a kiss.
 - Hearts are kept whenever your own cams earn them with the crank at 360°, however it got there.
-- The waists are sprung. Figures that the cams press together are both held back to where they touch, so a waist can lean less than its rod asks (but see question 3). A hat that's touched falls off, and that counts as a collision.
+- The waists are sprung. Figures that the cams press together are both held back to where they touch, so a waist can lean less than its rod asks. A hat that's touched falls off, and that counts as a collision.
 - Touches are looked for once in each degree, and only between the two figures. Lips that meet in the same frame as a collision are too late.
 - A bump or a kiss is traced to the rod whose move in that frame closed the gap most, at the wood that its roller touches. If the rod is in the air, it's the edge that it flew off. What the sprung waists do in answer counts, so a rod that draws one part back, and lets the springs push two others together, is responsible. If rods closed the gap only by moving together, it's the one that would be missed most.
 - The springs move by at most 3° in a frame, so they can still be catching up with an earlier move. Only where no rod's move in a frame closed the gap, even through the springs, does the replay look back to the latest frame in which one did. The wood that it names is then where that roller was, and its rod may have stopped since. If no move ever closed that gap, it's the last rod to move, or of several, the one that moved furthest. No toy is known to need that.
