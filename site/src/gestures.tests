@@ -1,6 +1,7 @@
 // Steps and questions that the page tests share.
 import test_tabs { BrowserTab, css }
 import ./rules/geometry { polar }
+import ./rules/scenes { SceneId }
 
 // Moves the pointer to a place on the cam that's on the bench.
 pub fn aim(tab: BrowserTab, degrees: Int, millimeters: Int) {
@@ -29,4 +30,19 @@ pub fn drawn_radius(tab: BrowserTab, degrees: Int) -> Int { drawn_radii(tab)[deg
 pub fn raise(tab: BrowserTab, degrees: Int, millimeters: Int) {
   tab.type("Crank angle", "{degrees}")
   for _ in 0..millimeters { tab.press_in(css(".lathe"), "up") }
+}
+
+pub fn open_scene(tab: BrowserTab, scene: SceneId) {
+  tab.click(css("nav button:nth-child({Int(scene) + 1})"))
+}
+
+pub fn watch_toy_maker(tab: BrowserTab) {
+  if not tab.is_visible("Watch the toy maker’s cams") { tab.click("A hint") }
+  tab.click("Watch the toy maker’s cams")
+}
+
+// Puts a cam on the bench, and sweeps it.
+pub fn sweep_cam(tab: BrowserTab, name: Str, from: Int, to: Int, millimeters: Int) {
+  tab.click(name)
+  sweep(tab, from, to, millimeters)
 }
