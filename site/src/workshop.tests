@@ -1,6 +1,9 @@
 // Undo and Redo, through loans, links, changes of scene and other tabs.
+import random
 import test_tabs { BrowserTab, css, open_tab }
 import ./gestures { drawn_radii, drawn_radius, open_scene, raise, sweep_cam, watch_toy_maker }
+import ./rules/link { Gift }
+import ./rules/samples { lobe, shaft_of }
 import ./rules/scenes { SceneId }
 
 with test_tabs
@@ -85,4 +88,122 @@ test "Undo goes back through the last 200 changes, after a loan and a look at an
   }
 
   expect tab.is_disabled("Undo")
+}
+
+fn link_to(scene: SceneId) -> Text {
+  "/#{link.write(Gift { scene, carved: shaft_of([(:right_arm, lobe(100, 140, 50))]) })}"
+}
+
+// All six cams, as their lanes draw them.
+fn drawn_toy(tab: BrowserTab) -> Text {
+  Drive.all
+    .map(it => tab.attribute(css(".lane-{it.name} .wood"), "d") else panic("no lane"))
+    .join("")
+}
+
+// A plain model of Undo. It has every version of a toy, and the place of the one that's current.
+data Versions { all: List<Text>, at: Int = 0 }
+
+fn Versions.current(self) -> Text { @all[@at] }
+
+fn Versions.add(edit self, toy: Text) {
+  if toy == @current() { return }
+  @all.truncate(@at + 1)
+  @all.push(toy)
+  @at += 1
+}
+
+data Model { scene: SceneId, own: Map<SceneId, Versions>, loan: Versions? = none }
+
+fn Model.on_bench(self) -> edit Versions {
+  if edit @loan is some(borrowed) { return borrowed }
+  @own.get(@scene) else panic("no such scene")
+}
+
+type Step = carve | undo | redo | keep | leave(Exit) | carve_elsewhere | wander_elsewhere | reload
+type Exit = open | watch | link | give_back
+
+const two_scenes: List<SceneId> = [:sunday, :flowers]
+
+// A step is as likely as it's common here, so that histories grow deep between reloads.
+const steps: List<Step> = List.filled(8, Step.carve)
+  + List.filled(5, Step.undo)
+  + List.filled(3, Step.redo)
+  + [Exit.open, :open, :open, :watch, :watch, :link, :give_back].map(it => Step.leave(it))
+  + [Step.keep, :keep, :carve_elsewhere, :wander_elsewhere, :wander_elsewhere, :reload]
+
+fn leave(tab: BrowserTab, edit model: Model, exit: Exit, scene: SceneId) {
+  match exit {
+    :open => if scene == model.scene { return } else { open_scene(tab, scene) }
+    :watch => watch_toy_maker(tab)
+    :link => tab.visit(link_to(scene))
+    :give_back => if model.loan is none { return } else { tab.click("Back to mine") }
+  }
+
+  if exit is :open | :link { model.scene = scene }
+  model.loan = if exit is :watch | :link { Versions { all: [drawn_toy(tab)] } } else { none }
+}
+
+test "the cams, Undo and Redo agree with a plain model, after each step of a random run" {
+  set_time_limit(300s)
+  var rng = random.new(each(1, 2, 3, 4))
+  (tab, other) = (open_tab("/"), open_tab("/"))
+  var model = Model { scene: :flowers, own: Map() }
+  for scene in two_scenes {
+    open_scene(tab, scene)
+    model.own[scene] = Versions { all: [drawn_toy(tab)] }
+  }
+
+  for _ in 0..120 {
+    chosen = two_scenes[rng.below(2)]
+    match steps[rng.below(steps.size)] {
+      :carve => {
+        tab.click(Drive.all[rng.below(6)].label())
+        raise(tab, 150 + rng.below(60), 1)
+        model.on_bench().add(drawn_toy(tab))
+      }
+      :undo => {
+        tab.press("ctrl+z")
+        edit versions = model.on_bench()
+        versions.at = max(versions.at - 1, 0)
+      }
+      :redo => {
+        tab.press("ctrl+shift+z")
+        edit versions = model.on_bench()
+        versions.at = min(versions.at + 1, versions.all.size - 1)
+      }
+      :keep => if model.loan.take() is some(borrowed) {
+        tab.click("Replace mine with these")
+        model.on_bench().add(borrowed.current())
+      }
+      :leave(exit) => leave(tab, edit model, exit, chosen)
+      :carve_elsewhere => {
+        open_scene(other, chosen)
+        expect drawn_toy(other) == model.own.get(chosen)?.current()
+        raise(other, 150 + rng.below(60), 1)
+
+        // Even a change that's taken back was a change.
+        has_changed = drawn_toy(other) != model.own.get(chosen)?.current()
+        if has_changed and rng.below(3) == 0 { other.click("Undo") }
+        if has_changed { model.own[chosen] = Versions { all: [drawn_toy(other)] } }
+      }
+      :wander_elsewhere => {
+        open_scene(other, chosen)
+        other.click("Mute")
+      }
+      :reload => {
+        tab.reload()
+        open_scene(tab, model.scene)
+        model.loan = none
+        for _, edit versions in model.own { versions = Versions { all: [versions.current()] } }
+      }
+    }
+
+    versions = model.on_bench()
+    expect tab.texts(css(".brief h2")) == [scenes.all[Int(model.scene)].title]
+    expect (tab.count(css(".loan")) == 1) == (model.loan is not none)
+    expect tab.is_enabled("Undo") == (versions.at > 0)
+    expect tab.is_enabled("Redo") == (versions.at < versions.all.size - 1)
+    expect drawn_toy(tab) == versions.current()
+  }
 }
