@@ -5,7 +5,9 @@ Carve the cams of a wooden toy, so that two long-nosed sweethearts lean, tilt an
 - **Carve.** Choose one of the six cams, and drag where its edge should be. Shape cuts gentle ramps, Pencil draws exactly, and Sand smooths. The toy follows your tool, and a rise that's too steep is marked in red.
 - **Turn the crank,** with the button or by winding its handle.
 - **Replay.** Click a bump, jam, bounce or skipped notch to stop on its frame. A thread runs from a bump to the degree of the cam that caused it, and you can step from there.
+- **Undo.** Each scene keeps its own Undo and Redo, of 200 steps, while the page is open. A loan, a link or a change of scene leaves them as they were.
 - **Share.** Your cams are kept in the browser, and a link carries them to a friend. If you're stuck, each scene's hint can show the toy maker's cams. Help lists the keys.
+- **Borrow.** A friend's cams and the toy maker's are on loan. Undo and Redo then reach only what you've carved on them, and "Replace mine with these" is one more step in the scene's own history, unless they're the same as yours.
 
 It's written in Stet, whose pages are experimental. It has been tried only in Chromium.
 
@@ -18,10 +20,8 @@ It's written in Stet, whose pages are experimental. It has been tried only in Ch
 - The roller follows the outline. A notch is "too narrow for it" when the roller rides across. One that it drops into may bounce or jam the rod, as on a real cam.
 - A performance is its frames, one to a degree. A graze that no frame shows isn't a collision.
 - Hooked parts may slip through each other. That counts as a bump, and the crank goes on.
-
-## Questions for the owner
-
-4. **Should Undo outlast a loan or a change of scene?** Watching the toy maker's cams, opening a link, changing scene or reloading clears it, so cams that were replaced before then are gone. Whatever is carved on borrowed cams is dropped in the same ways, unless you first choose "Replace mine with these". The alternative is a history for each scene, and a question before borrowed work is dropped.
+- A reload clears every scene's Undo and Redo, and ends a loan.
+- Another tab's change to a scene's cams clears that scene's Undo and Redo, whichever scene is open here, and even during a loan.
 
 ## The rules that it keeps
 

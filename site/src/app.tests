@@ -284,7 +284,9 @@ test "the toy maker's cams play from the start, win nothing, and leave one's own
   expect tab.is_visible("The end · 3 of 3 hearts") and tab.count(css(".won .full")) == 0
   raise(tab, 180, 1)
   tab.click("Back to mine")
-  expect drawn_radius(tab, 180) == 42 and tab.is_disabled("Undo")
+  expect drawn_radius(tab, 180) == 42
+  tab.click("Undo")
+  expect drawn_radius(tab, 180) == 41
 }
 
 test "a link shows a friend the toy, which they can keep and then undo" {

@@ -3,7 +3,7 @@ import extra/undo { History }
 import ./rules/cam { Cam }
 import ./rules/carving { Spot, Tool, carve }
 import ./rules/performance { perform }
-import ./rules/scenes { Scene }
+import ./rules/scenes { Scene, SceneId }
 import ./rules/shaft { Drive, Shaft }
 import ./rules/verdict { judge }
 import ./shelf
@@ -13,6 +13,11 @@ data Stroke { before: Shaft, last: Spot? }
 
 pub type Lender = toy_maker | friend
 
+// A set of cams that has an Undo and a Redo of its own.
+type Toy = own(SceneId) | borrowed
+
+const undo_steps = 200
+
 pub var scene = shelf.last_scene()
 pub var shaft = shelf.toy_for(shelf.last_scene())
 pub var drive = shelf.last_scene().first_cam
@@ -21,15 +26,20 @@ pub var tool = Tool.shape
 // While the cams are borrowed, they aren't saved and win no hearts.
 pub var lender: Lender? = none
 
-var history = History<Shaft>.new(max_steps: 200)
+var histories = Map<Toy, History<Shaft>>()
 var stroke: Stroke? = none
+
+// Each scene's saved cams as this tab last knew them, which shows up another tab's change.
+var last_saved = scenes.all.map(it => shelf.toy_for(it))
+
+live toy: Toy = if @lender is none { :own(@scene.id) } else { :borrowed }
 
 pub live wheel = @shaft.cams[Int(@drive)]
 pub live show = perform(@scene.couple, @shaft)
 pub live outcome = judge(@show, @scene.linger)
 pub live is_carving = @stroke is not none
-pub live can_undo = @history.can_undo()
-pub live can_redo = @history.can_redo()
+pub live can_undo = @histories.get(@toy)?.can_undo() else false
+pub live can_redo = @histories.get(@toy)?.can_redo() else false
 
 pub fn open(opened: Scene) {
   end_stroke()
@@ -51,18 +61,23 @@ pub fn keep_borrowed() {
   finish_change(shelf.toy_for(@scene))
 }
 
-// Puts another set of cams on the shaft, with no history.
+// Puts another set of cams on the shaft. That ends any loan, and its history with it.
 fn fit(take fitted: Shaft, from: Lender?) {
   @stroke = none
   @shaft = fitted
   @lender = from
-  @history.clear()
+  _ = @histories.swap_remove(:borrowed)
 }
 
-// The history is dropped, since undoing would erase the other tab's work.
+// A scene that another tab has changed loses its history, since undoing would erase that work.
 pub fn follow_other_tab() {
-  newest = shelf.toy_for(@scene)
-  if @lender is none and newest != (@stroke?.before else @shaft) { fit(newest, from: none) }
+  for it in scenes.all {
+    newest = shelf.toy_for(it)
+    if newest == @last_saved[Int(it.id)] { continue }
+    @last_saved[Int(it.id)] = newest
+    _ = @histories.swap_remove(:own(it.id))
+    if @toy == :own(it.id) { fit(newest, from: none) }
+  }
 }
 
 pub fn choose_drive(chosen: Drive) {
@@ -113,12 +128,14 @@ fn replace_cam(replaced: Drive, take replacement: Cam) {
 
 fn finish_change(take before: Shaft) {
   if before == @shaft { return }
-  @history.record(before)
+  @histories.get_or_insert(@toy, History.new(max_steps: undo_steps)).record(before)
   save()
 }
 
 fn save() {
-  if @lender is none { shelf.keep_toy(@scene, @shaft) }
+  if @lender is not none { return }
+  shelf.keep_toy(@scene, @shaft)
+  @last_saved[Int(@scene.id)] = @shaft
 }
 
 pub fn collect_hearts() {
@@ -128,13 +145,17 @@ pub fn collect_hearts() {
 pub fn undo_change() {
   end_stroke()
   before = copy @shaft
-  if @history.undo(edit @shaft) { finish_undoing(before) }
+  if edit @histories.get(@toy) is some(history) and history.undo(edit @shaft) {
+    finish_undoing(before)
+  }
 }
 
 pub fn redo_change() {
   end_stroke()
   before = copy @shaft
-  if @history.redo(edit @shaft) { finish_undoing(before) }
+  if edit @histories.get(@toy) is some(history) and history.redo(edit @shaft) {
+    finish_undoing(before)
+  }
 }
 
 // A cam that changed is put on the bench, so that nothing is undone out of sight.

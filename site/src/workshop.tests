@@ -90,6 +90,35 @@ test "Undo goes back through the last 200 changes, after a loan and a look at an
   expect tab.is_disabled("Undo")
 }
 
+test "a save that brings news of another scene clears that scene's history, and not this one's" {
+  tab = open_tab("/")
+  raise(tab, 180, 1)
+  open_scene(tab, :sunday)
+  raise(tab, 180, 1)
+
+  // This tab isn't told as the other one takes back the carving in the first scene.
+  saved = tab.stored(:local, "cams-for-a-kiss") else panic("nothing is saved")
+  tab.store(:local, "cams-for-a-kiss", saved.replace(`"gate"`, `"gone"`), is_heard: false)
+  raise(tab, 180, 1)
+  for radius in [41, 40] {
+    tab.click("Undo")
+    expect drawn_radius(tab, 180) == radius
+  }
+
+  open_scene(tab, :gate)
+  expect drawn_radius(tab, 180) == 40 and tab.is_disabled("Undo")
+}
+
+test "with storage full, the cams and their history outlast a look at another scene" {
+  tab = sunday_best()
+  tab.set_storage_full(true)
+  raise(tab, 180, 2)
+  open_scene(tab, :flowers)
+  open_scene(tab, :sunday)
+  tab.click("Undo")
+  expect drawn_radius(tab, 180) == 41
+}
+
 fn link_to(scene: SceneId) -> Text {
   "/#{link.write(Gift { scene, carved: shaft_of([(:right_arm, lobe(100, 140, 50))]) })}"
 }
