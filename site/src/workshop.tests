@@ -14,6 +14,24 @@ fn sunday_best() -> BrowserTab {
   tab
 }
 
+fn link_to(scene: SceneId) -> Text {
+  "/#{link.write(Gift { scene, carved: shaft_of([(:right_arm, lobe(100, 140, 50))]) })}"
+}
+
+// The ways to end a loan without keeping the cams.
+type Exit = open | watch | link | give_back
+
+fn take_exit(tab: BrowserTab, exit: Exit, to: SceneId) {
+  match exit {
+    :open => open_scene(tab, to)
+    :watch => watch_toy_maker(tab)
+    :link => tab.visit(link_to(to))
+    :give_back => tab.click("Back to mine")
+  }
+}
+
+fn is_asking(tab: BrowserTab) -> Bool { tab.is_visible("Drop your carving?") }
+
 fn radius_of(tab: BrowserTab, name: Str, degrees: Int) -> Int {
   tab.click(name)
   drawn_radius(tab, degrees)
@@ -55,6 +73,47 @@ test "each scene has its own Undo and Redo" {
   expect radius_of(tab, "Otto’s arm", 180) == 50
   tab.click("Undo")
   expect radius_of(tab, "Otto’s arm", 180) == 40
+}
+
+test "the page asks before it drops carving on borrowed cams, and declining changes nothing" {
+  set_time_limit(120s)
+  tab = sunday_best()
+  sweep_cam(tab, "Otto’s neck", 120, 200, 60)
+  watch_toy_maker(tab)
+  expect tab.is_disabled("Undo")
+  sweep_cam(tab, "Otto’s arm", 150, 210, 55)
+  by_escape = each(false, true)
+  for exit in Exit.all {
+    take_exit(tab, exit, :flowers)
+    expect is_asking(tab)
+    if by_escape { tab.press("escape") } else { tab.click("Keep carving") }
+    expect not is_asking(tab) and tab.texts(css(".brief h2")) == ["Sunday Best"]
+    expect tab.has_text(css(".loan"), "the toy maker’s cams") and drawn_radius(tab, 180) == 55
+    expect tab.value("Crank angle") == "210" and tab.is_visible("Turn the crank")
+  }
+
+  tab.click("Undo")
+  expect drawn_radius(tab, 180) == 40
+  open_scene(tab, :flowers)
+  expect not is_asking(tab) and tab.texts(css(".brief h2")) == ["Hands Full"]
+  open_scene(tab, :sunday)
+  expect radius_of(tab, "Otto’s neck", 160) == 60
+  tab.click("Undo")
+  expect drawn_radius(tab, 160) == 40
+}
+
+test "the button for the next scene asks too, and going ahead drops the carving" {
+  tab = sunday_best()
+  watch_toy_maker(tab)
+  raise(tab, 180, 1)
+  tab.type("Crank angle", "360")
+  tab.click("Next scene")
+  expect is_asking(tab)
+  tab.click("Drop it")
+  expect tab.texts(css(".brief h2")) == ["Hands Full"] and tab.count(css(".loan")) == 0
+  open_scene(tab, :sunday)
+  watch_toy_maker(tab)
+  expect drawn_radius(tab, 180) == 66 and tab.is_disabled("Undo")
 }
 
 test "another tab's change clears the history of a scene that isn't open" {
@@ -119,10 +178,6 @@ test "with storage full, the cams and their history outlast a look at another sc
   expect drawn_radius(tab, 180) == 41
 }
 
-fn link_to(scene: SceneId) -> Text {
-  "/#{link.write(Gift { scene, carved: shaft_of([(:right_arm, lobe(100, 140, 50))]) })}"
-}
-
 // All six cams, as their lanes draw them.
 fn drawn_toy(tab: BrowserTab) -> Text {
   Drive.all
@@ -150,7 +205,6 @@ fn Model.on_bench(self) -> edit Versions {
 }
 
 type Step = carve | undo | redo | keep | leave(Exit) | carve_elsewhere | wander_elsewhere | reload
-type Exit = open | watch | link | give_back
 
 const two_scenes: List<SceneId> = [:sunday, :flowers]
 
@@ -162,13 +216,11 @@ const steps: List<Step> = List.filled(8, Step.carve)
   + [Step.keep, :keep, :carve_elsewhere, :wander_elsewhere, :wander_elsewhere, :reload]
 
 fn leave(tab: BrowserTab, edit model: Model, exit: Exit, scene: SceneId) {
-  match exit {
-    :open => if scene == model.scene { return } else { open_scene(tab, scene) }
-    :watch => watch_toy_maker(tab)
-    :link => tab.visit(link_to(scene))
-    :give_back => if model.loan is none { return } else { tab.click("Back to mine") }
+  if (exit == :open and scene == model.scene) or (exit == :give_back and model.loan is none) {
+    return
   }
 
+  take_exit(tab, exit, scene)
   if exit is :open | :link { model.scene = scene }
   model.loan = if exit is :watch | :link { Versions { all: [drawn_toy(tab)] } } else { none }
 }
