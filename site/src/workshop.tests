@@ -205,6 +205,7 @@ fn Model.on_bench(self) -> edit Versions {
 }
 
 type Step = carve | undo | redo | keep | leave(Exit) | carve_elsewhere | wander_elsewhere | reload
+type Answer = go_ahead | decline | escape
 
 const two_scenes: List<SceneId> = [:sunday, :flowers]
 
@@ -215,17 +216,30 @@ const steps: List<Step> = List.filled(8, Step.carve)
   + [Exit.open, :open, :open, :watch, :watch, :link, :give_back].map(it => Step.leave(it))
   + [Step.keep, :keep, :carve_elsewhere, :wander_elsewhere, :wander_elsewhere, :reload]
 
-fn leave(tab: BrowserTab, edit model: Model, exit: Exit, scene: SceneId) {
+fn leave(tab: BrowserTab, edit model: Model, exit: Exit, scene: SceneId, answer: Answer) {
   if (exit == :open and scene == model.scene) or (exit == :give_back and model.loan is none) {
     return
   }
 
   take_exit(tab, exit, scene)
+
+  // A loan's first version is the one that was lent, since no run is long enough to forget it.
+  if model.loan is some(borrowed) and borrowed.current() != borrowed.all[0] {
+    expect is_asking(tab)
+    match answer {
+      :go_ahead => tab.click("Drop it")
+      :decline => tab.click("Keep carving")
+      :escape => tab.press("escape")
+    }
+
+    if answer != :go_ahead { return }
+  }
+
   if exit is :open | :link { model.scene = scene }
   model.loan = if exit is :watch | :link { Versions { all: [drawn_toy(tab)] } } else { none }
 }
 
-test "the cams, Undo and Redo agree with a plain model, after each step of a random run" {
+test "the cams, Undo, Redo and the question agree with a plain model, all through a random run" {
   set_time_limit(300s)
   var rng = random.new(each(1, 2, 3, 4))
   (tab, other) = (open_tab("/"), open_tab("/"))
@@ -257,7 +271,7 @@ test "the cams, Undo and Redo agree with a plain model, after each step of a ran
         tab.click("Replace mine with these")
         model.on_bench().add(borrowed.current())
       }
-      :leave(exit) => leave(tab, edit model, exit, chosen)
+      :leave(exit) => leave(tab, edit model, exit, chosen, Answer.all[rng.below(3)])
       :carve_elsewhere => {
         open_scene(other, chosen)
         expect drawn_toy(other) == model.own.get(chosen)?.current()
@@ -281,6 +295,7 @@ test "the cams, Undo and Redo agree with a plain model, after each step of a ran
     }
 
     versions = model.on_bench()
+    expect not is_asking(tab)
     expect tab.texts(css(".brief h2")) == [scenes.all[Int(model.scene)].title]
     expect (tab.count(css(".loan")) == 1) == (model.loan is not none)
     expect tab.is_enabled("Undo") == (versions.at > 0)
