@@ -1,5 +1,7 @@
+import widgets/dialog
 import widgets/toasts { ToastList }
 import widgets/tooltips { Tooltips }
+import ./changeover
 import ./commands
 import ./views/bench { Bench }
 import ./views/brief { Brief }
@@ -11,6 +13,12 @@ import ./views/playbill { Playbill }
 import ./views/stage { Stage }
 import ./views/timing { Timing }
 import ./views/transport { Transport }
+import ./workshop
+
+// Each of these drops any cams that are borrowed, so it's reached only by the action that asks.
+claim never uses workshop.open except [changeover.go_to]
+claim never uses workshop.borrow except [changeover.go_to]
+claim never uses workshop.give_back except [changeover.go_to]
 
 view Page() {
   <div class="page" on.keydown={commands.hear(event)}>
@@ -31,6 +39,7 @@ view Page() {
       <section class="panel replay" aria-label="Replay"><IncidentList/></section>
       <section class="panel timing" aria-label="Timing"><Timing/></section>
     </main>
+    <dialog.ConfirmDialog/>
     <Tooltips/>
     <ToastList/>
   </div>

@@ -26,6 +26,9 @@ pub var tool = Tool.shape
 // While the cams are borrowed, they aren't saved and win no hearts.
 pub var lender: Lender? = none
 
+// The cams that were last borrowed, as they were lent.
+var lent = Shaft.blank()
+
 var histories = Map<Toy, History<Shaft>>()
 var stroke: Stroke? = none
 
@@ -51,8 +54,11 @@ pub fn open(opened: Scene) {
 
 pub fn borrow(from: Lender, take borrowed: Shaft) {
   end_stroke()
+  @lent = borrowed
   fit(borrowed, from)
 }
+
+pub fn has_carved_loan() -> Bool { @lender is not none and @shaft != @lent }
 
 pub fn give_back() { fit(shelf.toy_for(@scene), from: none) }
 
