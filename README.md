@@ -7,7 +7,7 @@ Carve the cams of a wooden toy, so that two long-nosed sweethearts lean, tilt an
 - **Replay.** Click a bump, jam, bounce or skipped notch to stop on its frame. A thread runs from a bump to the degree of the cam that caused it, and you can step from there.
 - **Undo.** Each scene keeps its own Undo and Redo, of 200 steps, while the page is open. A loan, a link or a change of scene leaves them as they were.
 - **Share.** Your cams are kept in the browser, and a link carries them to a friend. If you're stuck, each scene's hint can show the toy maker's cams. Help lists the keys.
-- **Borrow.** A friend's cams and the toy maker's are on loan. Undo and Redo then reach only what you've carved on them, and "Replace mine with these" is one more step in the scene's own history, unless they're the same as yours.
+- **Borrow.** A friend's cams and the toy maker's are on loan. Undo and Redo then reach only what you've carved on them, and "Replace mine with these" is one more step in the scene's own history, unless they're the same as yours. If they differ from how they were lent, the page asks before anything on it, or a link opened in it, drops them.
 
 It's written in Stet, whose pages are experimental. It has been tried only in Chromium.
 

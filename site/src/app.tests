@@ -231,6 +231,7 @@ test "the hearts that are kept are the most that an ending has announced for one
     for is_clicked in [false, true] {
       if is_clicked and tab.is_visible(control.label) and not tab.is_disabled(control.label) {
         tab.click(control.label)
+        if tab.is_visible("Drop it") { tab.click("Drop it") }
       }
 
       caption = tab.texts(css(".caption strong"))
@@ -284,6 +285,7 @@ test "the toy maker's cams play from the start, win nothing, and leave one's own
   expect tab.is_visible("The end · 3 of 3 hearts") and tab.count(css(".won .full")) == 0
   raise(tab, 180, 1)
   tab.click("Back to mine")
+  tab.click("Drop it")
   expect drawn_radius(tab, 180) == 42
   tab.click("Undo")
   expect drawn_radius(tab, 180) == 41

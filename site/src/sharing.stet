@@ -2,9 +2,8 @@
 import browser
 import router
 import widgets/toasts
-import ./playback
+import ./changeover
 import ./rules/link { Gift }
-import ./rules/scenes
 import ./workshop
 
 pub action copy_link() {
@@ -25,8 +24,9 @@ task open_link {
   text = router.fragment()
   if text.is_empty() { return }
   if link.parse(text) is some(gift) {
-    playback.begin(scenes.all[Int(gift.scene)])
-    workshop.borrow(:friend, gift.carved)
+    // A link's arrival declines any question that's showing, so its own has to come after that.
+    await sleep(0ms)
+    changeover.go_to(:gift(gift))
   } else {
     toasts.show("That link doesn’t hold a whole toy. It may have been cut short.", kind: :warning)
   }

@@ -1,7 +1,7 @@
 // Undo and Redo, through loans, links, changes of scene and other tabs.
 import random
 import test_tabs { BrowserTab, css, open_tab }
-import ./gestures { drawn_radii, drawn_radius, open_scene, raise, sweep_cam, watch_toy_maker }
+import ./gestures { aim, drawn_radii, drawn_radius, open_scene, raise, sweep_cam, watch_toy_maker }
 import ./rules/link { Gift }
 import ./rules/samples { lobe, shaft_of }
 import ./rules/scenes { SceneId }
@@ -114,6 +114,47 @@ test "the button for the next scene asks too, and going ahead drops the carving"
   open_scene(tab, :sunday)
   watch_toy_maker(tab)
   expect drawn_radius(tab, 180) == 66 and tab.is_disabled("Undo")
+}
+
+test "a link that arrives during the question takes its place, and is asked about once" {
+  tab = sunday_best()
+  watch_toy_maker(tab)
+  raise(tab, 180, 1)
+  take_exit(tab, each(Exit.open, :link), :flowers)
+  take_exit(tab, :link, :golden)
+  tab.click("Drop it")
+  expect not is_asking(tab) and tab.texts(css(".brief h2")) == ["The Golden Wedding"]
+  expect tab.has_text(css(".loan"), "a friend’s cams") and radius_of(tab, "Pia’s arm", 120) == 50
+}
+
+test "a link that arrives in the middle of a stroke on borrowed cams asks too" {
+  tab = sunday_best()
+  take_exit(tab, :link, :sunday)
+  aim(tab, 180, 60)
+  tab.pointer_down()
+  take_exit(tab, :link, :flowers)
+  tab.pointer_up()
+  expect is_asking(tab)
+  tab.press("escape")
+  expect drawn_radius(tab, 180) == 60 and tab.is_enabled("Undo")
+
+  // The same link still opens.
+  take_exit(tab, :link, :flowers)
+  tab.click("Drop it")
+  expect tab.texts(css(".brief h2")) == ["Hands Full"]
+}
+
+test "another tab's change during a loan clears the scene's history, and leaves the loan's" {
+  tab = sunday_best()
+  raise(tab, 180, 1)
+  watch_toy_maker(tab)
+  raise(tab, 180, 2)
+  raise(sunday_best(), 180, 2)
+  tab.click("Undo")
+  expect drawn_radius(tab, 180) == 67
+  tab.click("Replace mine with these")
+  tab.click("Undo")
+  expect drawn_radius(tab, 180) == 43 and tab.is_disabled("Undo")
 }
 
 test "another tab's change clears the history of a scene that isn't open" {

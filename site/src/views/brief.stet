@@ -1,5 +1,5 @@
 // A scene's story, and its three goals.
-import ../playback
+import ../changeover
 import ../rules/scenes
 import ../rules/verdict { Heart }
 import ../workshop
@@ -27,13 +27,8 @@ pub view Brief() {
   <details key={workshop.scene.id}>
     <summary>"A hint"</summary>
     <p>{workshop.scene.hint}</p>
-    <button class="small" on.click={demonstrate()}>"Watch the toy maker’s cams"</button>
+    <button class="small" on.click={changeover.go_to(:toy_makers_cams)}>"Watch the toy maker’s cams"</button>
   </details>
-}
-
-fn demonstrate() {
-  workshop.borrow(:toy_maker, scenes.shaft_with(workshop.scene.solution))
-  playback.play_from_start()
 }
 
 fn wording_of(goal: Heart) -> Text {

@@ -1,4 +1,5 @@
 // A line under the stage that says what's happening.
+import ../changeover
 import ../playback
 import ../replay
 import ../rules/scenes
@@ -31,6 +32,6 @@ view CurtainCall() {
     <span>{review(workshop.outcome, workshop.show)}</span>
   </p>
   if @won > 0 and scenes.all.get(Int(workshop.scene.id) + 1) is some(next) {
-    <button on.click={playback.begin(next)}>"Next scene"</button>
+    <button on.click={changeover.go_to(:scene(next))}>"Next scene"</button>
   }
 }

@@ -1,4 +1,5 @@
 // Says whose cams are on the shaft, while they aren't the player's own.
+import ../changeover
 import ../workshop
 
 pub view LoanNotice() {
@@ -12,7 +13,7 @@ pub view LoanNotice() {
         }
         "Yours are put aside, and nothing is saved or won until you choose."
       </p>
-      <button class="small" on.click={workshop.give_back()}>"Back to mine"</button>
+      <button class="small" on.click={changeover.go_to(:own_cams)}>"Back to mine"</button>
       <button class="small" on.click={workshop.keep_borrowed()}>"Replace mine with these"</button>
     </div>
   }

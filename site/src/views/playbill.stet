@@ -1,5 +1,5 @@
 // The row of scenes to choose from.
-import ../playback
+import ../changeover
 import ../rules/scenes
 import ../shelf
 import ../workshop
@@ -13,7 +13,7 @@ pub view Playbill() {
       <button
         class="plain"
         aria-current={is_open}
-        on.click={if not is_open { playback.begin(scene) }}
+        on.click={if not is_open { changeover.go_to(:scene(scene)) }}
       >
         <span class="numeral" aria-hidden="true">{Int(scene.id) + 1}</span>
         <span class="title">{scene.title}</span>
