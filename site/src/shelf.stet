@@ -25,9 +25,8 @@ pub fn last_scene() -> Scene {
   scenes.all.first_where(scene => scene.id.name == @kept.value.scene) else scenes.all[0]
 }
 
-pub fn toy_for(scene: Scene) -> Shaft {
-  @kept.value.toys.get(scene.id.name) else shaft_with(scene.begun)
-}
+pub fn saved_toy(scene: Scene) -> Shaft? { @kept.value.toys.get(scene.id.name) }
+pub fn toy_for(scene: Scene) -> Shaft { saved_toy(scene) else shaft_with(scene.begun) }
 
 pub fn hearts_for(scene: Scene) -> Int { @kept.value.hearts.get(scene.id.name) else 0 }
 

@@ -33,7 +33,7 @@ var histories = Map<Toy, History<Shaft>>()
 var stroke: Stroke? = none
 
 // Each scene's saved cams as this tab last knew them, which shows up another tab's change.
-var last_saved = scenes.all.map(it => shelf.toy_for(it))
+var last_saved = scenes.all.map(it => shelf.saved_toy(it))
 
 live toy: Toy = if @lender is none { :own(@scene.id) } else { :borrowed }
 
@@ -78,11 +78,11 @@ fn fit(take fitted: Shaft, from: Lender?) {
 // A scene that another tab has changed loses its history, since undoing would erase that work.
 pub fn follow_other_tab() {
   for it in scenes.all {
-    newest = shelf.toy_for(it)
+    newest = shelf.saved_toy(it)
     if newest == @last_saved[Int(it.id)] { continue }
     @last_saved[Int(it.id)] = newest
     _ = @histories.swap_remove(:own(it.id))
-    if @toy == :own(it.id) { fit(newest, from: none) }
+    if @toy == :own(it.id) { fit(shelf.toy_for(it), from: none) }
   }
 }
 
