@@ -1,0 +1,96 @@
+// The numbers on a cam, read back from its drawing.
+import test_tabs { BrowserTab, css, open_tab }
+import ../gestures { open_scene, sweep_cam }
+import ../rules/geometry { Capsule, disc }
+
+with test_tabs
+
+fn points_in(tab: BrowserTab, selector: Str) -> List<Point> {
+  if tab.count(css(selector)) == 0 { return [] }
+  path = tab.attribute(css(selector), "d") else panic("{selector} isn't a path")
+  numbers = path.words().list().filter_map(word => word.to_float())
+  List.filled_by(numbers.size / 2, it => Point(numbers[2 * it], numbers[2 * it + 1]))
+}
+
+// In order, whichever is drawn over which.
+fn numbers_on_cam(tab: BrowserTab) -> List<Int> {
+  tab.texts(css(".flag text")).filter_map(it => it.to_int()).sorted()
+}
+
+// The disc that a number is written on, with its rim.
+fn disc_of(tab: BrowserTab, number: Int) -> Capsule {
+  [x, y] = ["x", "y"].map(axis => tab.attribute(css(".flag text", text: "{number}"), axis) else "")
+    else panic("two axes")
+  radius =
+    tab.attribute(css(".flag circle[cx='{x}'][cy='{y}']"), "r")?.to_float() else panic("no disc")
+  disc(Point(x.to_float() else panic("no x"), y.to_float() else panic("no y")), radius + 0.4)
+}
+
+// The number is all on the mat, and clear of the red edge and its white border. Its line leads to
+// the wood that its row in the replay names.
+fn expect_clear(tab: BrowserTab, number: Int) {
+  head = disc_of(tab, number)
+  expect max(head.from.x.abs(), head.from.y.abs()) + head.radius < 98.0
+  for ends in points_in(tab, ".steep").chunks(2) {
+    expect Capsule(ends[0], ends[1], 2.3).gap_to(head).width > 0.0
+  }
+
+  row = tab.texts(css(".incidents small"))[number - 1]
+  spoke = row.cut_last(' ').1?.strip_suffix("°")?.to_int() else panic("no angle in {row}")
+  wood = points_in(tab, ".lathe .outline")[spoke]
+  expect tab.count(css(".flag path[d='M {xy(wood)} L {xy(head.from)}']")) == 1
+}
+
+fn expect_all_clear(tab: BrowserTab) {
+  numbers = numbers_on_cam(tab)
+  heads = numbers.map(number => disc_of(tab, number))
+  for index, head in heads {
+    for other in heads[..index] { expect head.gap_to(other).width > 0.0 }
+  }
+
+  for number in numbers { expect_clear(tab, number) }
+}
+
+// It's drawn over the others, and larger.
+fn expect_on_show(tab: BrowserTab, number: Int) {
+  expect tab.texts(css(".flag text")).last() == "{number}"
+  expect tab.texts(css(".flag.on-show text")) == ["{number}"]
+  for other in numbers_on_cam(tab).filter(it => it != number) {
+    expect disc_of(tab, other).radius < disc_of(tab, number).radius
+  }
+}
+
+fn inspect(tab: BrowserTab, number: Int) {
+  tab.click(css(".incidents li:nth-child({number}) button"))
+}
+
+test "three bumps within four degrees each have a whole number, and the chosen one stands out" {
+  set_time_limit(120s)
+  tab = open_tab("/")
+  open_scene(tab, :sunday)
+  sweep_cam(tab, "Otto’s waist", 150, 240, 54)
+  sweep_cam(tab, "Pia’s waist", 90, 170, 66)
+  sweep_cam(tab, "Pia’s neck", 90, 140, 66)
+  inspect(tab, 3)
+  expect numbers_on_cam(tab) == [3, 4, 5]
+  expect tab.texts(css(".incidents small"))[2..5]
+    == [161, 164, 165].map(it => "Pia’s neck cam, at {it}°")
+  expect_all_clear(tab)
+  expect_on_show(tab, 3)
+}
+
+test "the numbers on both waists can be read, even on a phone" {
+  set_time_limit(120s)
+  tab = open_tab("/")
+  open_scene(tab, :golden)
+  sweep_cam(tab, "Otto’s waist", 120, 150, 60)
+  sweep_cam(tab, "Pia’s waist", 180, 230, 62)
+  tab.resize(each(1280, 360), 800)
+  tab.click("Otto’s waist")
+  expect numbers_on_cam(tab) == [1, 2, 6, 7, 8, 9]
+  expect_all_clear(tab)
+  expect tab.bounding_boxes(css(".flag text")).all(it => it.height >= 10.0)
+  tab.click("Pia’s waist")
+  expect numbers_on_cam(tab) == [3, 4, 5]
+  expect_all_clear(tab)
+}
