@@ -1,7 +1,10 @@
 // The numbers on a cam, read back from its drawing.
+import random
 import test_tabs { BrowserTab, css, open_tab }
 import ../gestures { open_scene, sweep_cam }
 import ../rules/geometry { Capsule, disc }
+import ../rules/link { Gift }
+import ../rules/samples { lobe, shaft_of }
 
 with test_tabs
 
@@ -93,4 +96,39 @@ test "the numbers on both waists can be read, even on a phone" {
   tab.click("Pia’s waist")
   expect numbers_on_cam(tab) == [3, 4, 5]
   expect_all_clear(tab)
+}
+
+// Otto's waist has this many notches, close together, and then a cliff or a ramp. It leans him into
+// Pia's nose too.
+fn link_to_crowded_toy(notches: Int) -> Text {
+  var rng = random.new(notches)
+  var waist = lobe(100, 260, 45 + rng.below(25)), spoke = 90 + rng.below(40)
+  for _ in 0..notches {
+    spoke += 3 + rng.below(3)
+    waist.cut(spoke, 30 * mm)
+  }
+
+  if notches % 2 == 1 {
+    for behind in 1..=30 {
+      waist.cut(spoke + 12 + behind, if behind < 4 { 70 * mm } else { 30 * mm })
+    }
+  }
+
+  carved = shaft_of([(:left_waist, waist), (:right_waist, lobe(150, 200, 45 + rng.below(20)))])
+  "/#{link.write(Gift { scene: :golden, carved })}"
+}
+
+test "up to twelve numbers on a cam are all clear, and of any more, the one on show is" {
+  set_time_limit(180s)
+  tab = open_tab(link_to_crowded_toy(each(1, 2, 5, 7, 8, 9, 10, 11, 12, 21)))
+  tab.click("Otto’s waist")
+  rows = tab.texts(css(".incidents small"))
+  numbers =
+    List.filled_by(rows.size, it => it + 1).filter(it => rows[it - 1].starts_with("Otto’s waist"))
+  expect numbers_on_cam(tab) == numbers
+  for number in numbers {
+    inspect(tab, number)
+    if numbers.size <= 12 { expect_all_clear(tab) } else { expect_clear(tab, number) }
+    expect_on_show(tab, number)
+  }
 }
