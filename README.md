@@ -51,6 +51,7 @@ That every scene can be won is only tested, and so are Pencil, Sand, saving, lin
 - The springs move by at most 3° in a frame, so they can still be catching up with an earlier move. Only where no rod's move in a frame closed the gap, even through the springs, does the replay look back to the latest frame in which one did. The wood that it names is then where that roller was, and its rod may have stopped since. If no move ever closed that gap, it's the last rod to move, or of several, the one that moved furthest. No toy is known to need that.
 - Shape's ramps end at the brass plate, and a press of Shape over the plate carves nothing. Where a gentle ramp from the plate can't reach the pointer, Shape brings the edge as near to it as such a ramp can, cutting through any cliff on the way. The keys carve by the same rule. Pencil can draw a cliff anywhere but on the plate.
 - The keys carve at the roller. Where a jam holds it back, a chisel shows their place, and the arrows can take that on to the red edge.
+- Each incident's number is on the cam that caused it, with a line to its wood. Up to twelve on a cam are clear of each other and of the red edge, though in a tight crowd one's line can run under another. Any more may overlap. The one on show is larger, darker and on top, so it's always clear.
 - Rods fall by degrees of the crank and not by seconds, so a performance is the same at any speed.
 
 ## The code

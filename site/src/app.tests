@@ -462,11 +462,11 @@ test "a jam's number is clear of the roller and the red edge, which nothing cove
   expect tab.has_text(css(".caption"), "A rod jams")
   expect tab.count(css(".lathe > .steep:last-child")) == 1
 
-  // The number's disc has a radius of 4.6 mm, and no edge or roller comes within 30 mm of the
+  // The number's disc has a radius of 6.4 mm, and no edge or roller comes within 30 mm of the
   // shaft.
   number = css(".flag:last-of-type text")
   place = ["x", "y"].map(axis => tab.attribute(number, axis)?.to_float() else panic("no {axis}"))
-  expect place[0].hypot(place[1]) + 4.6 < 28.0
+  expect place[0].hypot(place[1]) + 6.4 < 28.0
 }
 
 test "the replay names the moving wood for a bump that comes through the springs" {

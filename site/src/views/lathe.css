@@ -25,5 +25,11 @@ text { text-anchor: middle; dominant-baseline: central }
 .lathe:not(:focus) .chisel { display: none }
 
 .flag { fill: var(--tone); stroke: var(--ink); stroke-width: 0.6 }
-.flag text { fill: #1c130c; stroke: none; font-size: 5.6px; font-weight: 700 }
+.flag line { stroke: var(--wood); stroke-width: 1.4 }
+.flag text { fill: #1c130c; stroke: none; font-size: 6.4px; font-weight: 700 }
+.on-show line { stroke: #fff; stroke-width: 2.4 }
+.on-show path { stroke-width: 1.2 }
+.on-show .head-disc { fill: #1c130c; stroke: #fff; stroke-width: 0.8 }
+.on-show text { fill: #fff; font-size: 7.6px }
+.flag.long text { font-size: 4.6px; letter-spacing: -0.2px }
 .glow { stroke: none; opacity: 0.5 }

@@ -6,11 +6,11 @@ import ../rules/cam { Cam, full_turn, in_mm, mm, spoke_at }
 import ../rules/carving { Spot, nearest_radius }
 import ../rules/geometry { Point, polar }
 import ../rules/incidents { Incident }
-import ../rules/rod { steep_spokes }
 import ../rules/roller
 import ../wording { tone }
 import ../workshop
-import ./paths { arc, edge_point, line_through, outline, xy }
+import ./flag_layout { flags_on, head_radius, shown_head_radius }
+import ./paths { arc, line_through, outline, red_edge, xy }
 
 const mat_width = 196.0
 
@@ -59,8 +59,8 @@ pub view Lathe() {
     <Wood/>
     if workshop.wheel == Cam.blank() { <Invitation/> }
     <Roller/>
-    <Flags/>
     if playback.wanted_frame != playback.frame { <Chisel/> }
+    <Flags/>
     <RedEdge/>
   </svg>
 }
@@ -147,36 +147,46 @@ view Chisel() {
 // Each incident that this cam caused is pinned to its edge, with the number that the replay gives
 // it.
 view Flags() {
-  for index, incident in replay.all key index {
-    if incident.cause.drive != workshop.drive { continue }
-    wood = edge_point(workshop.wheel, incident.cause.spoke)
-    head = head_of_flag(incident, wood)
-    <g class="flag {tone(incident.what)}">
-      if replay.current == incident { <circle class="glow" cx={wood.x} cy={wood.y} r="5"/> }
+  live flags = flags_on(workshop.wheel, numbered_incidents())
+  live stacked = @flags.sorted_by(it => it.incident == replay.current)
+
+  // No line is drawn over a number, and the one on show is on top.
+  for flag in @stacked {
+    (wood, head, is_shown) = (flag.wood, flag.head, flag.incident == replay.current)
+    <g class="flag {tone(flag.incident.what)}" class.on-show={is_shown}>
+      if is_shown { <circle class="glow" cx={wood.x} cy={wood.y} r="5"/> }
+      <line x1={wood.x} y1={wood.y} x2={head.x} y2={head.y}/>
       <path d="M {xy(wood)} L {xy(head)}"/>
       <circle cx={wood.x} cy={wood.y} r="1.5"/>
-      <circle cx={head.x} cy={head.y} r="4.6"/>
-      <text x={head.x} y={head.y}>{index + 1}</text>
+    </g>
+  }
+  for flag in @stacked {
+    (head, is_shown) = (flag.head, flag.incident == replay.current)
+    <g
+      class="flag {tone(flag.incident.what)}"
+      class.on-show={is_shown}
+      class.long={flag.number > 99}
+    >
+      <circle
+        class="head-disc"
+        cx={head.x}
+        cy={head.y}
+        r={if is_shown { shown_head_radius } else { head_radius }}
+      />
+      <text x={head.x} y={head.y}>{flag.number}</text>
     </g>
   }
 }
 
-// A jam's roller is wedged against its red edge, so its number goes between the hub and the deepest
-// cut, where neither can be. It keeps off the plate too.
-fn head_of_flag(incident: Incident, wood: Point) -> Point {
-  degrees = F64(incident.cause.spoke)
-  if incident.what != :jam { return wood - polar(11.0, degrees) }
-  polar((hub_radius + in_mm(cam.min_radius)) / 2.0, degrees.clamp(25.0, 335.0))
+fn numbered_incidents() -> List<(Int, Incident)> {
+  List
+    .filled_by(replay.all.size, index => (index + 1, replay.all[index]))
+    .filter(((_, incident)) => incident.cause.drive == workshop.drive)
 }
 
 // The wood that would jam a rod. It's drawn last, so that nothing covers it.
 view RedEdge() {
-  live steep = steep_spokes(workshop.wheel).map(spoke => {
-    line_through([
-      edge_point(workshop.wheel, spoke_at(spoke - 1)),
-      edge_point(workshop.wheel, spoke),
-    ])
-  })
+  live steep = red_edge(workshop.wheel).map(piece => line_through([piece.from, piece.to]))
 
   if not @steep.is_empty() {
     <path class="steep-halo" d={@steep.join(" ")}/>

@@ -1,6 +1,7 @@
 // Text for SVG's paths and transforms.
-import ../rules/cam { Cam, in_mm }
-import ../rules/geometry { Point, polar }
+import ../rules/cam { Cam, in_mm, spoke_at }
+import ../rules/geometry { Capsule, Point, polar }
+import ../rules/rod { steep_spokes }
 
 pub const heart = "M 0 10 C -22 -4 -8 -17 0 -6 C 8 -17 22 -4 0 10 Z"
 
@@ -18,6 +19,11 @@ pub fn edge_point(wheel: Cam, spoke: Int) -> Point { polar(in_mm(wheel.radii[spo
 
 pub fn outline(wheel: Cam) -> Text {
   line_through(List.filled_by(cam.full_turn, spoke => edge_point(wheel, spoke))) + " Z"
+}
+
+// The pieces of the edge that would jam a rod.
+pub fn red_edge(wheel: Cam) -> List<Capsule> {
+  steep_spokes(wheel).map(spoke => Capsule(edge_point(wheel, spoke_at(spoke - 1)), edge_point(wheel, spoke), 0.0))
 }
 
 // Part of a circle round the origin, clockwise between two angles.
