@@ -439,18 +439,21 @@ test "near the plate, the keys raise the edge only as far as a ramp can" {
   expect tab.count(css(".steep")) == 0
 }
 
-test "shaping the red edge beside the plate frees the crank" {
+test "a jam's advice is to shape the red edge, which frees the crank even beside the plate" {
   tab = open_tab("/")
   tab.click(css("nav button:nth-child(2)"))
   tab.click("Pencil")
   sweep(tab, 11, 60, 60)
   expect tab.texts(css(".incidents strong")) == ["A rod jams"] and tab.value("Crank angle") == "1"
+  expect tab.texts(css(".caption span"))
+    == ["The rise is too steep for the crank to go on. Go over the red edge with Shape."]
   tab.click("Shape")
   sweep(tab, 11, 20, 50)
   tab.type("Crank angle", "360")
   expect tab.value("Crank angle") == "360"
   expect tab.texts(css(".incidents strong")) == ["A rod bounces"]
   expect tab.texts(css(".incidents small")) == ["Otto’s neck cam, at 60°"]
+  expect tab.texts(css(".incidents .when")) == ["79°"]
 }
 
 test "a jam's number is clear of the roller and the red edge, which nothing covers" {
