@@ -35,7 +35,7 @@ pub fn explanation(what: Happening) -> Str {
     :kiss(_) => "That wood brought their lips together before anything else touched."
     :late_kiss(_) => "It doesn’t count, since something else has already collided."
     :bump(_) => "That wood closed the gap. Change it, or move something out of the way sooner."
-    :jam => "The rise is too steep for the crank to go on. Shape or sand the red edge."
+    :jam => "The rise is too steep for the crank to go on. Go over the red edge with Shape."
     :bounce => "The rod flew off a sudden drop there. Give it a ramp to roll down."
     :skipped_notch => "It’s too narrow for the roller, which rides over the top."
   }
