@@ -1,6 +1,6 @@
 import random
 import test_tabs { BrowserTab, css, open_blank_tab, open_tab, wait }
-import ./gestures { aim, drawn_radii, drawn_radius, raise, sweep }
+import ./gestures { aim, drawn_radii, drawn_radius, open_scene, raise, sweep, sweep_cam }
 
 with test_tabs
 
@@ -156,6 +156,16 @@ test "a penciled notch is reported as skipped, and hardly moves the roller" {
   // The notch is 10 mm deep, but the axle is at 40 cos 3° + √(8² − (40 sin 3°)²) = 47.666 mm.
   level = tab.attribute(css(".left_neck .roller"), "cy")?.to_float() else 0.0
   expect drawn_radius(tab, 60) == 30 and level.is_near(118.0 - 47.666, 0.001)
+}
+
+test "two notches on one of Pia's cams are each listed once" {
+  tab = open_tab("/")
+  open_scene(tab, :sunday)
+  tab.click("Pencil")
+  sweep_cam(tab, "Pia’s neck", 58, 62, 30)
+  sweep(tab, 198, 202, 30)
+  expect tab.texts(css(".incidents strong")) == List.filled(2, "A notch is skipped")
+  expect tab.texts(css(".incidents small")) == ["Pia’s neck cam, at 60°", "Pia’s neck cam, at 200°"]
 }
 
 test "the goals show what the cams would earn" {

@@ -1,4 +1,4 @@
-import ./cam { Cam, Radius, mm }
+import ./cam { Cam, Radius, Spoke, mm }
 import ./carving { Spot, carve, swept }
 import ./contact { Couple }
 import ./figure { Figure }
@@ -200,4 +200,22 @@ test "a penciled notch is never both skipped and jammed in, and is named within 
   notches = incidents_in(show).filter(it => it.what == :skipped_notch)
   if level - floor >= 2 * mm and last < 174 { expect notches.size == 1 }
   expect notches.all(it => show.is_complete() and 170 <= it.cause.spoke <= last)
+}
+
+test "each narrow notch is listed once, on any of the six cams" (
+  notches: List<(Drive, u8, Radius)>,
+) {
+  var carved = Shaft.blank(), cut = Set<Cause>()
+  for (drive, place, floor) in notches {
+    // Each is 3° wide and 2 to 10 mm deep, at one of sixteen places that are well apart.
+    spoke = Spoke(30 + Int(place) % 16 * 20)
+    for offset in -1..=1 {
+      carved.cams[Int(drive)].cut(spoke + offset, min(floor, 38 * mm))
+    }
+
+    cut.add(Cause { drive, spoke })
+  }
+
+  listed = replay(carved).filter(it => it.what == :skipped_notch).map(it => it.cause)
+  expect listed.size == cut.size and Set.of(listed) == cut
 }
