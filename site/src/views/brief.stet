@@ -27,7 +27,9 @@ pub view Brief() {
   <details key={workshop.scene.id}>
     <summary>"A hint"</summary>
     <p>{workshop.scene.hint}</p>
-    <button class="small" on.click={changeover.go_to(:toy_makers_cams)}>"Watch the toy maker’s cams"</button>
+    <button class="small" on.click={changeover.go_to(:toy_makers_cams)}>
+      "Watch the toy maker’s cams"
+    </button>
   </details>
 }
 

@@ -23,7 +23,8 @@ pub fn outline(wheel: Cam) -> Text {
 
 // The pieces of the edge that would jam a rod.
 pub fn red_edge(wheel: Cam) -> List<Capsule> {
-  steep_spokes(wheel).map(spoke => Capsule(edge_point(wheel, spoke_at(spoke - 1)), edge_point(wheel, spoke), 0.0))
+  steep_spokes(wheel)
+    .map(spoke => Capsule(edge_point(wheel, spoke_at(spoke - 1)), edge_point(wheel, spoke), 0.0))
 }
 
 // Part of a circle round the origin, clockwise between two angles.
