@@ -27,7 +27,7 @@ It's written in Stet, whose pages are experimental. It has been tried only in Ch
 
 | Rule | Proved | Only tested |
 |-|-|-|
-| A roller follows the drawn outline, so a narrow notch is skipped. | A roller rests on whichever nearby wood holds it highest, and never sinks into the wood under its rod. In every frame, each rod is at or above that height, and exactly at it while it's rolling. A notch that the replay lists as skipped is at the wood that it names, and the roller got across it. | How high a piece of wood holds a roller, which is compared with the drawn polygon. That the narrowest notches are skipped and listed. |
+| A roller follows the drawn outline, so a narrow notch is skipped. | A roller rests on whichever nearby wood holds it highest, and never sinks into the wood under its rod. In every frame, each rod is at or above that height, and exactly at it while it's rolling. A notch that the replay lists as skipped is at the wood that it names, and the roller got across it. On all six cams, each time that a roller steps across wood that's 2 mm or more below both lips, the replay has one entry for that, unless a jam stops the crank short of the far lip. | How high a piece of wood holds a roller, which is compared with the drawn polygon. That the narrowest notches are skipped, and that a roller doesn't step across the same one twice. |
 | Every movement comes from a roller. | In each frame, each waist, neck and arm is at the angle that its own rod gives it, apart from what the springs take from the waists. They give only while the couple are pressed together, recover only into free room, and move by at most 3° in a frame. A hat falls just when it's touched, and stays off. | How hard a touch has to be to count as pressing. |
 | All cams turn exactly once in a performance. | Every cam is at the same angle in each frame. The frames run from 0° to 360°, unless a rod jams, which stops all six. | That the motor and the handle stop there too. |
 | Rods jam on steep rises, and bounce off sudden drops. | Over the whole turn, a rod jams at the first steep rise that it meets, and nowhere else. It only passes one if it's in the air already, and stays there. In each degree it goes where the wood or its own fall puts it, whichever is higher, and if it lands hard, it comes back with half the impact. The wood that's found for the red marks is just the wood at the steep rises. | That steep means over 35°, how fast a rod falls, and how far it has to fall to land hard. |
@@ -36,10 +36,11 @@ It's written in Stet, whose pages are experimental. It has been tried only in Ch
 | The replay connects each bump to the wood that's responsible. | A bump or a kiss is blamed on a rod that moved, at the wood that its roller was on or had last rolled on. That move is in the latest frame, up to the touch, in which rods closed the gap, if they ever did, and no other rod's move closed it more. Every touch is listed in the frame where it begins, and so is every bounce and jam that the crank reaches. They're in order, and none of those is made up. | How much a move closes a gap, which is compared with acting the frame again. Which of the moving rods is blamed where none closes it alone. That planing the blamed wood away removes a bump. |
 | A cam that's carved from a blank with Shape alone never jams. | A blank's edge nowhere climbs or drops by more than 0.45 mm in a degree, that's still so after any stroke of Shape, and no such edge jams a rod. | Where a stroke puts the edge. |
 | The sweethearts begin apart. | Nothing can change the wood under a cam's brass plate, and every rod is at rest at 0°, whatever else is carved. Until a rod moves, nobody moves and nothing touches. | Nothing. That two figures stand apart at rest is checked whenever a couple is made, which for the five scenes is as the page is built. |
+| Nothing on the page drops carving on borrowed cams without asking. | Only one action can open a scene, borrow cams or give them back. | That it asks just when the borrowed cams have changed, and does as it's told. |
 
 It's also proved that working out a performance and listing its incidents never panic, whatever the cams.
 
-That every scene can be won is only tested, and so are Pencil, Sand, saving, links and all that the page draws. Nobody has listened to the sounds, and no test checks them.
+That every scene can be won is only tested, and so are Pencil, Sand, the advice for a jam, saving, links and all that the page draws, including where a cam's numbers go. Undo and Redo are compared with a plain model, through loans, links, changes of scene and a second tab. Nobody has listened to the sounds, and no test checks them.
 
 ## Where the brief is silent
 

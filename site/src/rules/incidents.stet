@@ -77,6 +77,22 @@ spec fn has_fault(incidents: [Incident], what: Happening, drive: Drive, frame: I
   }
 }
 
+// The notches that are listed for a cam are those that its roller skips, each as often as it does.
+spec fn has_notches_of(drive: Drive, incidents: [Incident], show: Performance) -> Bool {
+  opaque
+
+  skipped = skipped_notches(show.carved.cams[Int(drive)], show.last_frame())
+  every spoke: Int {
+    incidents.count(it => is_notch_at(drive, spoke, it)) == skipped.count(it => it == spoke)
+  }
+}
+
+spec fn is_notch_at(drive: Drive, spoke: Int, incident: Incident) -> Bool {
+  incident.what is :skipped_notch
+    and incident.cause.drive == drive
+    and incident.cause.spoke == spoke
+}
+
 // They're in the order that they happen.
 pub fn incidents_in(show: Performance) -> List<Incident> {
   claim never panics
@@ -87,19 +103,51 @@ pub fn incidents_in(show: Performance) -> List<Incident> {
 
   claim covers(result, show, show.frames.size)
   claim every drive: Drive { has_faults_of(drive, result, show) }
+  claim every drive: Drive { has_notches_of(drive, result, show) }
   claim every i in 1..result.size { result[i - 1].frame <= result[i].frame }
 
   var found = meetings(show)
-  for drive in Drive.all { found.append(faults(show, drive)) }
+  for index, drive in Drive.all {
+    invariant every it in found { it.frame >= 0 and is_true(it, show) }
+    invariant every it in found {
+      if it.what is :skipped_notch { Int(it.cause.drive) < index }
+    }
+
+    invariant every done: Drive {
+      if Int(done) < index { has_faults_of(done, found, show) }
+    }
+
+    invariant every done: Drive {
+      if Int(done) < index { has_notches_of(done, found, show) }
+    }
+
+    more = faults(show, drive)
+    prove every it: Drive {
+      if Int(it) <= index { has_notches_of(it, found + more, show) }
+    } by {
+      notches_join(it, found, more, show)
+      notches_join(it, more, found, show)
+    }
+
+    found.append(more)
+  }
 
   // The crank never reaches what lies beyond a jam.
+  spec all = found
   found.retain(incident => incident.frame <= show.last_frame())
-  found.sorted_by(incident => incident.frame)
+  prove every drive: Drive { has_faults_of(drive, found, show) }
+  ordered = found.sorted_by(incident => incident.frame)
+  prove every drive: Drive { has_notches_of(drive, ordered, show) } by {
+    notches_stay(drive, all, ordered, show)
+  }
+
+  ordered
 }
 
 fn meetings(show: Performance) -> List<Incident> {
   claim every incident in result { incident.frame >= 0 and is_true(incident, show) }
   claim covers(result, show, show.frames.size)
+  claim every incident in result { incident.what is not :skipped_notch }
 
   var found = List<Incident>()
   for frame in 0..show.frames.size {
@@ -127,15 +175,23 @@ fn meaning_of(touch: Touch, show: Performance, frame: Int) -> Happening {
 
 fn faults(show: Performance, drive: Drive) -> List<Incident> {
   claim every incident in result { incident.frame >= 0 and is_true(incident, show) }
-  claim has_faults_of(drive, result, show)
+  claim has_faults_of(drive, result, show) and has_notches_of(drive, result, show)
+  claim every incident in result { incident.cause.drive == drive }
 
   travel = show.travels[Int(drive)]
   var found = List<Incident>()
-  for spoke in skipped_notches(show.carved.cams[Int(drive)], show.last_frame()) {
+  skipped = skipped_notches(show.carved.cams[Int(drive)], show.last_frame())
+  for index, spoke in skipped {
+    invariant every place: Int {
+      found.count(it => is_notch_at(drive, place, it)) == skipped[..index].count(it => it == place)
+    }
+
     found.push(Incident { frame: spoke, what: :skipped_notch, cause: Cause { drive, spoke } })
   }
 
   for frame in travel.bounces() {
+    invariant has_notches_of(drive, found, show)
+
     proof keeps_its_wood(show.carved.cams[Int(drive)], frame)
     spoke = travel.rods[frame].spoke
     found.push(Incident { frame, what: :bounce, cause: Cause { drive, spoke } })
@@ -146,4 +202,33 @@ fn faults(show: Performance, drive: Drive) -> List<Incident> {
   }
 
   found
+}
+
+// A cam's notches are still all listed once when a list that has none of them is joined on.
+proof fn notches_join(drive: Drive, a: [Incident], b: [Incident], show: Performance) {
+  claim if has_notches_of(drive, a, show)
+      and (every it in b { not is_notch_at(drive, it.cause.spoke, it) }) {
+    has_notches_of(drive, a + b, show) and has_notches_of(drive, b + a, show)
+  }
+}
+
+// No skipped notch lies beyond a jam, so none is lost with what does.
+proof fn notches_stay(drive: Drive, found: [Incident], kept: [Incident], show: Performance) {
+  spec reached = found.filter(it => it.frame <= show.last_frame())
+
+  require has_notches_of(drive, found, show), every it in found { is_true(it, show) }
+  require is_permutation(kept, reached)
+
+  claim has_notches_of(drive, kept, show)
+
+  prove every it in found {
+    if it.what is :skipped_notch { it.frame <= show.last_frame() }
+  }
+
+  prove every spoke: Int {
+    reached.count(it => is_notch_at(drive, spoke, it))
+      == found.count(it => is_notch_at(drive, spoke, it))
+  }
+
+  prove has_notches_of(drive, reached, show)
 }

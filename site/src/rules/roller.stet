@@ -125,14 +125,25 @@ pub fn seat(wheel: Cam, angle: Angle) -> Seat {
   best
 }
 
-// The roller steps from one lip to another, over this wood, which is 2 mm or more below both. A
-// crank that stops at `last_angle` takes it all the way across.
+// In the degree that ends at `angle`, the roller steps from one lip to another, over this wood,
+// which is 2 mm or more below both. A crank that stops at `last_angle` takes it all the way across.
+pub spec fn steps_over(spoke: Int, wheel: Cam, angle: Int, last_angle: Int) -> Bool {
+  if not (1 <= angle <= full_turn) { return false }
+  (from, to) = (seat(wheel, angle - 1).spoke, seat(wheel, angle).spoke)
+  from < spoke < to <= last_angle
+    and wheel.radii[spoke] + 2000 <= min(wheel.radii[from], wheel.radii[to])
+}
+
 pub spec fn is_ridden_over(spoke: Spoke, wheel: Cam, last_angle: Int) -> Bool {
-  any angle in 1..=full_turn {
-    (from, to) = (seat(wheel, angle - 1).spoke, seat(wheel, angle).spoke)
-    from < spoke < to <= last_angle
-      and wheel.radii[spoke] + 2000 <= min(wheel.radii[from], wheel.radii[to])
-  }
+  any angle in 1..=full_turn { steps_over(spoke, wheel, angle, last_angle) }
+}
+
+pub spec fn skips_at(wheel: Cam, angle: Int, last_angle: Int) -> Bool {
+  any spoke in 0..full_turn { steps_over(spoke, wheel, angle, last_angle) }
+}
+
+pub spec fn count_of_skips(wheel: Cam, last_angle: Int) -> Int {
+  range_list(1, full_turn + 1).count(angle => skips_at(wheel, angle, last_angle))
 }
 
 // The middle of each notch that the roller has crossed by `last_angle`. One that it jams in, or
@@ -140,9 +151,18 @@ pub spec fn is_ridden_over(spoke: Spoke, wheel: Cam, last_angle: Int) -> Bool {
 pub fn skipped_notches(wheel: Cam, last_angle: Int) -> List<Spoke> {
   claim every spoke in result { is_ridden_over(spoke, wheel, last_angle) }
 
+  // Each time that the roller skips, there's one entry for it.
+  claim result.size == count_of_skips(wheel, last_angle)
+  claim every angle in 1..=full_turn {
+    if skips_at(wheel, angle, last_angle) {
+      any spoke in result { steps_over(spoke, wheel, angle, last_angle) }
+    }
+  }
+
   var middles = List<Spoke>(), from = seat(wheel, 0).spoke
   for angle in 1..=full_turn {
     invariant from == seat(wheel, angle - 1).spoke
+    invariant middles.size == range_list(1, angle).count(it => skips_at(wheel, it, last_angle))
 
     to = seat(wheel, angle).spoke
     if to <= last_angle and middle_of_notch(wheel, from, to) is some(spoke) { middles.push(spoke) }
@@ -156,6 +176,12 @@ pub fn skipped_notches(wheel: Cam, last_angle: Int) -> List<Spoke> {
 fn middle_of_notch(wheel: Cam, from: Spoke, to: Spoke) -> Spoke? {
   claim if result is some(spoke) {
     from < spoke < to and wheel.radii[spoke] + 2000 <= min(wheel.radii[from], wheel.radii[to])
+  }
+
+  claim if result is none {
+    every spoke in (from + 1)..to {
+      wheel.radii[spoke] + 2000 > min(wheel.radii[from], wheel.radii[to])
+    }
   }
 
   lip = min(wheel.radii[from], wheel.radii[to])
