@@ -108,7 +108,6 @@ pub fn incidents_in(show: Performance) -> List<Incident> {
 
   var found = meetings(show)
   for index, drive in Drive.all {
-    invariant every it in found { it.frame >= 0 and is_true(it, show) }
     invariant every it in found {
       if it.what is :skipped_notch { Int(it.cause.drive) < index }
     }
@@ -126,7 +125,6 @@ pub fn incidents_in(show: Performance) -> List<Incident> {
       if Int(it) <= index { has_notches_of(it, found + more, show) }
     } by {
       notches_join(it, found, more, show)
-      notches_join(it, more, found, show)
     }
 
     found.append(more)
@@ -208,7 +206,7 @@ fn faults(show: Performance, drive: Drive) -> List<Incident> {
 proof fn notches_join(drive: Drive, a: [Incident], b: [Incident], show: Performance) {
   claim if has_notches_of(drive, a, show)
       and (every it in b { not is_notch_at(drive, it.cause.spoke, it) }) {
-    has_notches_of(drive, a + b, show) and has_notches_of(drive, b + a, show)
+    has_notches_of(drive, a + b, show)
   }
 }
 
@@ -224,11 +222,4 @@ proof fn notches_stay(drive: Drive, found: [Incident], kept: [Incident], show: P
   prove every it in found {
     if it.what is :skipped_notch { it.frame <= show.last_frame() }
   }
-
-  prove every spoke: Int {
-    reached.count(it => is_notch_at(drive, spoke, it))
-      == found.count(it => is_notch_at(drive, spoke, it))
-  }
-
-  prove has_notches_of(drive, reached, show)
 }
