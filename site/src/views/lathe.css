@@ -31,5 +31,5 @@ text { text-anchor: middle; dominant-baseline: central }
 .on-show path { stroke-width: 1.2 }
 .on-show .head-disc { fill: #1c130c; stroke: #fff; stroke-width: 0.8 }
 .on-show text { fill: #fff; font-size: 7.6px }
-.flag.long text { font-size: 4.6px; letter-spacing: -0.2px }
+.flag.long text { font-size: 5.2px; letter-spacing: -0.2px }
 .glow { stroke: none; opacity: 0.5 }
