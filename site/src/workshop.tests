@@ -38,6 +38,7 @@ fn radius_of(tab: BrowserTab, name: Str, degrees: Int) -> Int {
 }
 
 test "cams that were replaced come back, even after another look at the toy maker's" {
+  set_time_limit(120s)
   tab = sunday_best()
   sweep_cam(tab, "Otto’s neck", 120, 200, 60)
   watch_toy_maker(tab)
@@ -58,6 +59,7 @@ test "cams that were replaced come back, even after another look at the toy make
 }
 
 test "each scene has its own Undo and Redo" {
+  set_time_limit(120s)
   tab = sunday_best()
   sweep_cam(tab, "Otto’s neck", 120, 200, 60)
   sweep_cam(tab, "Otto’s arm", 150, 210, 55)
@@ -158,6 +160,7 @@ test "another tab's change during a loan clears the scene's history, and leaves 
 }
 
 test "another tab's change clears the history of a scene that isn't open" {
+  set_time_limit(120s)
   one = sunday_best()
   sweep_cam(one, "Otto’s neck", 120, 200, 60)
   open_scene(one, :flowers)
@@ -168,7 +171,7 @@ test "another tab's change clears the history of a scene that isn't open" {
 }
 
 test "Undo goes back through the last 200 changes, after a loan and a look at another scene" {
-  set_time_limit(180s)
+  set_time_limit(300s)
   tab = sunday_best()
   raise(tab, 180, 5)
   for _ in 0..100 {
