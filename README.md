@@ -3,6 +3,7 @@
 Carve the cams of a wooden toy, so that two long-nosed sweethearts lean, tilt and kiss without knocking each other's hats off. There are five scenes, with three hearts to win in each: for a kiss, for a long one, and for a turn with no bump or bounce.
 
 - **Carve.** Choose one of the six cams, and drag where its edge should be. Shape cuts gentle ramps, Pencil draws exactly, and Sand smooths. The toy follows your tool, and a rise that's too steep is marked in red.
+- **Move.** The fourth tool slides a lobe earlier or later, or just one side of it. See "Moving a lobe", below.
 - **Turn the crank,** with the button or by winding its handle.
 - **Replay.** Click a bump, jam, bounce or skipped notch to stop on its frame. A thread runs from a bump to the degree of the cam that caused it, and you can step from there.
 - **Undo.** Each scene keeps its own Undo and Redo, of 200 steps, while the page is open. A loan, a link or a change of scene leaves them as they were.
@@ -14,6 +15,17 @@ It's written in Stet, whose pages are experimental. It has been tried only in Ch
     stet run --watch    # serves the page, and needs Node 22.15 or later
     stet test
     stet prove
+
+## Moving a lobe
+
+A lobe is an unbroken run of degrees whose wood is all over 40 mm, or all under it, however it was carved. Its Start and End are its first and last degrees, and its crest is the first that's furthest from 40 mm.
+
+- **Choose one** with Move (key 4) by pressing it, on the cam or in any lane, or with ← and → on the cam. A replay row chooses the lobe nearest the blamed wood. Picking the tool or a cam, removing a lobe, or changing the cam without Move, as by Undo, chooses the one nearest the crank's angle. Nearest is never measured across the plate, and ties go to the earlier.
+- **Slide it** by dragging, or by 1° with "Earlier" and "Later", or ↓ and ↑. It keeps its outline, and leaves 40 mm behind. Lobes that touch slide together.
+- **Slide one side,** from Start to the crest or from the crest to End, by dragging a handle or entering a whole number. A gap between the sides is filled level with the crest, and where they overlap, the wood nearer 40 mm is kept.
+- **"Remove lobe"** makes just that lobe 40 mm.
+- **A move goes as far as it can,** and the bench says what stopped it. Lobes stay within 11°–349°, and never jump the plate. One degree of 40 mm wood stays before the next lobe, and an end that already touches one can only draw away. Start never passes End.
+- **The crank pauses** where it is, unless a jam now stops it sooner, and the toy, goals and replay follow the drag. A drag saves and wins nothing until you let go, and dragging back or Escape restores the cam. Each drag, entry or press that changes the cam is one Undo step, and counts as carving on borrowed cams.
 
 ## Limits
 
