@@ -146,6 +146,13 @@ test "a jam is explained, and sanding frees it" {
   expect tab.texts(css(".incidents strong")) == ["Otto’s nose bumps Pia’s face"]
 }
 
+test "Sand's hint doesn't invite sanding a jam" {
+  tab = open_tab("/")
+  tab.click("Sand")
+  expect tab.texts(css(".advice"))
+    == ["Rub over a rough patch to smooth it. More wood tilts the head back."]
+}
+
 test "a penciled notch is reported as skipped, and hardly moves the roller" {
   tab = open_tab("/")
   tab.click("Pencil")

@@ -18,7 +18,7 @@ table tool_name(tool: Tool) -> Str {
 table tool_advice(tool: Tool) -> Str {
   :shape  => "Drag where the edge should be. Gentle ramps are cut for you. They end at the brass plate, so near it the edge comes only as close as a ramp can, and a press over it carves nothing."
   :pencil => "Draw the exact outline, with any cliffs and notches."
-  :sand   => "Rub over a rough or steep patch to smooth it."
+  :sand   => "Rub over a rough patch to smooth it."
 }
 
 table joint_advice(joint: Joint) -> Str {
