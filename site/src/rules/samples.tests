@@ -1,6 +1,6 @@
 // Toys for the tests of the rules.
 import ./cam { Cam, Radius, Spoke, mm }
-import ./carving { swept }
+import ./carving { Spot, Tool, carve, swept }
 import ./contact { Couple }
 import ./figure { Figure, Hat }
 import ./geometry { Point }
@@ -13,6 +13,22 @@ pub fn twins(hat: Hat = :pillbox) -> Couple {
 
 pub fn lobe(from: Spoke, to: Spoke, millimeters: Int) -> Cam {
   swept(:shape, from, to, Radius(millimeters * mm))
+}
+
+// A blank after several sweeps, each from one degree to another at so many millimeters.
+pub fn shaped(sweeps: [(Int, Int, Int)]) -> Cam { after_sweeps(:shape, sweeps) }
+pub fn penciled(sweeps: [(Int, Int, Int)]) -> Cam { after_sweeps(:pencil, sweeps) }
+
+fn after_sweeps(tool: Tool, sweeps: [(Int, Int, Int)]) -> Cam {
+  var wheel = Cam.blank()
+  for (from, to, millimeters) in sweeps {
+    for spoke in from..=to {
+      spot = Spot { spoke, radius: millimeters * mm }
+      carve(edit wheel, tool, spot, spot)
+    }
+  }
+
+  wheel
 }
 
 pub fn shaft_of(carved: [(Drive, Cam)]) -> Shaft {
