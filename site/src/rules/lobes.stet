@@ -31,6 +31,19 @@ pub fn lobes_of(wheel: Cam) -> List<Lobe> {
   lobes
 }
 
+// The first of a lobe's degrees that's furthest from 40 mm.
+pub fn crest_of(wheel: Cam, lobe: Lobe) -> FreeSpoke {
+  var crest = lobe.start
+  for spoke in lobe.start..=lobe.end {
+    if relief(wheel.radii[spoke]) > relief(wheel.radii[crest]) { crest = spoke }
+  }
+
+  crest
+}
+
+// How far wood is from 40 mm, either way.
+pub fn relief(radius: Radius) -> Int { (radius - rest_radius).abs() }
+
 // This is never measured across the plate.
 pub fn Lobe.distance_to(self, angle: Int) -> Int { max(0, max(@start - angle, angle - @end)) }
 

@@ -30,3 +30,9 @@ test "the nearest lobe is never across the plate, and a tie goes to the earlier"
     each((0, 11), (60, 11), (61, 100), (105, 100), (155, 100), (156, 200), (360, 200))
   expect nearest_lobe(wheel, angle)?.start == start
 }
+
+test "a crest is the first degree that's furthest from 40 mm, in a hollow too" {
+  (near, far) = each((45, 50), (35, 30))
+  wheel = penciled([(100, 140, near), (110, 112, far), (130, 132, far)])
+  expect crest_of(wheel, Lobe { start: 100, end: 140 }) == 110
+}

@@ -1,8 +1,11 @@
 // What the Move tool does to a cam.
 import ./cam { Cam, Radius, Spoke, full_turn, rest_radius }
-import ./lobes { FreeSpoke, Lobe, first_free, last_free }
+import ./lobes { FreeSpoke, Lobe, crest_of, first_free, last_free, relief }
 
-pub type Obstacle = plate | next_lobe
+// A lobe is held by its body, or by the handle at one end.
+pub type Grip = body | start | end
+
+pub type Obstacle = plate | next_lobe | other_end
 
 // The cam after a move, and where the lobe now is. There's an obstacle if it fell short.
 pub data Moved { wheel: Cam, lobe: Lobe, obstacle: Obstacle? }
@@ -10,8 +13,24 @@ pub data Moved { wheel: Cam, lobe: Lobe, obstacle: Obstacle? }
 // How many degrees something can go, and what's there. Earlier is negative.
 data Limit { degrees: Int, obstacle: Obstacle }
 
-// Slides a lobe, and any that touch it, as far as they can go toward `wanted` degrees later.
-pub fn slide(wheel: Cam, lobe: Lobe, wanted: Int) -> Moved {
+// Moves what's held as far as it can go toward `wanted` degrees later.
+pub fn move(wheel: Cam, lobe: Lobe, grip: Grip, wanted: Int) -> Moved {
+  match grip {
+    :body => slide(wheel, lobe, wanted)
+    :start => move_start(wheel, lobe, wanted)
+    :end => move_end(wheel, lobe, wanted)
+  }
+}
+
+pub fn without(wheel: Cam, lobe: Lobe) -> Cam {
+  var planed = copy wheel
+  for spoke in lobe.start..=lobe.end { planed.cut(spoke, rest_radius) }
+
+  planed
+}
+
+// Any lobes that touch this one go with it.
+fn slide(wheel: Cam, lobe: Lobe, wanted: Int) -> Moved {
   (first, last) = (first_touching(wheel, lobe.start), last_touching(wheel, lobe.end))
   (degrees, obstacle) = within(wanted, limit_before(wheel, first), limit_after(wheel, last))
   var slid = copy wheel
@@ -28,6 +47,34 @@ pub fn slide(wheel: Cam, lobe: Lobe, wanted: Int) -> Moved {
     lobe: Lobe { start: lobe.start + degrees, end: lobe.end + degrees },
     obstacle,
   }
+}
+
+fn move_start(wheel: Cam, lobe: Lobe, wanted: Int) -> Moved {
+  latest = Limit { degrees: lobe.end - lobe.start, obstacle: :other_end }
+  (degrees, obstacle) = within(wanted, limit_before(wheel, lobe.start), latest)
+  fitted = Lobe { start: lobe.start + degrees, end: lobe.end }
+  Moved { wheel: refitted(wheel, lobe, fitted), lobe: fitted, obstacle }
+}
+
+fn move_end(wheel: Cam, lobe: Lobe, wanted: Int) -> Moved {
+  earliest = Limit { degrees: lobe.start - lobe.end, obstacle: :other_end }
+  (degrees, obstacle) = within(wanted, earliest, limit_after(wheel, lobe.end))
+  fitted = Lobe { start: lobe.start, end: lobe.end + degrees }
+  Moved { wheel: refitted(wheel, lobe, fitted), lobe: fitted, obstacle }
+}
+
+// Slides each side of a lobe to its end of `fitted`.
+fn refitted(wheel: Cam, lobe: Lobe, fitted: Lobe) -> Cam {
+  crest = crest_of(wheel, lobe)
+  var refit = without(wheel, lobe)
+  for spoke in fitted.start..=fitted.end {
+    // Each side goes on level past the crest, which fills any gap between the two.
+    early = wheel.radii[min(crest, lobe.start + (spoke - fitted.start))]
+    late = wheel.radii[max(crest, lobe.end - (fitted.end - spoke))]
+    refit.cut(spoke, if relief(early) <= relief(late) { early } else { late })
+  }
+
+  refit
 }
 
 fn within(wanted: Int, earliest: Limit, latest: Limit) -> (Int, Obstacle?) {

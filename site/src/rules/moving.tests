@@ -1,4 +1,7 @@
+import ./cam { mm }
+import ./carving { Spot, carve }
 import ./lobes { lobes_of }
+import ./rod { steep_spokes, travel }
 import ./samples { penciled, shaped }
 
 fn span(start: Int, end: Int) -> Lobe { Lobe { start, end } }
@@ -36,4 +39,157 @@ test "lobes that touch slide together, whichever is held, and the outermost meet
   expect moved.wheel == penciled([(329, 339, 50), (340, 340, 35), (341, 349, 45)])
   expect moved.lobe == span(held.start + 229, held.end + 229)
   expect slide(moved.wheel, moved.lobe, -229).wheel == wheel
+}
+
+test "an end that moves out takes its side along, and the gap is level with the crest" {
+  wider = move(shaped([(120, 200, 60)]), span(72, 248), :end, 32)
+  expect wider == Moved { wheel: shaped([(120, 232, 60)]), lobe: span(72, 280), obstacle: none }
+  expect move(wider.wheel, wider.lobe, :start, 28).wheel == shaped([(148, 232, 60)])
+}
+
+test "where the sides overlap, the wood nearer 40 mm is kept, in a hollow too" {
+  sign = each(1, -1)
+  wheel = penciled([0, 1, 2, 3, 4].map(it => (100 + it, 100 + it, 40 + sign * [2, 7, 9, 3, 5][it])))
+  (grip, wanted, wood) = each(
+    (Grip.end, -1, [0, 0, 2, 7, 3, 5, 0, 0]),
+    (Grip.end, -2, [0, 0, 2, 3, 5, 0, 0, 0]),
+    (Grip.start, 2, [0, 0, 0, 0, 2, 3, 5, 0]),
+    (Grip.start, -2, [2, 7, 9, 9, 9, 3, 5, 0]),
+  )
+  moved = move(wheel, span(100, 104), grip, wanted)
+  expect moved.wheel.radii[98..106].map(it => sign * (it / mm - 40)) == wood
+}
+
+test "Start never passes End" {
+  (grip, wanted, spoke) = each((Grip.start, 177, 248), (Grip.end, -300, 72))
+  moved = move(shaped([(120, 200, 60)]), span(72, 248), grip, wanted)
+  expect lobes_of(moved.wheel) == [span(spoke, spoke)] and moved.obstacle == :other_end
+}
+
+test "an end that touches a lobe can only draw away, and then can't touch it again" {
+  wheel = penciled([(100, 110, 50), (111, 120, 35)])
+  expect move(wheel, span(100, 110), :end, 5)
+    == Moved { wheel, lobe: span(100, 110), obstacle: :next_lobe }
+  expect move(wheel, span(111, 120), :start, -1).wheel == wheel
+  apart = move(wheel, span(100, 110), :end, -3)
+  expect move(apart.wheel, apart.lobe, :end, 3).wheel == penciled([(100, 109, 50), (111, 120, 35)])
+}
+
+test "removing a lobe leaves those that touch it" {
+  wheel = penciled([(100, 110, 50), (111, 120, 35), (121, 130, 45)])
+  expect without(wheel, span(111, 120)) == penciled([(100, 110, 50), (121, 130, 45)])
+}
+
+// A plain model, from the ticket's words. Wood is given as its height above 40 mm.
+fn heights_of(wheel: Cam) -> List<Int> { wheel.radii.map(it => it - 40 * mm) }
+
+// It feels its way a degree at a time, and returns how far it got.
+fn modeled_travel(
+  heights: [Int],
+  first: Int,
+  last: Int,
+  grip: Grip,
+  wanted: Int,
+) -> (Int, Obstacle?) {
+  step = if wanted < 0 { -1 } else { 1 }
+  for gone in 0..wanted.abs() {
+    is_inward = grip == (if step > 0 { Grip.start } else { Grip.end })
+    next = (if step > 0 { last } else { first }) + step * (gone + 1)
+    if is_inward {
+      if gone == last - first { return (step * gone, :other_end) }
+    } else if next < 11 or next > 349 {
+      return (step * gone, :plate)
+    } else if heights[next] != 0 or heights[next + step] != 0 {
+      return (step * gone, :next_lobe)
+    }
+  }
+
+  (wanted, none)
+}
+
+fn modeled_move(
+  heights: [Int],
+  lobe: Lobe,
+  grip: Grip,
+  wanted: Int,
+) -> (List<Int>, Lobe, Obstacle?) {
+  var first: Int = lobe.start, last: Int = lobe.end
+  while grip == :body and heights[first - 1] != 0 { first -= 1 }
+  while grip == :body and heights[last + 1] != 0 { last += 1 }
+  (degrees, obstacle) = modeled_travel(heights, first, last, grip, wanted)
+  (early, late) = (if grip == :end { 0 } else { degrees }, if grip == :start { 0 } else { degrees })
+  furthest = heights[first..last + 1].map(it => it.abs()).max()
+  crest = first + (heights[first..].find_where(it => it.abs() == furthest) else panic("no crest"))
+
+  // Both sides are laid down where they now go.
+  var laid = List.filled(360, List<Int>())
+  for spoke in first..=crest {
+    if spoke + early <= last + late { laid[spoke + early].push(heights[spoke]) }
+  }
+
+  for spoke in crest..=last {
+    if spoke + late >= first + early { laid[spoke + late].push(heights[spoke]) }
+  }
+
+  after = List.filled_by(360, spoke => if first + early <= spoke <= last + late {
+    laid[spoke].min_by(it => it.abs()) else heights[crest]
+  } else if first <= spoke <= last {
+    0
+  } else {
+    heights[spoke]
+  })
+
+  (after, span(lobe.start + early, lobe.end + late), obstacle)
+}
+
+// Without a grip, the lobe is removed.
+data Turn { which: u8, grip: Grip?, wanted: Int where -400 <= it <= 400 }
+
+test "any run of moves on any carving agrees with a plain model, and keeps the count of lobes" (
+  strokes: [(Spot, Spot, Bool); 5],
+  turns: List<Turn>,
+) {
+  var wheel = Cam.blank()
+  for (from, to, is_penciled) in strokes {
+    near = Spot { ..to, spoke: (from.spoke + to.spoke % 60) % 360 }
+    carve(edit wheel, if is_penciled { :pencil } else { :shape }, from, near)
+  }
+
+  for turn in turns {
+    var lobes = lobes_of(wheel)
+    if lobes.is_empty() { return }
+    index = Int(turn.which) % lobes.size
+    if turn.grip is some(grip) {
+      moved = move(wheel, lobes[index], grip, turn.wanted)
+      expect (heights_of(moved.wheel), moved.lobe, moved.obstacle)
+        == modeled_move(heights_of(wheel), lobes[index], grip, turn.wanted)
+      expect lobes_of(moved.wheel).size == lobes.size and lobes_of(moved.wheel)[index] == moved.lobe
+      if grip == :body {
+        expect move(moved.wheel, moved.lobe, grip, lobes[index].start - moved.lobe.start).wheel
+          == wheel
+      }
+
+      wheel = moved.wheel
+    } else {
+      wheel = without(wheel, lobes.remove(index))
+      expect lobes_of(wheel) == lobes
+    }
+  }
+}
+
+test "a cam that's made with Shape and Move alone never jams" (steps: List<(Spot, Turn)>) {
+  var wheel = Cam.blank()
+  for (spot, turn) in steps {
+    carve(edit wheel, :shape, spot, spot)
+    lobes = lobes_of(wheel)
+    if lobes.is_empty() { continue }
+    held = lobes[Int(turn.which) % lobes.size]
+    wheel = if turn.grip is some(grip) {
+      move(wheel, held, grip, turn.wanted).wheel
+    } else {
+      without(wheel, held)
+    }
+
+    expect travel(wheel).jam is none and steep_spokes(wheel).is_empty()
+  }
 }
