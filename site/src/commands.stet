@@ -13,6 +13,7 @@ pub const all: List<Command<Action>> = [
   Command { id: :pick(:shape), label: "Shape", keys: "1" },
   Command { id: :pick(:pencil), label: "Pencil", keys: "2" },
   Command { id: :pick(:sand), label: "Sand", keys: "3" },
+  Command { id: :pick(:move), label: "Move", keys: "4" },
   Command { id: :undo, label: "Undo", keys: "mod+z" },
   Command { id: :redo, label: "Redo", keys: "mod+shift+z" },
   Command { id: :cancel, label: "Abandon a stroke", keys: "escape" },

@@ -1,5 +1,5 @@
 // Steps and questions that the page tests share.
-import test_tabs { BrowserTab, css }
+import test_tabs { BrowserTab, css, open_tab }
 import ./rules/geometry { polar }
 import ./rules/scenes { SceneId }
 
@@ -17,11 +17,18 @@ pub fn sweep(tab: BrowserTab, from: Int, to: Int, millimeters: Int) {
   tab.pointer_up()
 }
 
-// Reads the drawn outline back, to the nearest millimeter.
+pub fn drawn_outline(tab: BrowserTab) -> Text {
+  tab.attribute(css(".lathe .outline"), "d") else panic("there's no outline")
+}
+
+// Reads the drawn outline back, in millimeters.
+pub fn drawn_lengths(tab: BrowserTab) -> List<F64> {
+  numbers = drawn_outline(tab).words().list().filter_map(word => word.to_float())
+  List.filled_by(360, it => numbers[2 * it].hypot(numbers[2 * it + 1]))
+}
+
 pub fn drawn_radii(tab: BrowserTab) -> List<Int> {
-  path = tab.attribute(css(".lathe .outline"), "d") else panic("there's no outline")
-  numbers = path.words().list().filter_map(word => word.to_float())
-  List.filled_by(360, it => numbers[2 * it].hypot(numbers[2 * it + 1]).round().to_int_clamped())
+  drawn_lengths(tab).map(it => it.round().to_int_clamped())
 }
 
 pub fn drawn_radius(tab: BrowserTab, degrees: Int) -> Int { drawn_radii(tab)[degrees] }
@@ -45,4 +52,23 @@ pub fn watch_toy_maker(tab: BrowserTab) {
 pub fn sweep_cam(tab: BrowserTab, name: Str, from: Int, to: Int, millimeters: Int) {
   tab.click(name)
   sweep(tab, from, to, millimeters)
+}
+
+// Opens a scene, sweeps Otto's neck with Shape, sets the crank, and then picks Move.
+pub fn ready_to_move(sweeps: [(Int, Int, Int)], crank: Int = 0, scene: SceneId = :sunday) -> BrowserTab {
+  tab = open_tab("/")
+  open_scene(tab, scene)
+  for (from, to, millimeters) in sweeps { sweep(tab, from, to, millimeters) }
+  tab.type("Crank angle", "{crank}")
+  tab.click("Move")
+  tab
+}
+
+pub fn chosen_lobe(tab: BrowserTab) -> Text { "{tab.value("Start")}–{tab.value("End")}" }
+
+pub fn lobe_notice(tab: BrowserTab) -> Text { tab.texts(css(".lobe-notice")).join("") }
+
+pub fn enter(tab: BrowserTab, field: Str, text: Str) {
+  tab.type(field, text)
+  tab.press("enter")
 }

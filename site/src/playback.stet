@@ -14,14 +14,17 @@ pub live frame: Int = min(@wanted_frame, workshop.show.last_frame())
 pub live is_at_end = @frame == workshop.show.last_frame()
 
 pub fn begin(scene: Scene) {
-  workshop.open(scene)
   seek(0)
+  workshop.open(scene)
 }
 
 pub fn seek(degrees: Int) {
   @is_playing = false
   turn_to(degrees)
 }
+
+// The crank stays where it is, even if a jam that was holding it there is then freed.
+pub fn pause() { seek(@frame) }
 
 pub fn step(frames: Int) { seek(@frame + frames) }
 

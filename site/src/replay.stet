@@ -27,9 +27,10 @@ task forget_pick {
   @picked = none
 }
 
-// Stops the toy at an incident, and puts the cam that's responsible on the bench.
+// Stops the toy at an incident, and puts the cam and the lobe that are responsible on the bench.
 pub fn inspect(incident: Incident) {
   @picked = incident
   workshop.choose_drive(incident.cause.drive)
+  workshop.choose_lobe_near(incident.cause.spoke)
   playback.seek(incident.frame)
 }

@@ -1,7 +1,10 @@
 // The toy that's on the bench, and every change that can be made to it.
 import extra/undo { History }
+import ./playback
 import ./rules/cam { Cam }
 import ./rules/carving { Spot, Tool, carve }
+import ./rules/lobes { Lobe, lobes_of, nearest_lobe }
+import ./rules/moving { Grip, Obstacle, move, without }
 import ./rules/performance { perform }
 import ./rules/scenes { Scene, SceneId }
 import ./rules/shaft { Drive, Shaft }
@@ -9,7 +12,10 @@ import ./rules/verdict { judge }
 import ./shelf
 
 // A tool that's on the wood. However far it goes, it's one step to undo.
-data Stroke { before: Shaft, last: Spot? }
+data Stroke { before: Shaft, last: Spot? = none, hold: Hold? = none }
+
+// What Move has hold of, and where that lobe was at first.
+data Hold { lobe: Lobe, grip: Grip }
 
 pub type Lender = toy_maker | friend
 
@@ -22,6 +28,12 @@ pub var scene = shelf.last_scene()
 pub var shaft = shelf.toy_for(shelf.last_scene())
 pub var drive = shelf.last_scene().first_cam
 pub var tool = Tool.shape
+
+// Move works on the lobe that's nearest to this angle.
+var chosen_angle = 0
+
+// What stopped the last move short.
+pub var obstacle: Obstacle? = none
 
 // While the cams are borrowed, they aren't saved and win no hearts.
 pub var lender: Lender? = none
@@ -38,6 +50,7 @@ var last_saved = scenes.all.map(it => shelf.saved_toy(it))
 live toy: Toy = if @lender is none { :own(@scene.id) } else { :borrowed }
 
 pub live wheel = @shaft.cams[Int(@drive)]
+pub live lobe: Lobe? = if @tool == :move { nearest_lobe(@wheel, @chosen_angle) } else { none }
 pub live show = perform(@scene.couple, @shaft)
 pub live outcome = judge(@show, @scene.linger)
 pub live is_carving = @stroke is not none
@@ -49,6 +62,7 @@ pub fn open(opened: Scene) {
   @scene = opened
   @drive = opened.first_cam
   fit(shelf.toy_for(opened), from: none)
+  choose_lobe_at_crank()
   shelf.keep_scene(opened)
 }
 
@@ -69,9 +83,11 @@ pub fn keep_borrowed() {
 
 // Puts another set of cams on the shaft. That ends any loan, and its history with it.
 fn fit(take fitted: Shaft, from: Lender?) {
+  changes_wheel = fitted.cams[Int(@drive)] != @wheel
   @stroke = none
   @shaft = fitted
   @lender = from
+  if changes_wheel { choose_lobe_at_crank() }
   _ = @histories.swap_remove(:borrowed)
 }
 
@@ -89,16 +105,36 @@ pub fn follow_other_tab() {
 pub fn choose_drive(chosen: Drive) {
   end_stroke()
   @drive = chosen
+  choose_lobe_at_crank()
 }
 
 pub fn choose_tool(chosen: Tool) {
   end_stroke()
   @tool = chosen
+  choose_lobe_at_crank()
+}
+
+pub fn choose_lobe_near(angle: Int) {
+  @chosen_angle = angle
+  @obstacle = none
+}
+
+// Finding the crank may take a whole performance, which the other tools needn't wait for.
+fn choose_lobe_at_crank() {
+  if @tool == :move { choose_lobe_near(playback.frame) }
+}
+
+// A step of -1 is to the previous lobe, and 1 is to the next. Neither crosses the plate.
+pub fn choose_neighbor(step: Int) {
+  end_stroke()
+  all = lobes_of(@wheel)
+  index = all.find_where(it => it == @lobe) else return
+  if all.get(index + step) is some(neighbor) { choose_lobe_near(neighbor.start) }
 }
 
 pub fn begin_stroke(spot: Spot) {
   end_stroke()
-  @stroke = Stroke { before: @shaft, last: none }
+  @stroke = Stroke { before: @shaft }
   continue_stroke(spot)
 }
 
@@ -114,12 +150,47 @@ pub fn lift_tool() {
   if edit @stroke is some(current) { current.last = none }
 }
 
+pub fn begin_move(grip: Grip) {
+  end_stroke()
+  held = @lobe else return
+  playback.pause()
+  @stroke = Stroke { before: @shaft, hold: Hold { lobe: held, grip } }
+}
+
+// `degrees` is the whole way since the move began, and it's applied to the cam as it was then.
+pub fn continue_move(degrees: Int) {
+  if @stroke is some(current) and current.hold is some(hold) {
+    moved = move(current.before.cams[Int(@drive)], hold.lobe, hold.grip, degrees)
+    @chosen_angle = moved.lobe.start
+    @obstacle = moved.obstacle
+    if moved.wheel != @wheel { @shaft.cams[Int(@drive)] = moved.wheel }
+  }
+}
+
+pub fn move_lobe(grip: Grip, degrees: Int) {
+  begin_move(grip)
+  continue_move(degrees)
+  end_stroke()
+}
+
+pub fn remove_lobe() {
+  removed = @lobe else return
+  playback.pause()
+  replace_cam(@drive, without(@wheel, removed))
+}
+
 pub fn end_stroke() {
-  if @stroke.take() is some(ended) { finish_change(ended.before) }
+  ended = @stroke.take() else return
+
+  // A crank that a jam has pushed back in the course of a move now stays there.
+  if ended.hold is not none { playback.pause() }
+  finish_change(ended.before)
 }
 
 pub fn cancel_stroke() {
-  if @stroke.take() is some(canceled) { @shaft = canceled.before }
+  canceled = @stroke.take() else return
+  @shaft = canceled.before
+  if canceled.hold is some(hold) { choose_lobe_near(hold.lobe.start) }
 }
 
 pub fn start_from_blank() { replace_cam(@drive, Cam.blank()) }
@@ -129,6 +200,7 @@ fn replace_cam(replaced: Drive, take replacement: Cam) {
   end_stroke()
   before = copy @shaft
   @shaft.cams[Int(replaced)] = replacement
+  choose_lobe_at_crank()
   finish_change(before)
 }
 
@@ -168,5 +240,6 @@ pub fn redo_change() {
 fn finish_undoing(before: Shaft) {
   changed = Drive.all.filter(it => before.cams[Int(it)] != @shaft.cams[Int(it)])
   if not changed.has(@drive) { @drive = changed.first() else @drive }
+  choose_lobe_at_crank()
   save()
 }

@@ -12,7 +12,7 @@ const shoulder = 9
 const sanding_reach = 24
 const sanding_blur = 6
 
-pub type Tool = shape | pencil | sand
+pub type Tool = shape | pencil | sand | move
 
 // A place on a cam's face.
 pub data Spot { spoke: Spoke, radius: Radius }
@@ -29,6 +29,7 @@ pub fn carve(edit wheel: Cam, tool: Tool, from: Spot, to: Spot) {
     :shape => for spot in spots_between(from, to) { shape(edit wheel, spot) }
     :pencil => for spot in spots_between(from, to) { wheel.cut(spot.spoke, spot.radius) }
     :sand => sand(edit wheel, to.spoke)
+    :move => panic("Move takes a lobe, and not a spot")
   }
 }
 

@@ -7,18 +7,21 @@ import ../rules/carving { Tool }
 import ../rules/shaft { Drive, Joint }
 import ../workshop
 import ./lathe { Lathe }
+import ./lobe_controls { LobeControls }
 import ./stage { CloseUp }
 
 table tool_name(tool: Tool) -> Str {
   :shape  => "Shape"
   :pencil => "Pencil"
   :sand   => "Sand"
+  :move   => "Move"
 }
 
 table tool_advice(tool: Tool) -> Str {
   :shape  => "Drag where the edge should be. Gentle ramps are cut for you. They end at the brass plate, so near it the edge comes only as close as a ramp can, and a press over it carves nothing."
   :pencil => "Draw the exact outline, with any cliffs and notches."
   :sand   => "Rub over a rough patch to smooth it."
+  :move   => "Drag a lobe to slide it, here or in its lane below. Drag a handle to slide just that side."
 }
 
 table joint_advice(joint: Joint) -> Str {
@@ -48,6 +51,7 @@ pub view Bench() {
     <Lathe/>
     <Reading/>
     <Tools/>
+    if workshop.tool == :move { <LobeControls/> }
     <p class="advice">"{tool_advice(workshop.tool)} {joint_advice(workshop.drive.joint)}"</p>
     <Replacements/>
   </tabs.Panel>

@@ -17,11 +17,13 @@ const mat_width = 196.0
 // This near the shaft, the least slip of the pointer would sweep half the cam.
 const hub_radius = 15.0
 
+live is_moving = workshop.tool == :move
+
 pub view Lathe() {
   var pointer_id = 0
 
   fn press(event: PointerEvent) {
-    if event.button != 0 or workshop.is_carving { return }
+    if event.button != 0 or workshop.is_carving or @is_moving { return }
     spot = spot_under(event) else return
     @pointer_id = event.id
     workshop.begin_stroke(spot)
@@ -45,21 +47,21 @@ pub view Lathe() {
     viewBox="{-mat_width / 2.0} {-mat_width / 2.0} {mat_width} {mat_width}"
     role="application"
     tabindex="0"
-    aria-label="{workshop.drive.label()} cam. The up and down arrows carve it at {playback.wanted_frame}°."
+    aria-label="{workshop.drive.label()} cam. {what_the_arrows_do()}"
     on.pointerdown={press(event)}
     on.pointermove={drag(event)}
     on.pointerup={if event.id == @pointer_id { workshop.end_stroke() }}
     on.pointercancel={if event.id == @pointer_id { workshop.cancel_stroke() }}
-    on.keydown.left.prevent={playback.move_tool(-1)}
-    on.keydown.right.prevent={playback.move_tool(1)}
-    on.keydown.up.prevent={nudge(mm)}
-    on.keydown.down.prevent={nudge(-mm)}
+    on.keydown.left.prevent={step_along(-1)}
+    on.keydown.right.prevent={step_along(1)}
+    on.keydown.up.prevent={nudge(1)}
+    on.keydown.down.prevent={nudge(-1)}
   >
     <Mat/>
     <Wood/>
     if workshop.wheel == Cam.blank() { <Invitation/> }
     <Roller/>
-    if playback.wanted_frame != playback.frame { <Chisel/> }
+    if playback.wanted_frame != playback.frame and not @is_moving { <Chisel/> }
     <Flags/>
     <RedEdge/>
   </svg>
@@ -74,11 +76,27 @@ fn spot_under(event: PointerEvent) -> Spot? {
   }
 }
 
-fn nudge(change: Int) {
+fn what_the_arrows_do() -> Text {
+  if not @is_moving { return "The up and down arrows carve it at {playback.wanted_frame}°." }
+  lobe = workshop.lobe else return "There’s nothing to move."
+  "The up and down arrows slide its lobe at {lobe.start}°–{lobe.end}°. Left and right choose another."
+}
+
+fn step_along(step: Int) {
+  if @is_moving { workshop.choose_neighbor(step) } else { playback.move_tool(step) }
+}
+
+// A step is a degree for Move, and a millimeter for the other tools.
+fn nudge(step: Int) {
+  if @is_moving {
+    workshop.move_lobe(:body, step)
+    return
+  }
+
   spoke = spoke_at(playback.wanted_frame)
   workshop.begin_stroke(Spot {
     spoke,
-    radius: nearest_radius(workshop.wheel.radii[spoke] + change),
+    radius: nearest_radius(workshop.wheel.radii[spoke] + step * mm),
   })
 
   workshop.end_stroke()
@@ -97,7 +115,9 @@ view Mat() {
 view Invitation() {
   <path id="invitation" fill="none" d="M -66.5 0 A 66.5 66.5 0 0 0 66.5 0"/>
   <text class="invitation">
-    <textPath href="#invitation" startOffset="50%">"drag out here to draw a new edge"</textPath>
+    <textPath href="#invitation" startOffset="50%">
+      if @is_moving { "there’s nothing to move" } else { "drag out here to draw a new edge" }
+    </textPath>
   </text>
 }
 

@@ -1,0 +1,150 @@
+// Choosing and moving lobes by the bench's controls and the keys.
+import test_tabs { css, open_tab, wait }
+import ../gestures {
+  chosen_lobe, drawn_lengths, drawn_outline, enter, lobe_notice, raise, ready_to_move, sweep,
+  watch_toy_maker,
+}
+import ../rules/cam { Cam }
+import ../rules/samples { shaped }
+import ../rules/shaft { Drive }
+import ./paths { outline }
+
+with test_tabs
+
+test "entering a Start or an End slides that side, and each entry is one step to undo" {
+  set_time_limit(120s)
+  tab = ready_to_move([(120, 200, 60)])
+  expect chosen_lobe(tab) == "72–248"
+  enter(tab, "End", "280")
+  expect drawn_outline(tab) == outline(shaped([(120, 232, 60)]))
+  enter(tab, "Start", "100")
+  expect drawn_outline(tab) == outline(shaped([(148, 232, 60)]))
+  enter(tab, "End", "140")
+  lengths = drawn_lengths(tab)
+  expect lengths.max()?.to_fixed(1) == "49.4" and lengths.max() == lengths[120]
+  for entry in ["12.5", "x", ""] {
+    enter(tab, "End", entry)
+    expect chosen_lobe(tab) == "100–140" and drawn_lengths(tab) == lengths
+  }
+
+  enter(tab, "End", "20")
+  expect chosen_lobe(tab) == "100–100" and drawn_lengths(tab)[100].to_fixed(1) == "40.4"
+  expect lobe_notice(tab) == "Stopped, since Start can’t pass End."
+  for _ in 0..4 { tab.click("Undo") }
+  expect chosen_lobe(tab) == "72–248" and lobe_notice(tab) == ""
+}
+
+test "the buttons and the up and down arrows slide a lobe by a degree, as far as the plate" {
+  set_time_limit(120s)
+  tab = ready_to_move([(60, 100, 60)])
+  expect chosen_lobe(tab) == "12–148"
+  tab.click("Later")
+  tab.press_in(css(".lathe"), "up")
+  expect chosen_lobe(tab) == "14–150"
+  tab.press_in(css(".lathe"), "down")
+  for _ in 0..2 { tab.click("Earlier") }
+  expect chosen_lobe(tab) == "11–147" and lobe_notice(tab) == ""
+  tab.click("Earlier")
+  expect chosen_lobe(tab) == "11–147" and lobe_notice(tab) == "Stopped by the brass plate."
+  tab.click("Undo")
+  expect chosen_lobe(tab) == "12–148"
+}
+
+test "the left and right arrows choose a lobe, without crossing the plate or turning the crank" {
+  set_time_limit(120s)
+  tab = ready_to_move([(60, 70, 50), (200, 220, 32)], crank: 137)
+  for (key, lobe) in [
+    ("left", "34–96"), ("right", "178–242"), ("right", "178–242"), ("left", "34–96"),
+  ] {
+    tab.press_in(css(".lathe"), key)
+    expect chosen_lobe(tab) == lobe and tab.value("Crank angle") == "137"
+  }
+}
+
+test "the choice stays as the crank turns, until the tool or a cam is picked or the cam changes" {
+  set_time_limit(120s)
+  tab = ready_to_move([(60, 70, 50), (200, 220, 32)])
+  tab.click("Later")
+  tab.type("Crank angle", "360")
+  expect chosen_lobe(tab) == "35–97"
+  for name in each(["Pencil", "Move"], ["Pia’s arm", "Otto’s neck"], ["Undo", "Redo"]) {
+    tab.click(name)
+  }
+
+  expect chosen_lobe(tab) == "178–242"
+}
+
+test "a replay row chooses the lobe nearest its wood, and not the one nearest its frame" {
+  set_time_limit(120s)
+  tab = ready_to_move([(100, 120, 55)])
+  tab.click("Pencil")
+  sweep(tab, 121, 140, 55)
+  sweep(tab, 141, 170, 39)
+  tab.press("4")
+  tab.click(css(".incidents button", showing: "A rod bounces"))
+  expect tab.value("Crank angle").to_int() is some(150..=170) and chosen_lobe(tab) == "63–140"
+}
+
+test "another tab's change chooses again only if it's to the cam on the bench" {
+  set_time_limit(120s)
+  tab = ready_to_move([(60, 70, 50), (200, 220, 32)])
+  tab.type("Crank angle", "360")
+  other = open_tab("/")
+  (name, lobe) = each(("Pia’s arm", "34–96"), ("Otto’s neck", "178–242"))
+  other.click(name)
+  raise(other, 65, 1)
+  expect chosen_lobe(tab) == lobe
+}
+
+test "a blank has nothing to move, and the keys leave it alone" {
+  tab = ready_to_move([])
+  for key in ["left", "right", "up", "down"] { tab.press_in(css(".lathe"), key) }
+  expect lobe_notice(tab) == "This cam is a blank, so there’s nothing to move."
+  expect tab.texts(css(".invitation")) == ["there’s nothing to move"]
+  expect ["Start", "End", "Earlier", "Later", "Remove lobe", "Undo"].all(it => tab.is_disabled(it))
+}
+
+test "a move pauses the crank where it is, even when it frees the jam that held it" {
+  set_time_limit(120s)
+  tab = ready_to_move([(120, 200, 60)])
+  tab.click("Turn the crank")
+  wait(1s)
+  angle = tab.value("Crank angle")
+  tab.click(each("Later", "Remove lobe"))
+  wait(1s)
+  expect tab.value("Crank angle") == angle and tab.is_visible("Turn the crank")
+
+  tab.click("Pia’s neck")
+  tab.click("Pencil")
+  tab.type("Crank angle", "100")
+  for _ in 0..6 { tab.press_in(css(".lathe"), "up") }
+  held = tab.value("Crank angle")
+  tab.click("Move")
+  tab.click(each("Later", "Remove lobe"))
+  expect held != "100" and tab.value("Crank angle") == held
+}
+
+test "moving the toy maker's lobes counts as carving on them, until it's undone" {
+  set_time_limit(120s)
+  tab = ready_to_move([])
+  watch_toy_maker(tab)
+  expect tab.has_text(css(".goals"), "So far it lasts for 75°.")
+  for name in ["Otto’s waist", "Pia’s waist"] {
+    tab.click(name)
+    expect chosen_lobe(tab) == "102–258"
+    enter(tab, "Start", "72")
+  }
+
+  expect tab.texts(css(".incidents strong")) == ["A kiss!"]
+  expect tab.texts(css(".incidents .when")) == ["113°"]
+  expect tab.has_text(css(".goals"), "So far it lasts for 105°.")
+  tab.click("Back to mine")
+  tab.click("Keep carving")
+  for _ in 0..2 { tab.click("Undo") }
+  tab.click("Back to mine")
+  expect tab.count(css("dialog")) == 0 and tab.count(css(".loan")) == 0
+  for drive in Drive.all {
+    tab.click(drive.label())
+    expect drawn_outline(tab) == outline(Cam.blank())
+  }
+}
