@@ -72,3 +72,15 @@ pub fn enter(tab: BrowserTab, field: Str, text: Str) {
   tab.type(field, text)
   tab.press("enter")
 }
+
+// Presses the cam on the bench, and takes the pointer round it, without letting go.
+pub fn drag_round(tab: BrowserTab, from: Int, degrees: Int, millimeters: Int = 45) {
+  aim(tab, from, millimeters)
+  tab.pointer_down()
+  go_round(tab, from, degrees, millimeters)
+}
+
+pub fn go_round(tab: BrowserTab, from: Int, degrees: Int, millimeters: Int = 45) {
+  steps = degrees.abs() / 120 + 1
+  for step in 1..=steps { aim(tab, from + degrees * step / steps, millimeters) }
+}

@@ -54,8 +54,9 @@ pub fn wind(degrees: Int) {
 fn turn_to(degrees: Int) { @wanted_frame = degrees.clamp(0, workshop.show.last_frame()) }
 
 // Hearts are won at the end of the turn, also by cams that are changed while the crank is there.
+// A drag wins none until it's let go, since it may yet be abandoned.
 task win_hearts {
-  run while @is_at_end
+  run while @is_at_end and not workshop.is_carving
   restart on workshop.outcome, workshop.lender
 
   workshop.collect_hearts()

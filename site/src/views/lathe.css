@@ -19,6 +19,15 @@ text { text-anchor: middle; dominant-baseline: central }
 .steep { stroke: #f01818; stroke-width: 3 }
 .steep-halo { stroke: #fff; stroke-width: 4.6 }
 
+.moving { cursor: grab }
+.moving .flag, .moving .follower { pointer-events: none }
+.lobe-sector { fill: var(--joint); opacity: 0.3 }
+.lobe-edge { fill: none; stroke: #fff; stroke-width: 1.4; stroke-linejoin: round }
+.stem { stroke: #fff; stroke-width: 0.7 }
+.lobe-handle { cursor: move }
+.pad { fill: transparent }
+.knob { fill: #fff; stroke: var(--ink); stroke-width: 0.6; stroke-linecap: round }
+
 .track { fill: none; stroke: var(--joint); stroke-width: 0.7; stroke-dasharray: 0.1 1.8; stroke-linecap: round }
 .roller { fill: #fdf5e3 }
 .chisel { fill: #ffe9b8; stroke: var(--ink); stroke-width: 0.6; stroke-linejoin: round }

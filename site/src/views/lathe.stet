@@ -1,38 +1,66 @@
 // The chosen cam, seen face on, where it's carved. Here the cam stays still, and its roller goes
 // round it. Lengths are in millimeters.
+import ../dragging
 import ../playback
 import ../replay
 import ../rules/cam { Cam, full_turn, in_mm, mm, spoke_at }
 import ../rules/carving { Spot, nearest_radius }
 import ../rules/geometry { Point, polar }
 import ../rules/incidents { Incident }
+import ../rules/lobes { Lobe }
+import ../rules/moving { Grip }
 import ../rules/roller
 import ../wording { tone }
 import ../workshop
 import ./flag_layout { flags_on, head_radius, shown_head_radius }
-import ./paths { arc, line_through, outline, red_edge, xy }
+import ./paths { arc, edge_point, line_through, outline, red_edge, xy }
 
 const mat_width = 196.0
 
 // This near the shaft, the least slip of the pointer would sweep half the cam.
 const hub_radius = 15.0
 
+// A press that misses a lobe by no more than this many degrees still takes it.
+const lobe_reach = 3
+
+// The handles are beyond the tallest wood.
+const handle_ring = 76.0
+
 live is_moving = workshop.tool == :move
 
 pub view Lathe() {
   var pointer_id = 0
 
+  // The angle of a pointer that holds a lobe. It counts whole turns too.
+  var wound_angle = 0.0
+
   fn press(event: PointerEvent) {
-    if event.button != 0 or workshop.is_carving or @is_moving { return }
+    if @is_moving {
+      angle = angle_under(event, 180.0) else return
+      if dragging.press(event, workshop.drive, angle, lobe_reach) { @wound_angle = angle }
+      return
+    }
+
+    if event.button != 0 or workshop.is_carving { return }
     spot = spot_under(event) else return
     @pointer_id = event.id
     workshop.begin_stroke(spot)
     playback.seek(spot.spoke)
   }
 
-  // The crank follows the tool, so the toy shows what each cut does.
+  fn holds_tool(event: PointerEvent) -> Bool {
+    if @is_moving { dragging.is_held_by(event) } else { workshop.is_carving and event.id == @pointer_id }
+  }
+
+  // The crank follows a tool that cuts, so the toy shows what each cut does.
   fn drag(event: PointerEvent) {
-    if not workshop.is_carving or event.id != @pointer_id { return }
+    if not holds_tool(event) { return }
+    if @is_moving {
+      @wound_angle = angle_under(event, @wound_angle) else return
+      dragging.drag_to(@wound_angle)
+      return
+    }
+
     spot = spot_under(event) else {
       workshop.lift_tool()
       return
@@ -47,11 +75,12 @@ pub view Lathe() {
     viewBox="{-mat_width / 2.0} {-mat_width / 2.0} {mat_width} {mat_width}"
     role="application"
     tabindex="0"
+    class.moving={@is_moving}
     aria-label="{workshop.drive.label()} cam. {what_the_arrows_do()}"
     on.pointerdown={press(event)}
     on.pointermove={drag(event)}
-    on.pointerup={if event.id == @pointer_id { workshop.end_stroke() }}
-    on.pointercancel={if event.id == @pointer_id { workshop.cancel_stroke() }}
+    on.pointerup={if holds_tool(event) { workshop.end_stroke() }}
+    on.pointercancel={if holds_tool(event) { workshop.cancel_stroke() }}
     on.keydown.left.prevent={step_along(-1)}
     on.keydown.right.prevent={step_along(1)}
     on.keydown.up.prevent={nudge(1)}
@@ -60,6 +89,7 @@ pub view Lathe() {
     <Mat/>
     <Wood/>
     if workshop.wheel == Cam.blank() { <Invitation/> }
+    if workshop.lobe is some(lobe) { <LobeMark lobe={lobe}/> }
     <Roller/>
     if playback.wanted_frame != playback.frame and not @is_moving { <Chisel/> }
     <Flags/>
@@ -67,9 +97,19 @@ pub view Lathe() {
   </svg>
 }
 
-fn spot_under(event: PointerEvent) -> Spot? {
+fn point_under(event: PointerEvent) -> Point? {
   point = Point(event.x / event.width - 0.5, event.y / event.height - 0.5) * mat_width
-  if point.length() < hub_radius { return none }
+  if point.length() < hub_radius { none } else { point }
+}
+
+// The pointer's angle, in whichever turn puts it nearest to `near`.
+fn angle_under(event: PointerEvent, near: F64) -> F64? {
+  bearing = (try point_under(event)).bearing()
+  bearing + ((near - bearing) / F64(full_turn)).round() * F64(full_turn)
+}
+
+fn spot_under(event: PointerEvent) -> Spot? {
+  point = try point_under(event)
   Spot {
     spoke: spoke_at(point.bearing().round().to_int_clamped()),
     radius: nearest_radius((point.length() * F64(mm)).to_int_clamped()),
@@ -138,6 +178,26 @@ view Wood() {
   <text class="engraving" transform="rotate(-90)" x="28.5">"START"</text>
   <circle class="hub" r={hub_radius}/>
   <rect class="axle" x="-4.5" y="-4.5" width="9" height="9" rx="1"/>
+}
+
+view LobeMark(lobe: Lobe) {
+  live edge = List.filled_by(lobe.end - lobe.start + 1, it => edge_point(workshop.wheel, lobe.start + it))
+
+  <path class="lobe-sector" d="{arc(handle_ring, lobe.start, lobe.end)} L 0 0 Z"/>
+  <path class="lobe-edge" d={line_through(@edge)}/>
+  <Handle grip={:start} degrees={lobe.start}/>
+  <Handle grip={:end} degrees={lobe.end}/>
+}
+
+// Each handle points away from its lobe, so the two never cover each other.
+view Handle(grip: Grip, degrees: Int) {
+  <g class="lobe-{grip.name}" transform="rotate({degrees}) scale({if grip == :start { -1 } else { 1 }} 1)">
+    <path class="stem" d="M 0 {-hub_radius} V {-handle_ring}"/>
+    <g class="lobe-handle" transform="translate(0 {-handle_ring})" on.pointerdown={dragging.press_handle(grip)}>
+      <rect class="pad" x="0" y="-11" width="15" height="20"/>
+      <path class="knob" d="M 0 -6 h 4 a 6 6 0 0 1 0 12 h -4 Z M 3 -2.5 v 5 M 5.5 -2.5 v 5"/>
+    </g>
+  </g>
 }
 
 view Roller() {
