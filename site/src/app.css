@@ -19,11 +19,14 @@ main {
 .replay { grid-area: replay; display: flex; flex-direction: column }
 .timing { grid-area: timing }
 
+/* With Move, the lanes come before the replay, whose length changes as a lobe is dragged in them. */
 @media (width < 68rem) {
   main { grid-template: "theater workbench" auto "brief replay" auto "timing timing" auto / 5fr 4fr }
+  .with-move { grid-template-areas: "theater workbench" "timing timing" "brief replay" }
 }
 
 @media (width < 46rem) {
   .page { padding-inline: 0.5rem }
   main { grid-template: "brief" "theater" "workbench" "replay" "timing" / 1fr }
+  .with-move { grid-template-areas: "brief" "theater" "workbench" "timing" "replay" }
 }

@@ -28,7 +28,7 @@ view Page() {
       <Extras/>
     </header>
     <LoanNotice/>
-    <main>
+    <main class.with-move={workshop.tool == :move}>
       <section class="panel brief" aria-label="The scene"><Brief/></section>
       <section class="panel theater" aria-label="The toy">
         <Stage/>

@@ -1,5 +1,5 @@
 // Dragging lobes, on the cam and in the lanes.
-import test_tabs { BrowserTab, css, open_tab }
+import test_tabs { BrowserTab, css, open_blank_tab, open_tab }
 import ./gestures {
   aim, chosen_lobe, drag_round, drawn_outline, enter, go_round, lobe_notice, ready_to_move, sweep,
 }
@@ -15,6 +15,129 @@ fn replay_rows(tab: BrowserTab) -> List<Text> {
   frames = tab.texts(css(".incidents .when"))
   headlines = tab.texts(css(".incidents strong"))
   List.filled_by(frames.size, it => "{headlines[it]} {frames[it]}")
+}
+
+// Moves the pointer along a cam's lane, at the level of its wood.
+fn aim_in_lane(tab: BrowserTab, drive: Drive, degrees: Int) {
+  tab.point_at(css(".lane-{drive.name}"), F64(degrees), -30.0)
+}
+
+fn drag_along(tab: BrowserTab, drive: Drive, from: Int, to: Int) {
+  aim_in_lane(tab, drive, from)
+  tab.pointer_down()
+  aim_in_lane(tab, drive, to)
+  tab.pointer_up()
+}
+
+test "a drag in a lane is one step to undo, and one that comes back to where it began is none" {
+  set_time_limit(120s)
+  tab = ready_to_move([(120, 200, 60)], crank: 20)
+  drag_along(tab, :left_neck, 160, 190)
+  expect chosen_lobe(tab) == "102–278" and drawn_outline(tab) == outline(shaped([(150, 230, 60)]))
+  expect tab.value("Crank angle") == "20"
+  tab.click("Undo")
+  expect chosen_lobe(tab) == "72–248"
+  drag_round(tab, 160, -100)
+  expect chosen_lobe(tab) == "11–187" and lobe_notice(tab) == "Stopped by the brass plate."
+  expect tab.count(css(".steep")) == 0 and replay_rows(tab).is_empty()
+  go_round(tab, 60, 100)
+  tab.pointer_up()
+  expect chosen_lobe(tab) == "72–248" and tab.is_enabled("Redo")
+}
+
+test "a lobe in any lane can be taken, and its mark spans it there" {
+  set_time_limit(120s)
+  tab = ready_to_move([], scene: :gate)
+  tab.resize(1280, 1200)
+  top = tab.bounding_box(css(".lane-right_waist")).y
+  drag_along(tab, :right_waist, 83, 93)
+  expect tab.texts(css("[role=tab][aria-selected=true]")) == ["Pia’s waist"]
+  expect chosen_lobe(tab) == "92–288" and tab.value("Crank angle") == "0"
+  (lane, mark) = (tab.bounding_box(css(".lane-right_waist")), tab.bounding_box(css(".lobe-span")))
+  expect lane.y == top and mark.y == top
+  expect ((mark.x - lane.x) / lane.width * 360.0).is_near(91.5, 0.1)
+  expect (mark.width / lane.width * 360.0).is_near(197.0, 0.1)
+}
+
+test "a click on a lane's bare wood goes there, and chooses the nearest lobe" {
+  set_time_limit(120s)
+  tab = ready_to_move([(60, 70, 50), (200, 220, 32)])
+  drag_along(tab, :left_neck, 65, 65)
+  expect tab.value("Crank angle") == "0"
+  drag_along(tab, :left_neck, 300, 300)
+  expect tab.value("Crank angle") == "300" and chosen_lobe(tab) == "178–242"
+}
+
+test "with another tool, a drag in a lane moves no lobe, and one that leaves the lane is no click" {
+  set_time_limit(120s)
+  tab = open_tab("/")
+  aim_in_lane(tab, :right_neck, 100)
+  tab.pointer_down()
+  aim_in_lane(tab, :right_arm, 150)
+  tab.pointer_up()
+  expect tab.value("Crank angle") == "0" and tab.is_disabled("Undo")
+  drag_along(tab, :right_neck, 100, 150)
+  expect tab.value("Crank angle") == "150" and tab.is_disabled("Undo")
+  expect tab.count(css(".lobe-handle")) == 0
+}
+
+test "a handle in a lane slides one side, and Escape abandons that without turning the crank" {
+  set_time_limit(120s)
+  tab = ready_to_move([(120, 200, 60)])
+  tab.resize(1280, 1200)
+  (handle, stopped) = each((".at-start", "248–248"), (".at-end", "72–349"))
+  tab.hover(css(handle))
+  tab.pointer_down()
+  aim_in_lane(tab, :left_neck, 358)
+  expect chosen_lobe(tab) == stopped
+  tab.press("escape")
+  tab.pointer_up()
+  expect chosen_lobe(tab) == "72–248" and lobe_notice(tab) == "" and tab.value("Crank angle") == "0"
+}
+
+test "on a phone, a finger drags a lobe, a second is ignored, and a canceled touch abandons it" {
+  set_time_limit(120s)
+  tab = open_blank_tab()
+  tab.add_touch_screen()
+  tab.visit("/")
+  tab.resize(360, 2400)
+  tab.tap("Move")
+  (lane, other) = (css(".lane-right_neck"), css(".lane-left_waist"))
+  tab.finger_down(lane, 180.0, -30.0)
+  tab.finger_move(lane, 210.0, -30.0)
+  tab.finger_up()
+  expect chosen_lobe(tab) == "83–337" and not tab.overflows_horizontally(css("html"))
+  tab.finger_down(css(".lathe"), 0.0, 50.0)
+  tab.finger_down(other, 180.0, -30.0, finger: 2)
+  tab.finger_move(other, 150.0, -30.0, finger: 2)
+  tab.finger_up(finger: 2)
+  tab.finger_move(css(".lathe"), 50.0, 50.0)
+  expect chosen_lobe(tab) == "38–292"
+  tab.cancel_touch()
+  expect chosen_lobe(tab) == "83–337"
+  tab.click("Undo")
+  expect chosen_lobe(tab) == "53–307" and tab.is_disabled("Undo")
+}
+
+test "in a narrow window, a lane stays under the pointer as its drag changes the replay" {
+  set_time_limit(120s)
+  tab = ready_to_move([(190, 270, 66)], scene: :gate)
+  tab.resize(each(360, 820), 2400)
+  (top, rows) = (tab.bounding_box(css(".lane-left_neck")).y, replay_rows(tab).size)
+  drag_along(tab, :left_neck, 230, 190)
+  expect replay_rows(tab).size < rows and tab.bounding_box(css(".lane-left_neck")).y == top
+}
+
+test "another tab's change ends a drag, and isn't overwritten by it" {
+  set_time_limit(120s)
+  tab = ready_to_move([(120, 200, 60)])
+  other = open_tab("/")
+  other.click("Move")
+  drag_round(tab, 160, 30)
+  other.click("Earlier")
+  go_round(tab, 190, 10)
+  tab.pointer_up()
+  expect chosen_lobe(tab) == "71–247" and chosen_lobe(other) == "71–247"
 }
 
 test "a lobe never jumps the plate, however far round it's dragged, and dragging back restores it" {

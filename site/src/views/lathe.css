@@ -21,7 +21,7 @@ text { text-anchor: middle; dominant-baseline: central }
 
 .moving { cursor: grab }
 .moving .flag, .moving .follower { pointer-events: none }
-.lobe-sector { fill: var(--joint); opacity: 0.3 }
+.lobe-sector { fill: none; stroke: #fff; opacity: 0.2 }
 .lobe-edge { fill: none; stroke: #fff; stroke-width: 1.4; stroke-linejoin: round }
 .stem { stroke: #fff; stroke-width: 0.7 }
 .lobe-handle { cursor: move }

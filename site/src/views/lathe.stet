@@ -183,7 +183,11 @@ view Wood() {
 view LobeMark(lobe: Lobe) {
   live edge = List.filled_by(lobe.end - lobe.start + 1, it => edge_point(workshop.wheel, lobe.start + it))
 
-  <path class="lobe-sector" d="{arc(handle_ring, lobe.start, lobe.end)} L 0 0 Z"/>
+  <path
+    class="lobe-sector"
+    d={arc((hub_radius + handle_ring) / 2.0, lobe.start, lobe.end)}
+    stroke-width={handle_ring - hub_radius}
+  />
   <path class="lobe-edge" d={line_through(@edge)}/>
   <Handle grip={:start} degrees={lobe.start}/>
   <Handle grip={:end} degrees={lobe.end}/>

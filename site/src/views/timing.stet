@@ -1,14 +1,19 @@
 // The six cams, unrolled side by side. In a lane, x is degrees and -y is millimeters from the
 // shaft.
+import ../dragging
 import ../playback
 import ../replay
 import ../rules/cam { full_turn, in_mm, spoke_at }
 import ../rules/geometry { Point }
+import ../rules/lobes { Lobe }
 import ../rules/roller
 import ../rules/shaft { Drive }
 import ../wording { tone }
 import ../workshop
 import ./paths { line_through }
+
+// A press that misses a lobe by no more than this many pixels still takes it.
+const lobe_reach = 6.0
 
 pub view Timing() {
   <header>
@@ -29,6 +34,53 @@ pub view Timing() {
 }
 
 view Lane(drive: Drive) {
+  // A press that took a lobe ends in a click too, which mustn't turn the crank.
+  var has_taken_lobe = false
+
+  fn press(event: PointerEvent) {
+    reach = (lobe_reach / event.width * F64(full_turn)).round().to_int_clamped()
+    @has_taken_lobe = dragging.press(event, drive, angle_under(event), reach)
+  }
+
+  fn look_at(event: PointerEvent) {
+    is_in_lane = 0.0 <= event.x <= event.width and 0.0 <= event.y <= event.height
+    if @has_taken_lobe or not is_in_lane { return }
+    playback.seek(angle_under(event).round().to_int_clamped())
+    workshop.choose_drive(drive)
+  }
+
+  <div
+    class="lane-grip joint-{drive.joint.name}"
+    class.moving={workshop.tool == :move}
+    role="presentation"
+    on.pointerdown={press(event)}
+    on.pointermove={if dragging.is_held_by(event) { dragging.drag_to(angle_under(event)) }}
+    on.pointerup={if dragging.is_held_by(event) { workshop.end_stroke() }}
+    on.pointercancel={if dragging.is_held_by(event) { workshop.cancel_stroke() }}
+    on.click={look_at(event)}
+  >
+    <Chart drive={drive}/>
+    if drive == workshop.drive and workshop.lobe is some(lobe) { <LobeMark lobe={lobe}/> }
+  </div>
+}
+
+fn angle_under(event: PointerEvent) -> F64 { event.x / event.width * F64(full_turn) }
+
+// This lies over the chart, whose stretching would put its handles out of shape.
+view LobeMark(lobe: Lobe) {
+  <div
+    class="lobe-span"
+    style.left="{percent(F64(lobe.start) - 0.5)}%"
+    style.width="{percent(F64(lobe.end - lobe.start + 1))}%"
+  >
+    <span class="lobe-handle at-start" on.pointerdown={dragging.press_handle(:start)}></span>
+    <span class="lobe-handle at-end" on.pointerdown={dragging.press_handle(:end)}></span>
+  </div>
+}
+
+fn percent(degrees: F64) -> F64 { degrees / F64(full_turn) * 100.0 }
+
+view Chart(drive: Drive) {
   live radii = workshop.shaft.cams[Int(drive)].radii
   live levels = List.filled_by(
     workshop.show.frames.size,
@@ -37,18 +89,12 @@ view Lane(drive: Drive) {
   live wood = graph(List.filled_by(full_turn + 1, angle => Int(@radii[spoke_at(angle)])))
   live motion = graph(@levels)
 
-  fn look_at(event: PointerEvent) {
-    workshop.choose_drive(drive)
-    playback.seek((event.x / event.width * F64(full_turn)).round().to_int_clamped())
-  }
-
   <svg
-    class="lane lane-{drive.name} joint-{drive.joint.name}"
+    class="lane lane-{drive.name}"
     class.chosen={drive == workshop.drive}
     viewBox="0 -76 {full_turn} 52"
     preserveAspectRatio="none"
     role="presentation"
-    on.click={look_at(event)}
   >
     <path class="wood" d="{@wood} V 0 H 0 Z"/>
     <path class="motion" d={@motion}/>
