@@ -55,7 +55,11 @@ pub fn sweep_cam(tab: BrowserTab, name: Str, from: Int, to: Int, millimeters: In
 }
 
 // Opens a scene, sweeps Otto's neck with Shape, sets the crank, and then picks Move.
-pub fn ready_to_move(sweeps: [(Int, Int, Int)], crank: Int = 0, scene: SceneId = :sunday) -> BrowserTab {
+pub fn ready_to_move(
+  sweeps: [(Int, Int, Int)],
+  crank: Int = 0,
+  scene: SceneId = :sunday,
+) -> BrowserTab {
   tab = open_tab("/")
   open_scene(tab, scene)
   for (from, to, millimeters) in sweeps { sweep(tab, from, to, millimeters) }

@@ -49,7 +49,11 @@ pub view Lathe() {
   }
 
   fn holds_tool(event: PointerEvent) -> Bool {
-    if @is_moving { dragging.is_held_by(event) } else { workshop.is_carving and event.id == @pointer_id }
+    if @is_moving {
+      dragging.is_held_by(event)
+    } else {
+      workshop.is_carving and event.id == @pointer_id
+    }
   }
 
   // The crank follows a tool that cuts, so the toy shows what each cut does.
@@ -117,7 +121,10 @@ fn spot_under(event: PointerEvent) -> Spot? {
 }
 
 fn what_the_arrows_do() -> Text {
-  if not @is_moving { return "The up and down arrows carve it at {playback.wanted_frame}°." }
+  if not @is_moving {
+    return "The up and down arrows carve it at {playback.wanted_frame}°."
+  }
+
   lobe = workshop.lobe else return "There’s nothing to move."
   "The up and down arrows slide its lobe at {lobe.start}°–{lobe.end}°. Left and right choose another."
 }
@@ -181,7 +188,8 @@ view Wood() {
 }
 
 view LobeMark(lobe: Lobe) {
-  live edge = List.filled_by(lobe.end - lobe.start + 1, it => edge_point(workshop.wheel, lobe.start + it))
+  live edge =
+    List.filled_by(lobe.end - lobe.start + 1, it => edge_point(workshop.wheel, lobe.start + it))
 
   <path
     class="lobe-sector"
@@ -195,9 +203,16 @@ view LobeMark(lobe: Lobe) {
 
 // Each handle points away from its lobe, so the two never cover each other.
 view Handle(grip: Grip, degrees: Int) {
-  <g class="lobe-{grip.name}" transform="rotate({degrees}) scale({if grip == :start { -1 } else { 1 }} 1)">
+  <g
+    class="lobe-{grip.name}"
+    transform="rotate({degrees}) scale({if grip == :start { -1 } else { 1 }} 1)"
+  >
     <path class="stem" d="M 0 {-hub_radius} V {-handle_ring}"/>
-    <g class="lobe-handle" transform="translate(0 {-handle_ring})" on.pointerdown={dragging.press_handle(grip)}>
+    <g
+      class="lobe-handle"
+      transform="translate(0 {-handle_ring})"
+      on.pointerdown={dragging.press_handle(grip)}
+    >
       <rect class="pad" x="0" y="-11" width="15" height="20"/>
       <path class="knob" d="M 0 -6 h 4 a 6 6 0 0 1 0 12 h -4 Z M 3 -2.5 v 5 M 5.5 -2.5 v 5"/>
     </g>
