@@ -361,6 +361,16 @@ test "the keys do what the help says" {
   expect tab.is_visible("Pause")
 }
 
+test "the help explains Move, which is on key 4" {
+  tab = open_tab("/")
+  tab.click("Help")
+  expect tab.has_text(css("dialog"), "← and → on the cam choose a lobe, ↑ slides it later")
+  expect tab.texts(css("dialog dt")).has("Move")
+  tab.click("Close")
+  tab.press("4")
+  expect tab.attribute("Move", "aria-pressed") == "true"
+}
+
 test "Escape or Undo in the middle of a stroke takes all of it back" {
   tab = open_tab("/")
   aim(tab, 150, 60)
@@ -376,6 +386,14 @@ test "clicking about at random breaks nothing" {
   set_time_limit(180s)
   tab = open_tab("/")
   tab.set_frame_rate(4)
+  tab.run_random_steps(40)
+}
+
+test "nor does clicking about with Move" {
+  set_time_limit(180s)
+  tab = open_tab("/")
+  tab.set_frame_rate(4)
+  for name in ["Pia’s neck", "Move"] { tab.click(name) }
   tab.run_random_steps(40)
 }
 

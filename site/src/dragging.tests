@@ -226,6 +226,17 @@ test "a lobe of one degree can be held by its body or by either handle" {
   expect chosen_lobe(tab) == lobe
 }
 
+test "an entry that's still being typed takes effect before a drag, as a step of its own" {
+  set_time_limit(120s)
+  tab = ready_to_move([(120, 200, 60)])
+  tab.type("End", "280")
+  drag_round(tab, 160, 10)
+  tab.pointer_up()
+  expect chosen_lobe(tab) == "82–290"
+  tab.click("Undo")
+  expect chosen_lobe(tab) == "72–280"
+}
+
 test "a drag that crosses the hub goes on from the pointer" {
   set_time_limit(120s)
   tab = ready_to_move([(120, 200, 60)])

@@ -26,6 +26,13 @@ pub view Help(on.close) {
         "With the focus on a cam, ← and → move its roller, and ↑ and ↓ carve there. Past a jam, a "
         "chisel goes on in the roller’s place."
       </p>
+      <p>
+        "Move makes a lobe happen earlier or later. A lobe is an unbroken run of wood that’s all "
+        "over 40 mm, or all under it. Press one on the cam or in any lane, and drag to slide it, "
+        "with any that touch it. To slide just one side, drag a handle, or enter a Start or an End. "
+        "It stops at the plate, or a degree short of the next lobe. With Move, ← and → on the cam "
+        "choose a lobe, ↑ slides it later, and ↓ earlier."
+      </p>
       <shortcuts.Sheet commands={commands.all}/>
     </div>
   </Dialog>
