@@ -33,6 +33,15 @@ pub fn move(wheel: Cam, lobe: Lobe, grip: Grip, wanted: Int) -> Moved {
     )
   }
 
+  // Whichever end advances has 40 mm wood in front of it still.
+  claim if result.lobe.start < lobe.start {
+    result.wheel.radii[first + result.lobe.start - lobe.start - 1] == rest_radius
+  }
+
+  claim if result.lobe.end > lobe.end {
+    result.wheel.radii[last + result.lobe.end - lobe.end + 1] == rest_radius
+  }
+
   // It leaves 40 mm behind, and the rest of the cam as it was.
   claim every spoke in 0..full_turn {
     first + result.lobe.start - lobe.start <= spoke <= last + result.lobe.end - lobe.end
