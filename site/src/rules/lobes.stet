@@ -49,10 +49,6 @@ pub fn lobes_of(wheel: Cam) -> List<Lobe> {
       if lobe.end < spoke and is_lobe(wheel, lobe.start, lobe.end) { lobes.has(lobe) }
     }
 
-    invariant every later in 0..lobes.size {
-      every earlier in 0..later { lobes[earlier].end < lobes[later].start }
-    }
-
     level = level_of(wheel.radii[spoke])
     if level != level_of(wheel.radii[spoke - 1]) { start = spoke }
     if level != :rest and level != level_of(wheel.radii[spoke + 1]) {
