@@ -248,13 +248,24 @@ fn Model.on_bench(self) -> edit Versions {
   @own.get(@scene) else panic("no such scene")
 }
 
-type Step = carve | undo | redo | keep | leave(Exit) | carve_elsewhere | wander_elsewhere | reload
+type Step =
+  | carve
+  | move
+  | undo
+  | redo
+  | keep
+  | leave(Exit)
+  | carve_elsewhere
+  | wander_elsewhere
+  | reload
+
 type Answer = go_ahead | decline | escape
 
 const two_scenes: List<SceneId> = [:sunday, :flowers]
 
 // A step is as likely as it's common here, so that histories grow deep between reloads.
 const steps: List<Step> = List.filled(8, Step.carve)
+  + List.filled(3, Step.move)
   + List.filled(5, Step.undo)
   + List.filled(3, Step.redo)
   + [Exit.open, :open, :open, :watch, :watch, :link, :give_back].map(it => Step.leave(it))
@@ -300,6 +311,13 @@ test "the cams, Undo, Redo and the question agree with a plain model, all throug
         tab.click(Drive.all[rng.below(6)].label())
         raise(tab, 150 + rng.below(60), 1)
         model.on_bench().add(drawn_toy(tab))
+      }
+      :move => {
+        tab.click("Move")
+        button = ["Earlier", "Later", "Remove lobe"][rng.below(3)]
+        if tab.is_enabled(button) { tab.click(button) }
+        model.on_bench().add(drawn_toy(tab))
+        tab.click("Shape")
       }
       :undo => {
         tab.press("ctrl+z")

@@ -1,11 +1,12 @@
 // Choosing and moving lobes by the bench's controls and the keys.
 import test_tabs { css, open_tab, wait }
 import ../gestures {
-  chosen_lobe, drawn_lengths, drawn_outline, enter, lobe_notice, raise, ready_to_move, sweep,
-  watch_toy_maker,
+  chosen_lobe, drawn_lengths, drawn_outline, enter, lobe_notice, open_scene, raise, ready_to_move,
+  sweep, watch_toy_maker,
 }
 import ../rules/cam { Cam }
 import ../rules/samples { shaped }
+import ../rules/scenes { SceneId }
 import ../rules/shaft { Drive }
 import ./paths { outline }
 
@@ -72,6 +73,17 @@ test "the choice stays as the crank turns, until the tool or a cam is picked or 
   }
 
   expect chosen_lobe(tab) == "178–242"
+}
+
+test "removing a lobe chooses the one nearest the crank, and so does coming back to a scene" {
+  set_time_limit(120s)
+  tab = ready_to_move([(40, 40, 42), (100, 100, 42), (300, 300, 42)], crank: 250)
+  for _ in 0..2 { tab.press_in(css(".lathe"), "left") }
+  expect chosen_lobe(tab) == "32–48"
+  tab.click("Remove lobe")
+  expect chosen_lobe(tab) == "292–308"
+  for scene in [SceneId.gate, :sunday] { open_scene(tab, scene) }
+  expect tab.value("Crank angle") == "0" and chosen_lobe(tab) == "92–108"
 }
 
 test "a replay row chooses the lobe nearest its wood, and not the one nearest its frame" {
