@@ -46,13 +46,17 @@ A lobe is an unbroken run of degrees whose wood is all over 40 mm, or all under 
 | A kiss counts only if the lips meet before any other parts collide. | A frame's touches are just the pieces of the two figures that have no gap between them, in the poses of that frame, and every part has a piece. Nothing is claimed of the time between frames. The first heart is earned exactly when the turn is finished and lips touch lips with no other touch in that frame or before it. | Where a pose puts each piece, and how wide a gap is, which is compared with a slow search. That pieces stay within 10,000 units of the stage's middle, which the proof that no touch is missed takes for granted. |
 | The other hearts are for a long kiss, and for no bump or bounce. | A kiss's length is the longest unbroken run of frames in which it counts. Neither heart is earned without the first. Given that, the second is earned exactly when the kiss is as long as asked, and the third exactly when nothing collides, no rod lands hard, and none is still plunging at 360°. | That the page asks for the scene's own length, and keeps the hearts. |
 | The replay connects each bump to the wood that's responsible. | A bump or a kiss is blamed on a rod that moved, at the wood that its roller was on or had last rolled on. That move is in the latest frame, up to the touch, in which rods closed the gap, if they ever did, and no other rod's move closed it more. Every touch is listed in the frame where it begins, and so is every bounce and jam that the crank reaches. They're in order, and none of those is made up. | How much a move closes a gap, which is compared with acting the frame again. Which of the moving rods is blamed where none closes it alone. That planing the blamed wood away removes a bump. |
-| A cam that's carved from a blank with Shape alone never jams. | A blank's edge nowhere climbs or drops by more than 0.45 mm in a degree, that's still so after any stroke of Shape, and no such edge jams a rod. | Where a stroke puts the edge. |
+| A cam that's made from a blank with Shape and Move alone never jams. | A blank's edge nowhere climbs or drops by more than 0.45 mm in a degree, that's still so after any stroke of Shape, any move and any removal of a lobe, and no such edge jams a rod. | Where a stroke puts the edge. |
+| A slide never changes a lobe's shape, and sliding back gives exactly the cam that you had. | Both, for any cam, and also for the lobes that touch it. | That a drag is worked out from the cam as it began. |
+| Move never merges lobes, or changes any but those that it moves or removes. | After a move, every lobe is still a lobe of its own, and all the others have their outlines. Only those that touch a slid lobe go with it. What's left behind is 40 mm, and no other wood changes. A handle slides its own side, with a gap or an overlap as described above. A removal makes just that lobe 40 mm. | That the page moves the lobe that it marks. That it's a real lobe of that cam is checked on every move. |
+| A move goes as far as it can. | It goes the whole way, unless it's right up against the plate, the next lobe or its own other end, and it then says which. An end that advances still has a degree of 40 mm wood in front of it. | How a pointer, a key or an entry becomes a number of degrees, and the bench's words. |
+| The nearest lobe is chosen. | A cam's lobes are all found, in order, and none is made up. None is nearer an angle than the one that's picked, or as near and earlier. | That nearness isn't measured across the plate, when the page chooses again, and from which angle. |
 | The sweethearts begin apart. | Nothing can change the wood under a cam's brass plate, and every rod is at rest at 0°, whatever else is carved. Until a rod moves, nobody moves and nothing touches. | Nothing. That two figures stand apart at rest is checked whenever a couple is made, which for the five scenes is as the page is built. |
 | Nothing on the page drops carving on borrowed cams without asking. | Only one action can open a scene, borrow cams or give them back. | That it asks just when the borrowed cams have changed, and does as it's told. |
 
 It's also proved that working out a performance and listing its incidents never panic, whatever the cams.
 
-That every scene can be won is only tested, and so are Pencil, Sand, the advice for a jam, saving, links and all that the page draws, including where a cam's numbers go. Undo and Redo are compared with a plain model, through loans, links, changes of scene and a second tab. Nobody has listened to the sounds, and no test checks them.
+That every scene can be won is only tested, and so are Pencil, Sand, the advice for a jam, what a move does to the crank and the hearts, saving, links and all that the page draws, including where a cam's numbers go. Undo and Redo are compared with a plain model, through loans, links, changes of scene and a second tab. Nobody has listened to the sounds, and no test checks them.
 
 ## Where the brief is silent
 
@@ -63,12 +67,16 @@ That every scene can be won is only tested, and so are Pencil, Sand, the advice 
 - A bump or a kiss is traced to the rod whose move in that frame closed the gap most, at the wood that its roller touches. If the rod is in the air, it's the edge that it flew off. What the sprung waists do in answer counts, so a rod that draws one part back, and lets the springs push two others together, is responsible. If rods closed the gap only by moving together, it's the one that would be missed most.
 - The springs move by at most 3° in a frame, so they can still be catching up with an earlier move. Only where no rod's move in a frame closed the gap, even through the springs, does the replay look back to the latest frame in which one did. The wood that it names is then where that roller was, and its rod may have stopped since. If no move ever closed that gap, it's the last rod to move, or of several, the one that moved furthest. No toy is known to need that.
 - Shape's ramps end at the brass plate, and a press of Shape over the plate carves nothing. Where a gentle ramp from the plate can't reach the pointer, Shape brings the edge as near to it as such a ramp can, cutting through any cliff on the way. The keys carve by the same rule. Pencil can draw a cliff anywhere but on the plate.
+- With Move, a press takes a lobe anywhere in its degrees, or just beside them, and pauses the crank without turning it. A click on a lane's bare wood turns the crank there, as with any tool. ← and → stop at the first and last lobes.
+- A crank that a jam pushes back during a drag comes forward again if you drag back or press Escape. Once you let go, it stays.
+- An entry is digits, with or without a sign. One that's beyond the turn goes as far as it can.
+- In a narrow window, picking Move puts the lanes above the replay, so that a changing replay doesn't push them about during a drag.
 - The keys carve at the roller. Where a jam holds it back, a chisel shows their place, and the arrows can take that on to the red edge.
 - Each incident's number is on the cam that caused it, with a line to its wood. Up to twelve on a cam are clear of each other and of the red edge, though in a tight crowd one's line can run under another. Any more may overlap. The one on show is larger, darker and on top, so it's always clear.
 - Rods fall by degrees of the crank and not by seconds, so a performance is the same at any speed.
 
 ## The code
 
-site/src/rules has the mechanism, with no vars or views. Read it in this order: cam, roller, rod, figure, contact, performance, verdict, blame, incidents. Its folder lemmas has the two long proofs about a roller's geometry, which aren't built into the page. The page's state is in site/src, and its drawings are in site/src/views.
+site/src/rules has the mechanism, with no vars or views. Read it in this order: cam, roller, rod, figure, contact, performance, verdict, blame, incidents. The tools are in carving, lobes and moving. Its folder lemmas has the two long proofs about a roller's geometry, which aren't built into the page. The page's state is in site/src, and its drawings are in site/src/views.
 
-It uses Stet's look, icons, tabs, dialog, toasts, tooltips, shortcuts and extra/undo. It leaves out extra/gestures, which pans and zooms where this page needs the pointer's place on a cam, and extra/panes, since the stage and the cam have fixed proportions.
+It uses Stet's look, icons, tabs, dialog, toasts, tooltips, shortcuts and extra/undo. It leaves out extra/gestures, which pans and zooms where this page needs the pointer's place on a cam, and extra/panes, since the stage and the cam have fixed proportions. A lobe's handles aren't widgets/range_slider, which is straight, and has no body to drag between its thumbs.
