@@ -3,7 +3,7 @@
 Carve the cams of a wooden toy, so that two long-nosed sweethearts lean, tilt and kiss without knocking each other's hats off. There are five scenes, with three hearts to win in each: for a kiss, for a long one, and for a turn with no bump or bounce.
 
 - **Carve.** Choose one of the six cams, and drag where its edge should be. Shape cuts gentle ramps, Pencil draws exactly, and Sand smooths. The toy follows your tool, and a rise that's too steep is marked in red.
-- **Move.** The fourth tool slides a lobe earlier or later, or just one side of it. See "Moving a lobe", below.
+- **Move.** The fourth tool slides a lobe earlier or later, or just one side of it, and lets you type its height. See "Moving a lobe", below.
 - **Turn the crank,** with the button or by winding its handle.
 - **Replay.** Click a bump, jam, bounce or skipped notch to stop on its frame. A thread runs from a bump to the degree of the cam that caused it, and you can step from there.
 - **Undo.** Each scene keeps its own Undo and Redo, of 200 steps, while the page is open. A loan, a link or a change of scene leaves them as they were.
@@ -23,6 +23,9 @@ A lobe is an unbroken run of degrees whose wood is all over 40 mm, or all under 
 - **Choose one** with Move (key 4) by pressing it, on the cam or in any lane, or with ← and → on the cam. A replay row chooses the lobe nearest the blamed wood. Picking the tool or a cam, removing a lobe, or changing the cam without Move, as by Undo, chooses the one nearest the crank's angle. Nearest is never measured across the plate, and ties go to the earlier.
 - **Slide it** by dragging, or by 1° with "Earlier" and "Later", or ↓ and ↑. It keeps its outline, and leaves 40 mm behind. Lobes that touch slide together.
 - **Slide one side,** from Start to the crest or from the crest to End, by dragging a handle or entering a whole number. A gap between the sides is filled level with the crest, and where they overlap, the wood nearer 40 mm is kept.
+- **Enter a Height,** which is the crest's distance from the shaft, in millimeters, to one decimal place at most. The crest goes there, at the same degree, and the rest of the lobe goes up or down by the same amount. A lobe over 40 mm can be from 40.1 to 70 mm, and one under it from 30 to 39.9 mm.
+  - **Toward 40 mm,** wood that would pass 40 mm stops there, so the ends draw in. A lobe with two humps may part, and the part with the crest stays chosen.
+  - **Away from 40 mm,** each end runs on to 40 mm by 0.45 mm a degree, even where it was a cliff, so the ends spread out.
 - **"Remove lobe"** makes just that lobe 40 mm.
 - **A move goes as far as it can,** and the bench says what stopped it. Lobes stay within 11°–349°, and never jump the plate. One degree of 40 mm wood stays before the next lobe, and an end that already touches one can only draw away. Start never passes End.
 - **The crank pauses** where it is, unless a jam now stops it sooner, and the toy, goals and replay follow the drag. A drag saves and wins nothing until you let go, and dragging back or Escape restores the cam. Each drag, entry or press that changes the cam is one Undo step, and counts as carving on borrowed cams.
@@ -69,7 +72,9 @@ That every scene can be won is only tested, and so are Pencil, Sand, the advice 
 - Shape's ramps end at the brass plate, and a press of Shape over the plate carves nothing. Where a gentle ramp from the plate can't reach the pointer, Shape brings the edge as near to it as such a ramp can, cutting through any cliff on the way. The keys carve by the same rule. Pencil can draw a cliff anywhere but on the plate.
 - With Move, a press takes a lobe anywhere in its degrees, or just beside them, and pauses the crank without turning it. A click on a lane's bare wood turns the crank there, as with any tool. ← and → stop at the first and last lobes.
 - A crank that a jam pushes back during a drag comes forward again if you drag back or press Escape. Once you let go, it stays.
-- An entry is digits, with or without a sign. One that's beyond the turn goes as far as it can.
+- An entry is digits, with or without a sign. A Height may have a point too, with one digit after it at most, so "62." and ".5" are read, and "62.50" and "62,5" aren't. An entry that's out of range goes as far as it can.
+- A Height stops where either end's ramp would run out of room, at the plate or a degree short of the next lobe. That may be between two tenths, and the field shows the nearer. So a lobe can't go away from 40 mm at all if it touches another, or has a cliff with no room for its ramp. An entry that leaves the crest where it is cuts no ramps.
+- A lobe that was carved within 0.1 mm of 40 mm may show a Height of 40.0. An entry toward 40 mm leaves it as it is, since no move goes the opposite way.
 - In a narrow window, picking Move puts the lanes above the replay, so that a changing replay doesn't push them about during a drag.
 - The keys carve at the roller. Where a jam holds it back, a chisel shows their place, and the arrows can take that on to the red edge.
 - Each incident's number is on the cam that caused it, with a line to its wood. Up to twelve on a cam are clear of each other and of the red edge, though in a tight crowd one's line can run under another. Any more may overlap. The one on show is larger, darker and on top, so it's always clear.
