@@ -4,7 +4,7 @@ import ./cam {
 }
 
 // The ramps that the Shape tool leaves climb this far in a degree, which any rod can follow.
-const ramp_slope = 450
+pub const ramp_slope = 450
 
 // They level off over this many degrees, so that a rod isn't thrown from the top.
 const shoulder = 9

@@ -59,6 +59,18 @@ pub fn lobes_of(wheel: Cam) -> List<Lobe> {
   lobes
 }
 
+// The lobe that a degree belongs to.
+pub fn lobe_at(wheel: Cam, spoke: FreeSpoke) -> Lobe {
+  require wheel.radii[spoke] != rest_radius
+
+  level = level_of(wheel.radii[spoke])
+  var start = spoke, end = spoke
+  while level_of(wheel.radii[start - 1]) == level { start -= 1 }
+  while level_of(wheel.radii[end + 1]) == level { end += 1 }
+
+  Lobe { start, end }
+}
+
 // The first of a lobe's degrees that's furthest from 40 mm.
 pub fn crest_of(wheel: Cam, lobe: Lobe) -> FreeSpoke {
   claim lobe.start <= result <= lobe.end

@@ -5,13 +5,14 @@ import ./lobes { FreeSpoke, Lobe, crest_of, first_free, is_lobe, last_free, reli
 // A lobe is held by its body, or by the handle at one end.
 pub type Grip = body | start | end
 
-pub type Obstacle = plate | next_lobe | other_end
+// The last three stop only a change of height.
+pub type Obstacle = plate | next_lobe | other_end | max_radius | min_radius | rest_radius
 
 // The cam after a move, and where the lobe now is. There's an obstacle if it fell short.
 pub data Moved { wheel: Cam, lobe: Lobe, obstacle: Obstacle? }
 
 // How many degrees something can go, and what's there. Earlier is negative.
-data Limit { degrees: Int, obstacle: Obstacle }
+pub data Limit { degrees: Int, obstacle: Obstacle }
 
 // Moves what's held as far as it can go toward `wanted` degrees later.
 pub fn move(wheel: Cam, lobe: Lobe, grip: Grip, wanted: Int) -> Moved {
@@ -98,6 +99,7 @@ spec fn is_up_against(obstacle: Obstacle, wheel: Cam, first: Int, last: Int, wan
     :next_lobe => 11 <= lead <= 349
       and (wheel.radii[lead + step] != rest_radius or wheel.radii[lead + 2 * step] != rest_radius)
     :other_end => first == last
+    :max_radius | :min_radius | :rest_radius => false
   }
 }
 
@@ -318,7 +320,7 @@ fn last_touching(wheel: Cam, end: FreeSpoke) -> FreeSpoke {
 
 // An end can go right up to the plate, but stays a degree clear of a lobe. If it touches one
 // already, it can't go that way at all.
-fn limit_before(wheel: Cam, start: FreeSpoke) -> Limit {
+pub fn limit_before(wheel: Cam, start: FreeSpoke) -> Limit {
   claim first_free - start <= result.degrees <= 0 and result.obstacle != :other_end
   claim is_up_against(result.obstacle, wheel, start + result.degrees, start, -1)
   claim if result.degrees < 0 {
@@ -334,7 +336,7 @@ fn limit_before(wheel: Cam, start: FreeSpoke) -> Limit {
   Limit { degrees: first_free - start, obstacle: :plate }
 }
 
-fn limit_after(wheel: Cam, end: FreeSpoke) -> Limit {
+pub fn limit_after(wheel: Cam, end: FreeSpoke) -> Limit {
   claim 0 <= result.degrees <= last_free - end and result.obstacle != :other_end
   claim is_up_against(result.obstacle, wheel, end, end + result.degrees, 1)
   claim if result.degrees > 0 {

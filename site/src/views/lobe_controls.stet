@@ -8,6 +8,9 @@ table stop_notice(obstacle: Obstacle) -> Str {
   :plate     => "Stopped by the brass plate."
   :next_lobe => "Stopped by the next lobe."
   :other_end => "Stopped, since Start can’t pass End."
+  :max_radius => "Stopped, since wood can’t pass 70 mm."
+  :min_radius => "Stopped, since wood can’t pass 30 mm."
+  :rest_radius => "Stopped, since a lobe can’t reach 40 mm."
 }
 
 // They're all drawn even for a blank, so that the lanes below stay under the pointer.
