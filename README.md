@@ -72,7 +72,7 @@ That every scene can be won is only tested, and so are Pencil, Sand, the advice 
 - Shape's ramps end at the brass plate, and a press of Shape over the plate carves nothing. Where a gentle ramp from the plate can't reach the pointer, Shape brings the edge as near to it as such a ramp can, cutting through any cliff on the way. The keys carve by the same rule. Pencil can draw a cliff anywhere but on the plate.
 - With Move, a press takes a lobe anywhere in its degrees, or just beside them, and pauses the crank without turning it. A click on a lane's bare wood turns the crank there, as with any tool. ← and → stop at the first and last lobes.
 - A crank that a jam pushes back during a drag comes forward again if you drag back or press Escape. Once you let go, it stays.
-- An entry is digits, with or without a sign. A Height may have a point too, with one digit after it at most, so "62." and ".5" are read, and "62.50" and "62,5" aren't. An entry that's out of range goes as far as it can.
+- An entry is digits, with or without a sign. A Height may have a point too, with one digit after it at most, so "62." is read and "62.50" isn't. A comma will do for the point, since some phones' keypads have only that. An entry that's out of range goes as far as it can.
 - A Height stops where either end's ramp would run out of room, at the plate or a degree short of the next lobe. That may be between two tenths, and the field shows the nearer. So a lobe can't go away from 40 mm at all if it touches another, or has a cliff with no room for its ramp. An entry that leaves the crest where it is cuts no ramps.
 - A lobe that was carved within 0.1 mm of 40 mm may show a Height of 40.0. An entry toward 40 mm leaves it as it is, since no move goes the opposite way.
 - In a narrow window, picking Move puts the lanes above the replay, so that a changing replay doesn't push them about during a drag.

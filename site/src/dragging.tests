@@ -1,7 +1,7 @@
 // Dragging lobes, on the cam and in the lanes.
 import test_tabs { BrowserTab, css, open_blank_tab, open_tab }
 import ./gestures {
-  aim, chosen_lobe, drag_round, drawn_outline, enter, go_round, lobe_notice, ready_to_move, sweep,
+  aim, chosen_lobe, drag_round, drawn_outline, enter, go_round, lobe_notice, ready_to_move, replay_rows, sweep,
 }
 import ./rules/cam { Cam }
 import ./rules/samples { shaped }
@@ -10,12 +10,6 @@ import ./views/paths { outline }
 with test_tabs
 
 fn hearts_kept(tab: BrowserTab) -> Int { tab.count(css(".won .full")) }
-
-fn replay_rows(tab: BrowserTab) -> List<Text> {
-  frames = tab.texts(css(".incidents .when"))
-  headlines = tab.texts(css(".incidents strong"))
-  List.filled_by(frames.size, it => "{headlines[it]} {frames[it]}")
-}
 
 // Moves the pointer along a cam's lane, at the level of its wood.
 fn aim_in_lane(tab: BrowserTab, drive: Drive, degrees: Int) {

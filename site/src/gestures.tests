@@ -72,6 +72,12 @@ pub fn chosen_lobe(tab: BrowserTab) -> Text { "{tab.value("Start")}–{tab.value
 
 pub fn lobe_notice(tab: BrowserTab) -> Text { tab.texts(css(".lobe-notice")).join("") }
 
+pub fn replay_rows(tab: BrowserTab) -> List<Text> {
+  frames = tab.texts(css(".incidents .when"))
+  headlines = tab.texts(css(".incidents strong"))
+  List.filled_by(frames.size, it => "{headlines[it]} {frames[it]}")
+}
+
 pub fn enter(tab: BrowserTab, field: Str, text: Str) {
   tab.type(field, text)
   tab.press("enter")

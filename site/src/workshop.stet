@@ -3,8 +3,9 @@ import extra/undo { History }
 import ./playback
 import ./rules/cam { Cam }
 import ./rules/carving { Spot, Tool, carve }
+import ./rules/height { with_height }
 import ./rules/lobes { Lobe, lobes_of, nearest_lobe }
-import ./rules/moving { Grip, Obstacle, move, without }
+import ./rules/moving { Grip, Moved, Obstacle, move, without }
 import ./rules/performance { perform }
 import ./rules/scenes { Scene, SceneId }
 import ./rules/shaft { Drive, Shaft }
@@ -160,16 +161,25 @@ pub fn begin_move(grip: Grip) {
 // `degrees` is the whole way since the move began, and it's applied to the cam as it was then.
 pub fn continue_move(degrees: Int) {
   if @stroke is some(current) and current.hold is some(hold) {
-    moved = move(current.before.cams[Int(@drive)], hold.lobe, hold.grip, degrees)
-    @chosen_angle = moved.lobe.start
-    @obstacle = moved.obstacle
-    if moved.wheel != @wheel { @shaft.cams[Int(@drive)] = moved.wheel }
+    show_move(move(current.before.cams[Int(@drive)], hold.lobe, hold.grip, degrees))
   }
+}
+
+fn show_move(take moved: Moved) {
+  @chosen_angle = moved.lobe.start
+  @obstacle = moved.obstacle
+  if moved.wheel != @wheel { @shaft.cams[Int(@drive)] = moved.wheel }
 }
 
 pub fn move_lobe(grip: Grip, degrees: Int) {
   begin_move(grip)
   continue_move(degrees)
+  end_stroke()
+}
+
+pub fn set_lobe_height(wanted: Size) {
+  begin_move(:body)
+  if @lobe is some(held) { show_move(with_height(@wheel, held, wanted)) }
   end_stroke()
 }
 

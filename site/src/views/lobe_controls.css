@@ -1,7 +1,7 @@
-.lobe-controls { display: grid; grid-template-columns: 1fr 1fr; gap: 0.4rem 0.8rem; min-width: 0; margin: 0; padding: 0; border: 0 }
-label { display: flex; align-items: center; gap: 0.4rem; margin: 0 }
+.lobe-controls { display: grid; grid-template-columns: repeat(3, 1fr); gap: 0.4rem 0.8rem; min-width: 0; margin: 0; padding: 0; border: 0 }
+label { display: grid; gap: 0.1rem; margin: 0 }
 input { width: 100%; min-width: 0; font-variant-numeric: tabular-nums }
-.buttons { display: flex; flex-wrap: wrap; grid-column: 1 / 3; gap: 0.4rem }
+.buttons { display: flex; flex-wrap: wrap; grid-column: 1 / -1; gap: 0.4rem }
 .buttons :last-child { margin-inline-start: auto }
 
 /* It keeps its room while it's empty, so that nothing jumps in the middle of a drag. */
