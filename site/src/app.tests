@@ -365,6 +365,7 @@ test "the help explains Move, which is on key 4" {
   tab = open_tab("/")
   tab.click("Help")
   expect tab.has_text(css("dialog"), "← and → on the cam choose a lobe, ↑ slides it later")
+  expect tab.has_text(css("dialog"), "A lobe’s Height is how far its crest is from the shaft")
   expect tab.texts(css("dialog dt")).has("Move")
   tab.click("Close")
   tab.press("4")

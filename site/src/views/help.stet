@@ -33,6 +33,13 @@ pub view Help(on.close) {
         "It stops at the plate, or a degree short of the next lobe. With Move, ← and → on the cam "
         "choose a lobe, ↑ slides it later, and ↓ earlier."
       </p>
+      <p>
+        "A lobe’s Height is how far its crest is from the shaft, in millimeters, to one decimal "
+        "place. Enter another, and all of the lobe goes up or down by the same amount. Toward 40 mm "
+        "its ends draw in, and two humps may part. Away from 40 mm they spread out in gentle ramps, "
+        "as far as the plate and the next lobe leave room. It keeps to its own side of 40 mm, from "
+        "40.1 to 70, or from 30 to 39.9."
+      </p>
       <shortcuts.Sheet commands={commands.all}/>
     </div>
   </Dialog>
