@@ -1,7 +1,8 @@
 // Dragging lobes, on the cam and in the lanes.
 import test_tabs { BrowserTab, css, open_blank_tab, open_tab }
 import ./gestures {
-  aim, chosen_lobe, drag_round, drawn_outline, enter, go_round, lobe_notice, ready_to_move, replay_rows, sweep,
+  aim, chosen_lobe, drag_round, drawn_outline, enter, go_round, lobe_notice, ready_to_move,
+  replay_rows, sweep,
 }
 import ./rules/cam { Cam }
 import ./rules/samples { shaped }
@@ -223,12 +224,14 @@ test "a lobe of one degree can be held by its body or by either handle" {
 test "an entry that's still being typed takes effect before a drag, as a step of its own" {
   set_time_limit(120s)
   tab = ready_to_move([(120, 200, 60)])
-  tab.type("End", "280")
+  (field, entry, entered, dragged) =
+    each(("End", "280", "72–280", "82–290"), ("Height", "66", "58–262", "68–272"))
+  tab.type(field, entry)
   drag_round(tab, 160, 10)
   tab.pointer_up()
-  expect chosen_lobe(tab) == "82–290"
+  expect chosen_lobe(tab) == dragged
   tab.click("Undo")
-  expect chosen_lobe(tab) == "72–280"
+  expect chosen_lobe(tab) == entered
 }
 
 test "a drag that crosses the hub goes on from the pointer" {

@@ -33,6 +33,9 @@ pub var tool = Tool.shape
 // Move works on the lobe that's nearest to this angle.
 var chosen_angle = 0
 
+// How often a lobe has been chosen. One that's moved is still the same choice.
+pub var choice_count = 0
+
 // What stopped the last move short.
 pub var obstacle: Obstacle? = none
 
@@ -117,6 +120,7 @@ pub fn choose_tool(chosen: Tool) {
 
 pub fn choose_lobe_near(angle: Int) {
   @chosen_angle = angle
+  @choice_count += 1
   @obstacle = none
 }
 

@@ -21,7 +21,7 @@ pub view LobeControls() {
     <EndField label="End" grip={:end} degrees={workshop.lobe?.end} key={workshop.drive}/>
     <HeightField
       height={workshop.lobe.map(it => height_of(workshop.wheel, it))}
-      key={workshop.drive}
+      key={workshop.choice_count}
     />
     <div class="buttons">
       <button class="small" on.click={workshop.move_lobe(:body, -1)}>"Earlier"</button>
@@ -59,6 +59,8 @@ view EndField(label: Str, grip: Grip, degrees: Int?) {
   </label>
 }
 
+// Two lobes can be just as high, so its key is what keeps a half-typed entry from going to the
+// next.
 view HeightField(height: Radius?) {
   fn enter(text: Str) {
     if entered_height(text) is some(wanted) { workshop.set_lobe_height(wanted) }

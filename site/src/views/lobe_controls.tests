@@ -1,5 +1,5 @@
 // Choosing and moving lobes by the bench's controls and the keys.
-import test_tabs { BrowserTab, css, open_tab, wait }
+import test_tabs { BrowserTab, css, open_blank_tab, open_tab, wait }
 import ../gestures {
   chosen_lobe, drawn_lengths, drawn_outline, drawn_radii, enter, lobe_notice, open_scene, raise,
   ready_to_move, replay_rows, sweep, watch_toy_maker,
@@ -299,4 +299,51 @@ test "a Height on the toy maker's cams counts as carving on them" {
   tab.click("Drop it")
   expect drawn_outline(tab) == outline(Cam.blank())
   expect tab.value("Height") == "" and tab.is_disabled("Height")
+}
+
+test "the three fields fit in a window 360 px wide, and a notice moves nothing" {
+  set_time_limit(120s)
+  tab = ready_to_move([(120, 200, 60)])
+  tab.resize(360, 2400)
+  top = tab.bounding_box(css(".lane-left_neck")).y
+  enter(tab, "Height", "20")
+  expect tab.bounding_box(css(".lane-left_neck")).y == top
+  expect not tab.overflows_horizontally(css("html"))
+  expect ["Start", "End", "Height"].all(it => not tab.overflows_horizontally(it))
+}
+
+test "a Height that's still being typed never goes to the next lobe that's pressed" {
+  set_time_limit(120s)
+  tab = open_blank_tab()
+  tab.add_touch_screen()
+  tab.visit("/")
+  for degrees in [90, 270] { raise(tab, degrees, 5) }
+  tab.resize(360, 2400)
+  tab.click("Move")
+  expect lobe_and_height(tab) == "255–285 at 45.0"
+  tab.type("Height", "50")
+  (target, x, y) = each((".lathe", 43.0, 0.0), (".lane-left_neck", 90.0, -30.0))
+  if each(true, false) {
+    tab.finger_down(css(target), x, y)
+    tab.finger_up()
+  } else {
+    tab.point_at(css(target), x, y)
+    tab.pointer_down()
+    tab.pointer_up()
+  }
+
+  expect lobe_and_height(tab) == "75–105 at 45.0"
+  tab.click("Height")
+  for key in ["ctrl+a", "4", "2", ".", "5", "enter"] { tab.press(key) }
+  expect tab.value("Height") == "42.5" and drawn_lengths(tab)[90].to_fixed(1) == "42.5"
+}
+
+test "the focus goes from field to field as entries change the lobe" {
+  set_time_limit(120s)
+  tab = ready_to_move([(120, 200, 60)])
+  tab.type("End", "140")
+  tab.press("tab")
+  expect tab.is_focused("Height")
+  enter(tab, "Height", "50")
+  expect tab.is_focused("Height")
 }
