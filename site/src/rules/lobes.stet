@@ -62,6 +62,7 @@ pub fn lobes_of(wheel: Cam) -> List<Lobe> {
 // The lobe that a degree belongs to.
 pub fn lobe_at(wheel: Cam, spoke: FreeSpoke) -> Lobe {
   require wheel.radii[spoke] != rest_radius
+  claim is_lobe(wheel, result.start, result.end) and result.start <= spoke <= result.end
 
   level = level_of(wheel.radii[spoke])
   var start = spoke, end = spoke

@@ -92,7 +92,13 @@ spec fn has_gone(moved: Moved, lobe: Lobe, grip: Grip, wanted: Int) -> Bool {
 }
 
 // The wood that now runs from `first` to `last` can't go another degree the way that it was going.
-spec fn is_up_against(obstacle: Obstacle, wheel: Cam, first: Int, last: Int, wanted: Int) -> Bool {
+pub spec fn is_up_against(
+  obstacle: Obstacle,
+  wheel: Cam,
+  first: Int,
+  last: Int,
+  wanted: Int,
+) -> Bool {
   (lead, step) = if wanted < 0 { (first, -1) } else { (last, 1) }
   match obstacle {
     :plate => lead == if wanted < 0 { 11 } else { 349 }
@@ -104,7 +110,7 @@ spec fn is_up_against(obstacle: Obstacle, wheel: Cam, first: Int, last: Int, wan
 }
 
 // The lobe is on `after` too, so many degrees later, with the same outline.
-spec fn is_slid(after: Cam, before: Cam, lobe: Lobe, degrees: Int) -> Bool {
+pub spec fn is_slid(after: Cam, before: Cam, lobe: Lobe, degrees: Int) -> Bool {
   is_lobe(after, lobe.start + degrees, lobe.end + degrees)
     and every spoke in lobe.start..=lobe.end { after.radii[spoke + degrees] == before.radii[spoke] }
 }
