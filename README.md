@@ -49,10 +49,11 @@ A lobe is an unbroken run of degrees whose wood is all over 40 mm, or all under 
 | A kiss counts only if the lips meet before any other parts collide. | A frame's touches are just the pieces of the two figures that have no gap between them, in the poses of that frame, and every part has a piece. Nothing is claimed of the time between frames. The first heart is earned exactly when the turn is finished and lips touch lips with no other touch in that frame or before it. | Where a pose puts each piece, and how wide a gap is, which is compared with a slow search. That pieces stay within 10,000 units of the stage's middle, which the proof that no touch is missed takes for granted. |
 | The other hearts are for a long kiss, and for no bump or bounce. | A kiss's length is the longest unbroken run of frames in which it counts. Neither heart is earned without the first. Given that, the second is earned exactly when the kiss is as long as asked, and the third exactly when nothing collides, no rod lands hard, and none is still plunging at 360°. | That the page asks for the scene's own length, and keeps the hearts. |
 | The replay connects each bump to the wood that's responsible. | A bump or a kiss is blamed on a rod that moved, at the wood that its roller was on or had last rolled on. That move is in the latest frame, up to the touch, in which rods closed the gap, if they ever did, and no other rod's move closed it more. Every touch is listed in the frame where it begins, and so is every bounce and jam that the crank reaches. They're in order, and none of those is made up. | How much a move closes a gap, which is compared with acting the frame again. Which of the moving rods is blamed where none closes it alone. That planing the blamed wood away removes a bump. |
-| A cam that's made from a blank with Shape and Move alone never jams. | A blank's edge nowhere climbs or drops by more than 0.45 mm in a degree, that's still so after any stroke of Shape, any move and any removal of a lobe, and no such edge jams a rod. | Where a stroke puts the edge. |
+| A cam that's made from a blank with Shape and Move alone never jams. | A blank's edge nowhere climbs or drops by more than 0.45 mm in a degree, that's still so after any stroke of Shape, any move, any change of height and any removal of a lobe, and no such edge jams a rod. | Where a stroke puts the edge. |
 | A slide never changes a lobe's shape, and sliding back gives exactly the cam that you had. | Both, for any cam, and also for the lobes that touch it. | That a drag is worked out from the cam as it began. |
-| Move never merges lobes, or changes any but those that it moves or removes. | After a move, every lobe is still a lobe of its own, and all the others have their outlines. Only those that touch a slid lobe go with it. What's left behind is 40 mm, and no other wood changes. A handle slides its own side, with a gap or an overlap as described above. A removal makes just that lobe 40 mm. | That the page moves the lobe that it marks. That it's a real lobe of that cam is checked on every move. |
-| A move goes as far as it can. | It goes the whole way, unless it's right up against the plate, the next lobe or its own other end, and it then says which. An end that advances still has a degree of 40 mm wood in front of it. | How a pointer, a key or an entry becomes a number of degrees, and the bench's words. |
+| Move never merges lobes, or changes any but those that it moves or removes. | After a lobe or one of its sides is slid, every lobe is still a lobe of its own, and all the others have their outlines. Only those that touch a slid lobe go with it. What's left behind is 40 mm, and no other wood changes. A handle slides its own side, with a gap or an overlap as described above. A removal makes just that lobe 40 mm. After a change of height, every other lobe is still a lobe of its own, with its outline. | That the page moves the lobe that it marks. That it's a real lobe of that cam is checked on every move. |
+| A Height moves all of a lobe by the same amount, and its crest stays at its degree, on its side of 40 mm. | Both, for any cam, and the lobe that comes back is the part with the crest. Wood that would pass 40 mm stops there. Away from 40 mm, each end runs on by 0.45 mm a degree, and no other wood changes. | What the field shows, and that the page chooses the part with the crest. |
+| A move goes as far as it can. | A slide goes the whole way, unless it's right up against the plate, the next lobe or its own other end, and it then says which. So does a crest, unless it's at the end of its range, or one of its ramps has no more room before the plate or the next lobe. It never goes too far, or the opposite way. An end that advances still has a degree of 40 mm wood in front of it. | How a pointer, a key or an entry becomes degrees or millimeters, and the bench's words. |
 | The nearest lobe is chosen. | A cam's lobes are all found, in order, and none is made up. None is nearer an angle than the one that's picked, or as near and earlier. | That nearness isn't measured across the plate, when the page chooses again, and from which angle. |
 | The sweethearts begin apart. | Nothing can change the wood under a cam's brass plate, and every rod is at rest at 0°, whatever else is carved. Until a rod moves, nobody moves and nothing touches. | Nothing. That two figures stand apart at rest is checked whenever a couple is made, which for the five scenes is as the page is built. |
 | Nothing on the page drops carving on borrowed cams without asking. | Only one action can open a scene, borrow cams or give them back. | That it asks just when the borrowed cams have changed, and does as it's told. |
@@ -75,6 +76,7 @@ That every scene can be won is only tested, and so are Pencil, Sand, the advice 
 - An entry is digits, with or without a sign. A Height may have a point too, with one digit after it at most, so "62." is read and "62.50" isn't. A comma will do for the point, since some phones' keypads have only that. An entry that's out of range goes as far as it can.
 - A Height stops where either end's ramp would run out of room, at the plate or a degree short of the next lobe. That may be between two tenths, and the field shows the nearer. So a lobe can't go away from 40 mm at all if it touches another, or has a cliff with no room for its ramp. An entry that leaves the crest where it is cuts no ramps.
 - A lobe that was carved within 0.1 mm of 40 mm may show a Height of 40.0. An entry toward 40 mm leaves it as it is, since no move goes the opposite way.
+- A half-typed entry takes effect when you leave its field, and is dropped if a finger chooses another lobe first.
 - In a narrow window, picking Move puts the lanes above the replay, so that a changing replay doesn't push them about during a drag.
 - The keys carve at the roller. Where a jam holds it back, a chisel shows their place, and the arrows can take that on to the red edge.
 - Each incident's number is on the cam that caused it, with a line to its wood. Up to twelve on a cam are clear of each other and of the red edge, though in a tight crowd one's line can run under another. Any more may overlap. The one on show is larger, darker and on top, so it's always clear.
@@ -82,6 +84,6 @@ That every scene can be won is only tested, and so are Pencil, Sand, the advice 
 
 ## The code
 
-site/src/rules has the mechanism, with no vars or views. Read it in this order: cam, roller, rod, figure, contact, performance, verdict, blame, incidents. The tools are in carving, lobes and moving. Its folder lemmas has the two long proofs about a roller's geometry, which aren't built into the page. The page's state is in site/src, and its drawings are in site/src/views.
+site/src/rules has the mechanism, with no vars or views. Read it in this order: cam, roller, rod, figure, contact, performance, verdict, blame, incidents. The tools are in carving, lobes, moving and height. Its folder lemmas has the two long proofs about a roller's geometry, which aren't built into the page. The page's state is in site/src, and its drawings are in site/src/views.
 
 It uses Stet's look, icons, tabs, dialog, toasts, tooltips, shortcuts and extra/undo. It leaves out extra/gestures, which pans and zooms where this page needs the pointer's place on a cam, and extra/panes, since the stage and the cam have fixed proportions. A lobe's handles aren't widgets/range_slider, which is straight, and has no body to drag between its thumbs.
