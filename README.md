@@ -40,27 +40,67 @@ A lobe is an unbroken run of degrees whose wood is all over 40 mm, or all under 
 
 ## The rules that it keeps
 
-| Rule | Proved | Only tested |
-|-|-|-|
-| A roller follows the drawn outline, so a narrow notch is skipped. | A roller rests on whichever nearby wood holds it highest, and never sinks into the wood under its rod. In every frame, each rod is at or above that height, and exactly at it while it's rolling. A notch that the replay lists as skipped is at the wood that it names, and the roller got across it. On all six cams, each time that a roller steps across wood that's 2 mm or more below both lips, the replay has one entry for that, unless a jam stops the crank short of the far lip. | How high a piece of wood holds a roller, which is compared with the drawn polygon. That the narrowest notches are skipped, and that a roller doesn't step across the same one twice. |
-| Every movement comes from a roller. | In each frame, each waist, neck and arm is at the angle that its own rod gives it, apart from what the springs take from the waists. They give only while the couple are pressed together, recover only into free room, and move by at most 3° in a frame. A hat falls just when it's touched, and stays off. | How hard a touch has to be to count as pressing. |
-| All cams turn exactly once in a performance. | Every cam is at the same angle in each frame. The frames run from 0° to 360°, unless a rod jams, which stops all six. | That the motor and the handle stop there too. |
-| Rods jam on steep rises, and bounce off sudden drops. | Over the whole turn, a rod jams at the first steep rise that it meets, and nowhere else. It only passes one if it's in the air already, and stays there. In each degree it goes where the wood or its own fall puts it, whichever is higher, and if it lands hard, it comes back with half the impact. The wood that's found for the red marks is just the wood at the steep rises. | That steep means over 35°, how fast a rod falls, and how far it has to fall to land hard. |
-| A kiss counts only if the lips meet before any other parts collide. | A frame's touches are just the pieces of the two figures that have no gap between them, in the poses of that frame, and every part has a piece. Nothing is claimed of the time between frames. The first heart is earned exactly when the turn is finished and lips touch lips with no other touch in that frame or before it. | Where a pose puts each piece, and how wide a gap is, which is compared with a slow search. That pieces stay within 10,000 units of the stage's middle, which the proof that no touch is missed takes for granted. |
-| The other hearts are for a long kiss, and for no bump or bounce. | A kiss's length is the longest unbroken run of frames in which it counts. Neither heart is earned without the first. Given that, the second is earned exactly when the kiss is as long as asked, and the third exactly when nothing collides, no rod lands hard, and none is still plunging at 360°. | That the page asks for the scene's own length, and keeps the hearts. |
-| The replay connects each bump to the wood that's responsible. | A bump or a kiss is blamed on a rod that moved, at the wood that its roller was on or had last rolled on. That move is in the latest frame, up to the touch, in which rods closed the gap, if they ever did, and no other rod's move closed it more. Every touch is listed in the frame where it begins, and so is every bounce and jam that the crank reaches. They're in order, and none of those is made up. | How much a move closes a gap, which is compared with acting the frame again. Which of the moving rods is blamed where none closes it alone. That planing the blamed wood away removes a bump. |
-| A cam that's made from a blank with Shape and Move alone never jams. | A blank's edge nowhere climbs or drops by more than 0.45 mm in a degree, that's still so after any stroke of Shape, any move, any change of height and any removal of a lobe, and no such edge jams a rod. | Where a stroke puts the edge. |
-| A slide never changes a lobe's shape, and sliding back gives exactly the cam that you had. | Both, for any cam, and also for the lobes that touch it. | That a drag is worked out from the cam as it began. |
-| Move never merges lobes, or changes any but those that it moves or removes. | After a lobe or one of its sides is slid, every lobe is still a lobe of its own, and all the others have their outlines. Only those that touch a slid lobe go with it. What's left behind is 40 mm, and no other wood changes. A handle slides its own side, with a gap or an overlap as described above. A removal makes just that lobe 40 mm. After a change of height, every other lobe is still a lobe of its own, with its outline. | That the page moves the lobe that it marks. That it's a real lobe of that cam is checked on every move. |
-| A Height moves all of a lobe by the same amount, and its crest stays at its degree, on its side of 40 mm. | Both, for any cam, and the lobe that comes back is the part with the crest. Wood that would pass 40 mm stops there. Away from 40 mm, each end runs on by 0.45 mm a degree, and no other wood changes. | What the field shows, and that the page chooses the part with the crest. |
-| A move goes as far as it can. | A slide goes the whole way, unless it's right up against the plate, the next lobe or its own other end, and it then says which. So does a crest, unless it's at the end of its range, or one of its ramps has no more room before the plate or the next lobe. It never goes too far, or the opposite way. An end that advances still has a degree of 40 mm wood in front of it. | How a pointer, a key or an entry becomes degrees or millimeters, and the bench's words. |
-| The nearest lobe is chosen. | A cam's lobes are all found, in order, and none is made up. None is nearer an angle than the one that's picked, or as near and earlier. | That nearness isn't measured across the plate, when the page chooses again, and from which angle. |
-| The sweethearts begin apart. | Nothing can change the wood under a cam's brass plate, and every rod is at rest at 0°, whatever else is carved. Until a rod moves, nobody moves and nothing touches. | Nothing. That two figures stand apart at rest is checked whenever a couple is made, which for the five scenes is as the page is built. |
-| Nothing on the page drops carving on borrowed cams without asking. | Only one action can open a scene, borrow cams or give them back. | That it asks just when the borrowed cams have changed, and does as it's told. |
+The proofs hold whatever is carved. How the page draws and words their results is only tested, and so is how a pointer, a key or an entry becomes degrees or millimeters. A frame is one degree of the turn, and nothing is proved about the time between frames.
 
-It's also proved that working out a performance and listing its incidents never panic, whatever the cams.
+### The performance
 
-That every scene can be won is only tested, and so are Pencil, Sand, the advice for a jam, what a move does to the crank and the hearts, saving, links and all that the page draws, including where a cam's numbers go. Undo and Redo are compared with a plain model, through loans, links, changes of scene and a second tab. Nobody has listened to the sounds, and no test checks them.
+- **A roller follows the drawn outline, so a narrow notch is skipped.**
+  - Proved: A roller rests on whichever nearby wood holds it highest, and never sinks into the wood under its rod. A rod is never lower than that, and is exactly there while it's rolling. The replay lists a skipped notch once each time that a roller steps over wood that's 2 mm or more below both sides, unless a jam stops the crank short of the far side. It names that wood, and makes none up.
+  - Only tested: How high a piece of wood holds a roller. That the narrowest notches are skipped, and that a roller doesn't step over the same one twice.
+- **Every movement comes from a roller.**
+  - Proved: Each waist, neck and arm is at the angle that its own rod gives it, except that the waists' springs can hold them back. The springs give only while the couple are pressed together, recover only where there's room, and move by at most 3° in a frame. A hat falls just when it's touched, and stays off.
+  - Only tested: How hard a touch has to be to count as pressing.
+- **All cams turn exactly once in a performance.**
+  - Proved: Every cam is at the same angle in each frame. The frames run from 0° to 360°, unless a rod jams, which stops all six.
+  - Only tested: That the motor and the handle stop there too.
+- **Rods jam on steep rises, and bounce off sudden drops.**
+  - Proved: A rod jams at the first steep rise that it meets, and nowhere else. It passes one only by flying over it. A rod goes where the wood or its own fall puts it, whichever is higher, and if it lands hard, it comes back with half the impact. The wood that's found for the red marks is just the wood at the steep rises.
+  - Only tested: That steep means over 35°, how fast a rod falls, and how far it has to fall to land hard.
+- **A kiss counts only if the lips meet before any other parts collide.**
+  - Proved: Two parts touch in a frame just when there's no gap between them. The parts are lips, noses, faces, hats, chests, arms, the bouquet and the parasol. The first heart is earned exactly when the turn is finished, and lips touch lips with no other touch in that frame or before it.
+  - Only tested: Each part's shape, where a pose puts it, and how wide a gap is. That no part strays far off the stage (10,000 units from its middle), which the proof takes for granted.
+- **The other hearts are for a long kiss, and for no bump or bounce.**
+  - Proved: Neither is earned without the first. The second is then earned exactly when a kiss that counts goes on unbroken for as many frames as asked. The third is earned exactly when nothing collides, no rod lands hard, and none is still falling fast at 360°.
+  - Only tested: That the page asks for the scene's own length, and keeps the hearts.
+- **The replay lists what happened.**
+  - Proved: It lists every touch in the frame where it begins, the jam that stops the crank, and every bounce that the crank reaches before 360°. They're in order, and none is made up. A bounce lasts until the rod is rolling again, so a second drop in that time isn't listed.
+  - Only tested: That a bounce at 360° itself is listed.
+- **The replay connects each bump to the wood that's responsible.**
+  - Proved: A bump or a kiss is blamed on a rod that moved, at the wood that its roller was on or had last rolled on. If rods ever closed the gap between the two parts, the blamed move is in the latest frame in which they did, up to the touch. No other rod's move in that frame closed it more.
+  - Only tested: How much a move closes a gap, and which rod is blamed where none closes it alone. That planing the blamed wood away removes a bump.
+- **The sweethearts begin apart.**
+  - Proved: Nothing can change the wood under a cam's brass plate, and every rod is at rest at 0°. Until a rod moves, nobody moves and nothing touches.
+  - Checked as the page is built: That each scene's two figures stand apart at rest.
+
+It's also proved that working out a performance and listing its incidents never panic.
+
+### The tools
+
+- **A cam that's made from a blank with Shape and Move alone never jams.**
+  - Proved: Such a cam's edge nowhere climbs or drops by more than 0.45 mm in a degree, even after a Height or a removal, and no such edge jams a rod.
+  - Only tested: Where a stroke puts the edge.
+- **A slide never changes a lobe's shape.**
+  - Proved: The lobe keeps its outline, and so do any that touch it. Sliding back gives exactly the cam that you had.
+  - Only tested: That a drag is worked out from the cam as it began.
+- **Move never merges lobes, or changes any but those that it moves or removes.**
+  - Proved: After a slide, a handle's move, a Height or a removal, every other lobe is still a lobe of its own, with its outline. It's also where it was, unless it touches a lobe that was slid, and so went along. A slide leaves 40 mm behind, and changes no other wood. A handle slides just its own side, as "Moving a lobe" describes. A removal makes just that lobe 40 mm.
+  - Only tested: That the page moves the lobe that it marks. That it's a real lobe of that cam is checked on every move.
+- **A Height moves all of a lobe by the same amount.**
+  - Proved: All of the lobe's wood goes as far as the crest, except that wood that would pass 40 mm stops there. Away from 40 mm, each end runs on by 0.45 mm a degree. No other wood changes. The crest stays at its degree, and on its side of 40 mm.
+  - Only tested: That the part with the crest stays chosen on the page, when a lobe parts.
+- **A move goes as far as it can.**
+  - Proved: A slide or a handle goes the whole way, unless the lobe is right up against the plate or the next lobe, or Start has met End. A Height does too, unless the crest is at the end of its range, or a ramp has no more room before the plate or the next lobe. A move that stops names which of these it was. None goes too far or the opposite way, and an end that goes outward still has a degree of 40 mm wood in front of it.
+  - Only tested: That the plate and the next lobe never stop a handle that's going inward.
+- **The nearest lobe is chosen.**
+  - Proved: A cam's lobes are all found, in order, and none is made up. The one that's picked for an angle is the nearest, or the earlier of two that are as near.
+  - Only tested: That nearness isn't measured across the plate, when the page chooses again, and from which angle.
+- **Nothing on the page drops carving on borrowed cams without asking.** A reload does drop it, and doesn't ask.
+  - Proved: Opening a scene, borrowing cams and giving them back all go through the same piece of code.
+  - Only tested: That it asks just when the borrowed cams have changed, and does as it's told.
+
+### The rest
+
+That every scene can be won is only tested, and so are Pencil, Sand, the advice for a jam, what a move does to the crank and the hearts, saving and links. Undo and Redo are compared with a plain model, through loans, links, changes of scene and a second tab. Nobody has listened to the sounds, and no test checks them.
 
 ## Where the brief is silent
 
