@@ -34,3 +34,41 @@ README.md allows each of these, but they could hurt a user.
 - A toy with 1,017 incidents opens in about 1 s, and takes an entry in about 0.1 s, at 360 px wide.
 
 Other browsers, a real phone and the sounds weren't tried.
+
+## 2027-01-08, a second look, at b7a7584
+
+The code is the same as in the review above, so its bug is still open. This one looked elsewhere: at Shape, Pencil and Sand, the roller, the layout, links, storage and sound. Each case was seen in the built page in Chromium, and begins with nothing saved.
+
+### Bugs
+
+**1. In a tall, narrow window that's scrolled, the cam jumps in the middle of a stroke, and other wood is carved.**
+
+- **Input.** Use a touch screen of 1024 × 1292 px, like a large tablet held upright. In Sunday Best, on Otto's neck, Pencil ten notches down to 32 mm, at 60°–63°, 84°–87° and so on, every 24°. The replay has ten rows. Scroll down by 176 px, which leaves the whole cam in sight, and Pencil from 30° to 50° at 55 mm.
+- **Right answer.** The edge is at 55 mm from 30° to 50°, as it is after the same stroke with the page unscrolled. README.md says that Pencil draws exactly.
+- **What it did.** As the stroke's jam cut the replay to one row, the cam jumped 52 px down under the finger. The page carved and saved a spike at 24°–35°, 70 mm high. With a mouse it jumped 105 px, and the spike was at 16°–30°.
+
+Seven notches are enough. Undo brings the cam back.
+
+**2. Sand cuts a step beside the brass plate, which can jam a cam that ran smoothly.**
+
+- **Input.** In The Garden Gate, Shape 135–225 at 66 on Otto's neck, and 200–340 at 30 on Otto's arm. All three goals are met. On the arm, rub Sand once from 325° to 335°, a degree at a time.
+- **Right answer.** The ramp is no rougher, and the crank still goes round. README.md says "Sand smooths", and the tool's hint is "Rub over a rough patch to smooth it."
+- **What it did.** "A rod jams" at 342°, and no goal is met. The rise from 349° to 350°, which is 15° from the stroke, went from 0.45 mm to 1.03 mm.
+
+It depends on the stroke: of six that were tried on that hollow, three jammed it, and another rub over the red edge freed it. The plate's other side gets a step too. On the toy maker's cam for Otto's neck in The Golden Wedding, one rub from 12° to 30° leaves a step of 1.08 mm at 11°, though that doesn't jam.
+
+### For the owner to decide
+
+**Shape alone can make a rod bounce, and the advice then doesn't fit.** In Sunday Best, on Otto's neck, Shape 210–250 at 60, 160–220 at 65, and 140–210 at 55. That leaves a pointed crest 2 mm above the wood after it, and a bounce at 238°, which would cost the third heart. The caption says "The rod flew off a sudden drop there. Give it a ramp to roll down", but the drop is already one of Shape's own ramps. Sand cures it. README.md promises only that Shape never jams. It happened in 3 of 1,000 random cams of three strokes.
+
+### What else was tried, and held
+
+- The roller's drawn track on 100 random cams with cliffs and notches, against a model written for this review. In 32,151 frames it never sank into the wood by more than the drawing's rounding, and every jam was at a steep rise. Each toy came by a link, and copying it gave the same link back.
+- 600 random Shape toys, in all five scenes, run through the rules without the page. The springs always recovered by 360°, and the blamed wood was always within 16° of the roller.
+- A rod that runs up a steep ramp onto a level top doesn't bounce.
+- A tab that was frozen, or came back from the browser's Back cache, doesn't overwrite what another saved meanwhile. Blocked storage gives a warning, and the cams outlast a change of scene.
+- Winding the crank past 360° and back, and letting go far from it. The keys after a button is disabled, on the slider and with Caps Lock, and Ctrl+Z on a Russian layout.
+- The first scene's hint wins three hearts. The cam stays put during such a stroke at eight window sizes from 768 to 1920 px wide, scrolled to the bottom.
+- One turn asks the browser for the tune's 24 notes and the bump's noise, in order, and for none when muted. Nobody listened.
+
+Other browsers and a real tablet weren't tried.
