@@ -1,7 +1,9 @@
 // Steps and questions that the page tests share.
+import json
 import test_tabs { BrowserTab, css, open_tab }
 import ./rules/geometry { polar }
 import ./rules/scenes { SceneId }
+import ./rules/shaft { Shaft }
 
 // Moves the pointer to a place on the cam that's on the bench.
 pub fn aim(tab: BrowserTab, degrees: Int, millimeters: Int) {
@@ -41,6 +43,13 @@ pub fn raise(tab: BrowserTab, degrees: Int, millimeters: Int) {
 
 pub fn open_scene(tab: BrowserTab, scene: SceneId) {
   tab.click(css("nav button:nth-child({Int(scene) + 1})"))
+}
+
+// Reloads the page in Sunday Best, with these as its saved cams.
+pub fn load_toy(tab: BrowserTab, toy: Shaft) {
+  kept = "\{\"scene\":\"sunday\",\"toys\":\{\"sunday\":{json.encode(toy)}}}"
+  tab.store(:local, "cams-for-a-kiss", kept)
+  tab.reload()
 }
 
 pub fn watch_toy_maker(tab: BrowserTab) {

@@ -1,7 +1,10 @@
 // Nothing moves under a pointer that's down.
+import random
 import test_tabs { BrowserTab, css, open_blank_tab, open_tab }
-import ./gestures { aim, drawn_radii, open_scene, replay_rows, sweep }
+import ./gestures { aim, drawn_radii, load_toy, open_scene, replay_rows, sweep }
 import ./rules/geometry { polar }
+import ./rules/samples { lobe, penciled, shaft_of }
+import ./rules/shaft { Shaft }
 
 with test_tabs
 
@@ -61,4 +64,79 @@ test "so it does under a mouse, with the page scrolled to the bottom" {
   tab.pointer_up()
   expect drawn_radii(tab)[11..52] == List.filled(19, 40) + List.filled(21, 55) + [40]
   expect tab.texts(css(".incidents strong")) == ["A rod jams"]
+}
+
+type Neck = smooth | notched | cliff
+
+// Every tool can change this toy's replay, goals and caption by working on Otto's neck, which has
+// a lobe that takes in 200° to 240°.
+fn busy_toy(neck: Neck) -> Shaft {
+  notches = List.filled_by(14, it => (20 + 12 * it, 22 + 12 * it, 32))
+  var wheel = if neck == :cliff { penciled([(195, 300, 66)]) } else { lobe(115, 245, 66) }
+  if neck == :notched {
+    for start in 100..260 by 12 {
+      for spoke in start..start + 4 { wheel.cut(spoke, 50_000) }
+    }
+  }
+
+  shaft_of([
+    (:left_waist, lobe(155, 205, 62)),
+    (:right_waist, lobe(155, 205, 62)),
+    (:left_neck, wheel),
+    (:right_neck, lobe(115, 245, 66)),
+    (:left_arm, penciled(if neck == :cliff { notches } else { [] })),
+  ])
+}
+
+type Work = shape | pencil | sand | move_on_cam | move_in_lane
+
+// Each range has a layout of its own, and the last is wide enough to be centered.
+const widths = [(320, 736), (736, 1088), (1088, 1400), (1400, 2200)]
+
+test "from press to release, the cam or the lane stays put, in any window and at any scroll" {
+  set_time_limit(300s)
+  work = each(Work.all)
+  var rng = random.new(Int(work))
+  picture = css(if work == :move_in_lane { ".lane-left_neck" } else { ".lathe" })
+  tab = open_tab("/")
+  for round in 0..12 {
+    (narrowest, too_wide) = widths[round % 4]
+    width = narrowest + rng.below(too_wide - narrowest)
+    tab.resize(width, 800)
+    load_toy(tab, busy_toy([Neck.notched, :cliff, :smooth][round % 3]))
+    if rng.below(2) == 0 { tab.click("A hint") }
+    tab.type("Crank angle", "{rng.below(361)}")
+    tab.press(["1", "2", "3", "4", "4"][Int(work)])
+
+    // Most windows show both the picture and the page's foot, since that's where scrolling gives.
+    is_at_foot = round < 10
+    whole = tab.bounding_box(css(".page"))
+    to_foot = (whole.y + whole.height - tab.bounding_box(picture).y).to_int_clamped()
+    window = (width, if is_at_foot { to_foot + 20 + rng.below(80) } else { 600 + rng.below(600) })
+    tab.resize(window.0, window.1)
+    if work is :move_on_cam | :move_in_lane and rng.below(2) == 0 { tab.type("Start", "11") }
+    tab.scroll_by(picture, 0.0, if is_at_foot { 9000.0 } else { F64(rng.below(100)) })
+    aim_for(tab, work, 200 + rng.below(40), 30 + rng.below(41))
+    place = tab.bounding_box(picture)
+    tab.pointer_down()
+    for step in 0..6 {
+      if step > 0 { aim_for(tab, work, 20 + rng.below(320), 30 + rng.below(41)) }
+      expect (window, step, tab.bounding_box(picture)) == (window, step, place)
+    }
+
+    // Nor does the wheel move it, or a key that scrolls, or one that takes the stroke back.
+    tab.scroll_by(picture, 0.0, -100.0)
+    key = ["end", "pageup", "tab", "escape", "ctrl+z"][rng.below(5)]
+    tab.press(key)
+    expect (window, key, tab.bounding_box(picture)) == (window, key, place)
+    tab.pointer_up()
+  }
+}
+
+fn aim_for(tab: BrowserTab, work: Work, degrees: Int, millimeters: Int) {
+  if work == :move_in_lane {
+    tab.point_at(css(".lane-left_neck"), F64(degrees), -30.0)
+  } else {
+    aim(tab, degrees, millimeters)
+  }
 }
