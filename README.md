@@ -76,6 +76,8 @@ It's also proved that working out a performance and listing its incidents never 
 
 ### The tools
 
+- **A stroke or a drag works on the wood that you point at, however the page is scrolled.**
+  - Only tested: That the cam or the lane stays put from press to release, with each tool, in windows of random sizes and scrolls.
 - **A cam that's made from a blank with Shape and Move alone never jams.**
   - Proved: Such a cam's edge nowhere climbs or drops by more than 0.45 mm in a degree, even after a Height or a removal, and no such edge jams a rod.
   - Only tested: Where a stroke puts the edge.
@@ -117,7 +119,8 @@ That every scene can be won is only tested, and so are Pencil, Sand, the advice 
 - A Height stops where either end's ramp would run out of room, at the plate or a degree short of the next lobe. That may be between two tenths, and the field shows the nearer. So a lobe can't go away from 40 mm at all if it touches another, or has a cliff with no room for its ramp. An entry that leaves the crest where it is cuts no ramps.
 - A lobe that was carved within 0.1 mm of 40 mm may show a Height of 40.0. An entry toward 40 mm leaves it as it is, since no move goes the opposite way.
 - A half-typed entry takes effect when you leave its field, and is dropped if a finger chooses another lobe first.
-- In a narrow window, picking Move puts the lanes above the replay, so that a changing replay doesn't push them about during a drag.
+- From a press on the cam or in a lane to its release, every panel keeps its height, so the wood stays under the pointer. What outgrows its panel meanwhile, such as a longer replay, is cut short until then. The wheel and the keys don't scroll the page in the middle of a stroke or a drag.
+- In a narrow window, picking Move puts the lanes above the replay.
 - The keys carve at the roller. Where a jam holds it back, a chisel shows their place, and the arrows can take that on to the red edge.
 - Each incident's number is on the cam that caused it, with a line to its wood. Up to twelve on a cam are clear of each other and of the red edge, though in a tight crowd one's line can run under another. Any more may overlap. The one on show is larger, darker and on top, so it's always clear.
 - Rods fall by degrees of the crank and not by seconds, so a performance is the same at any speed.

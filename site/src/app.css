@@ -19,6 +19,10 @@ main {
 .replay { grid-area: replay; display: flex; flex-direction: column }
 .timing { grid-area: timing }
 
+/* While the panels keep their heights, nothing in one may lengthen the page, or scroll it by moving. */
+.held { overflow-anchor: none }
+.held .panel { overflow: clip }
+
 /* With Move, the lanes come before the replay, whose length changes as a lobe is dragged in them. */
 @media (width < 68rem) {
   main { grid-template: "theater workbench" auto "brief replay" auto "timing timing" auto / 5fr 4fr }

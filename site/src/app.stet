@@ -3,6 +3,7 @@ import widgets/toasts { ToastList }
 import widgets/tooltips { Tooltips }
 import ./changeover
 import ./commands
+import ./layout { Panel }
 import ./views/bench { Bench }
 import ./views/brief { Brief }
 import ./views/caption { Caption }
@@ -21,7 +22,16 @@ claim never uses workshop.borrow except [changeover.go_to]
 claim never uses workshop.give_back except [changeover.go_to]
 
 view Page() {
-  <div class="page" on.keydown={commands.hear(event)}>
+  // In the middle of a stroke, the wheel or a key would scroll the wood away from the tool.
+  <div
+    class="page"
+    class.held={layout.is_held}
+    on.keydown={
+      if workshop.is_carving { event.prevent_default() }
+      commands.hear(event)
+    }
+    on.wheel={if workshop.is_carving { event.prevent_default() }}
+  >
     <header>
       <h1>"Cams for a Kiss"</h1>
       <Playbill/>
@@ -29,18 +39,28 @@ view Page() {
     </header>
     <LoanNotice/>
     <main class.with-move={workshop.tool == :move}>
-      <section class="panel brief" aria-label="The scene"><Brief/></section>
-      <section class="panel theater" aria-label="The toy">
+      <Section panel={:brief}><Brief/></Section>
+      <Section panel={:theater}>
         <Stage/>
         <Caption/>
         <Transport/>
-      </section>
-      <section class="panel workbench" aria-label="The workbench"><Bench/></section>
-      <section class="panel replay" aria-label="Replay"><IncidentList/></section>
-      <section class="panel timing" aria-label="Timing"><Timing/></section>
+      </Section>
+      <Section panel={:workbench}><Bench/></Section>
+      <Section panel={:replay}><IncidentList/></Section>
+      <Section panel={:timing}><Timing/></Section>
     </main>
     <dialog.ConfirmDialog/>
     <Tooltips/>
     <ToastList/>
   </div>
+}
+
+view Section(panel: Panel, children: view()) {
+  <section
+    class="panel {panel.name}"
+    aria-label={panel.label}
+    style.height={if layout.held_height(panel) is some(pixels) { "{pixels}px" } else { "auto" }}
+  >
+    children()
+  </section>
 }

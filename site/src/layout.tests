@@ -1,7 +1,7 @@
 // Nothing moves under a pointer that's down.
 import random
 import test_tabs { BrowserTab, css, open_blank_tab, open_tab }
-import ./gestures { aim, drawn_radii, load_toy, open_scene, replay_rows, sweep }
+import ./gestures { aim, drawn_radii, enter, load_toy, open_scene, replay_rows, sweep }
 import ./rules/geometry { polar }
 import ./rules/samples { lobe, penciled, shaft_of }
 import ./rules/shaft { Shaft }
@@ -66,6 +66,56 @@ test "so it does under a mouse, with the page scrolled to the bottom" {
   expect tab.texts(css(".incidents strong")) == ["A rod jams"]
 }
 
+test "nor does it jump at a press that sends off a half-typed entry" {
+  set_time_limit(120s)
+  tab = open_tab("/")
+  tab.resize(1024, 1700)
+  load_toy(tab, busy_toy(:cliff))
+  tab.click("Move")
+  tab.type("Start", "11")
+  expect replay_rows(tab).size == 16 and scroll_down(tab, 100.0) == 100.0
+  aim(tab, 220, 50)
+  place = tab.bounding_box(css(".lathe"))
+  tab.pointer_down()
+  expect replay_rows(tab).size == 1 and tab.bounding_box(css(".lathe")) == place
+}
+
+test "the replay has its full length again once the touch is over, however that ends" {
+  set_time_limit(120s)
+  tab = open_blank_tab()
+  tab.add_touch_screen()
+  tab.visit("/")
+  tab.resize(360, 2400)
+  load_toy(tab, busy_toy(:cliff))
+  tab.click("Pencil")
+  (lathe, replay) = (css(".lathe"), css(".replay"))
+  at_first = tab.bounding_box(replay).height
+  tab.finger_down(lathe, 30.0, -50.0)
+  tab.finger_down(lathe, 0.0, 60.0, finger: 2)
+  tab.finger_up(finger: 2)
+  expect replay_rows(tab).size < 5 and tab.bounding_box(replay).height == at_first
+  if each(true, false) {
+    tab.finger_up()
+  } else {
+    tab.cancel_touch()
+    tab.click("Otto’s arm")
+    tab.click("Fresh blank")
+  }
+
+  expect tab.bounding_box(replay).height < at_first / 2.0
+}
+
+test "and so it has after an entry" {
+  set_time_limit(120s)
+  tab = open_tab("/")
+  tab.resize(360, 2400)
+  load_toy(tab, busy_toy(:cliff))
+  tab.click("Move")
+  at_first = tab.bounding_box(css(".replay")).height
+  enter(tab, "Start", "11")
+  expect tab.bounding_box(css(".replay")).height < at_first / 2.0
+}
+
 type Neck = smooth | notched | cliff
 
 // Every tool can change this toy's replay, goals and caption by working on Otto's neck, which has
@@ -114,7 +164,7 @@ test "from press to release, the cam or the lane stays put, in any window and at
     to_foot = (whole.y + whole.height - tab.bounding_box(picture).y).to_int_clamped()
     window = (width, if is_at_foot { to_foot + 20 + rng.below(80) } else { 600 + rng.below(600) })
     tab.resize(window.0, window.1)
-    if work is :move_on_cam | :move_in_lane and rng.below(2) == 0 { tab.type("Start", "11") }
+    if work is :move_on_cam | :move_in_lane and round % 2 == 1 { tab.type("Start", "11") }
     tab.scroll_by(picture, 0.0, if is_at_foot { 9000.0 } else { F64(rng.below(100)) })
     aim_for(tab, work, 200 + rng.below(40), 30 + rng.below(41))
     place = tab.bounding_box(picture)

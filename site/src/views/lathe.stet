@@ -1,6 +1,7 @@
 // The chosen cam, seen face on, where it's carved. Here the cam stays still, and its roller goes
 // round it. Lengths are in millimeters.
 import ../dragging
+import ../layout
 import ../playback
 import ../replay
 import ../rules/cam { Cam, full_turn, in_mm, mm, spoke_at }
@@ -35,6 +36,7 @@ pub view Lathe() {
   var wound_angle = 0.0
 
   fn press(event: PointerEvent) {
+    layout.hold(event)
     if @is_moving {
       angle = angle_under(event, 180.0) else return
       if dragging.press(event, workshop.drive, angle, lobe_reach) { @wound_angle = angle }

@@ -1,5 +1,6 @@
 // The bench's fields and buttons for the lobe that Move has chosen.
 import icons { Icon }
+import ../layout
 import ../rules/cam { Radius, full_turn, in_mm, mm }
 import ../rules/height { height_of }
 import ../rules/moving { Grip, Obstacle }
@@ -44,6 +45,7 @@ pub view LobeControls() {
 // Once its handler has run, the field goes back to showing where the end really is.
 view EndField(label: Str, grip: Grip, degrees: Int?) {
   fn enter(text: Str) {
+    layout.hold_for_entry()
     (some(now), some(wanted)) = (degrees, entered_angle(text)) else return
     workshop.move_lobe(grip, wanted - now)
   }
@@ -63,6 +65,7 @@ view EndField(label: Str, grip: Grip, degrees: Int?) {
 // next.
 view HeightField(height: Radius?) {
   fn enter(text: Str) {
+    layout.hold_for_entry()
     if entered_height(text) is some(wanted) { workshop.set_lobe_height(wanted) }
   }
 

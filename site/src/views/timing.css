@@ -2,6 +2,10 @@ header { display: flex; flex-wrap: wrap; align-items: baseline; gap: 0 0.8rem; m
 h2 { margin: 0; font-size: 1.15rem }
 .lanes { display: grid; grid-template-columns: 5rem 1fr; align-items: center; gap: 2px 0 }
 small.chosen { font-weight: 700 }
+
+/* A press makes a lane's name bold, which mustn't wrap it and move the lanes. */
+.lanes > small { white-space: nowrap }
+
 .scale { display: flex; grid-column: 2; justify-content: space-between }
 
 .lane-grip { position: relative }

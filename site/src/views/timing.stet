@@ -1,6 +1,7 @@
 // The six cams, unrolled side by side. In a lane, x is degrees and -y is millimeters from the
 // shaft.
 import ../dragging
+import ../layout
 import ../playback
 import ../replay
 import ../rules/cam { full_turn, in_mm, spoke_at }
@@ -38,6 +39,7 @@ view Lane(drive: Drive) {
   var has_taken_lobe = false
 
   fn press(event: PointerEvent) {
+    layout.hold(event)
     reach = (lobe_reach / event.width * F64(full_turn)).round().to_int_clamped()
     @has_taken_lobe = dragging.press(event, drive, angle_under(event), reach)
   }

@@ -1,0 +1,54 @@
+// Keeps the page still while a pointer is down on the cam or in a lane. The replay, the goals and
+// the caption change as the wood does. If their panels changed in height, they'd push the wood
+// about, or shorten the page so that the browser scrolled it. So each keeps the height that it had.
+import page
+import ./workshop
+
+pub table Panel | label: Str {
+  brief         | "The scene"
+  theater       | "The toy"
+  workbench     | "The workbench"
+  replay        | "Replay"
+  timing        | "Timing"
+}
+
+var is_pressed = false
+
+// In pixels, as they were last measured.
+var heights = Map<Panel, F64>()
+
+// A second finger may come and go in the middle of a stroke.
+pub live is_held = @is_pressed or workshop.is_carving or hold_for_entry.running
+
+pub fn held_height(panel: Panel) -> F64? {
+  if @is_held { @heights.get(panel) } else { none }
+}
+
+// A press calls this before it changes anything.
+pub fn hold(event: PointerEvent) {
+  if event.button != 0 { return }
+  measure()
+  @is_pressed = true
+}
+
+// A press sends off a half-typed entry before it's heard itself, so an entry holds the page for
+// just long enough that such a press can take over.
+pub action hold_for_entry() {
+  restart if running
+
+  measure()
+  await sleep(0ms)
+}
+
+fn measure() {
+  for panel in Panel.all {
+    if page.rect(".panel.{panel.name}") is some(box) { @heights[panel] = box.height }
+  }
+}
+
+task let_go {
+  run while @is_pressed
+
+  await Window.wait_for(["pointerup", "pointercancel"])
+  @is_pressed = false
+}
