@@ -1,6 +1,6 @@
 import random
 import test_tabs { BrowserTab, css, open_blank_tab, open_tab, wait }
-import ./gestures { aim, drawn_radii, drawn_radius, open_scene, raise, sweep, sweep_cam }
+import ./gestures { aim, drawn_radii, drawn_radius, open_scene, raise, replay_rows, rub, sweep, sweep_cam }
 
 with test_tabs
 
@@ -144,6 +144,29 @@ test "a jam is explained, and sanding frees it" {
   tab.click("Sand")
   sweep(tab, 88, 92, 44)
   expect tab.texts(css(".incidents strong")) == ["Otto’s nose bumps Pia’s face"]
+}
+
+test "a rub of Sand beside the plate leaves a toy that meets all three goals" {
+  set_time_limit(120s)
+  tab = open_tab("/")
+  sweep(tab, 135, 225, 66)
+  sweep_cam(tab, "Otto’s arm", 200, 340, 30)
+  expect tab.count(css(".goals .met")) == 3
+  tab.click("Sand")
+  rub(tab, 325, 335)
+  expect tab.count(css(".steep")) == 0 and tab.count(css(".goals .met")) == 3
+}
+
+test "one rub of Sand frees a cliff of 6 mm, and leaves the drop beyond it" {
+  set_time_limit(120s)
+  tab = open_tab("/")
+  open_scene(tab, :sunday)
+  tab.click("Pencil")
+  sweep(tab, 150, 200, 46)
+  expect replay_rows(tab) == ["A rod jams 140°"]
+  tab.click("Sand")
+  rub(tab, 145, 155)
+  expect replay_rows(tab) == ["A rod bounces 211°"]
 }
 
 test "Sand's hint doesn't invite sanding a jam" {

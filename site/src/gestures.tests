@@ -19,6 +19,14 @@ pub fn sweep(tab: BrowserTab, from: Int, to: Int, millimeters: Int) {
   tab.pointer_up()
 }
 
+// One clockwise stroke that stops at every degree, since Sand works only where the pointer does.
+pub fn rub(tab: BrowserTab, from: Int, to: Int) {
+  aim(tab, from, 50)
+  tab.pointer_down()
+  for degrees in (from + 1)..=to { aim(tab, degrees, 50) }
+  tab.pointer_up()
+}
+
 pub fn drawn_outline(tab: BrowserTab) -> Text {
   tab.attribute(css(".lathe .outline"), "d") else panic("there's no outline")
 }

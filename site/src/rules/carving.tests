@@ -1,5 +1,6 @@
 import ./cam { mm }
 import ./rod { steep_spokes, travel }
+import ./samples { lobe, sanded }
 
 fn steepest_step(wheel: Cam) -> Int {
   var steepest = 0
@@ -133,4 +134,24 @@ test "sanding wears a cliff down, and leaves the far side alone" {
   carve(edit wheel, :sand, spot, spot)
   expect 0 < wheel.radii[100] - wheel.radii[99] < 2 * mm
   expect wheel.radii[200] - wheel.radii[201] == 20 * mm
+}
+
+test "sanding a ramp on either side of the plate leaves it gentle" {
+  // The second is the toy maker's cam for Otto's neck in The Golden Wedding.
+  wheel = each(sanded(lobe(200, 340, 30), 325, 335), sanded(lobe(83, 277, 70), 12, 30))
+  expect steepest_step(wheel) <= 450 and runs_smoothly(wheel)
+}
+
+test "Sand wears down a cliff and a crest at its usual pace" {
+  // Each is in micrometers, and may be off by 15%.
+  (from, to, cliff_left, crest_lost) =
+    each((150, 150, 1924, 1445), (145, 155, 771, 4003), (130, 170, 568, 5943))
+  cliff = sanded(swept(:pencil, 150, 250, 60 * mm), from, to)
+  step = List.filled_by(100, it => cliff.radii[101 + it] - cliff.radii[100 + it]).max() else 0
+  expect (step - cliff_left).abs() <= cliff_left * 15 / 100
+
+  var crest = Cam.blank()
+  for spoke in 110..=190 { crest.cut(spoke, 60 * mm - 450 * (spoke - 150).abs()) }
+  lost = 60 * mm - (sanded(crest, from, to).radii.max() else 0)
+  expect (lost - crest_lost).abs() <= crest_lost * 15 / 100
 }

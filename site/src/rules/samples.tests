@@ -1,5 +1,5 @@
 // Toys for the tests of the rules.
-import ./cam { Cam, Radius, Spoke, mm }
+import ./cam { Cam, Radius, Spoke, mm, spoke_at }
 import ./carving { Spot, Tool, carve, swept }
 import ./contact { Couple }
 import ./figure { Figure, Hat }
@@ -26,6 +26,16 @@ fn after_sweeps(tool: Tool, sweeps: [(Int, Int, Int)]) -> Cam {
       spot = Spot { spoke, radius: millimeters * mm }
       carve(edit wheel, tool, spot, spot)
     }
+  }
+
+  wheel
+}
+
+// One clockwise rub of Sand, a degree at a time.
+pub fn sanded(take wheel: Cam, from: Int, to: Int) -> Cam {
+  for degrees in from..=to {
+    spot = Spot { spoke: spoke_at(degrees), radius: 40 * mm }
+    carve(edit wheel, :sand, spot, spot)
   }
 
   wheel
