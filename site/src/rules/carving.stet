@@ -21,9 +21,8 @@ pub fn nearest_radius(length: Int) -> Radius { length.clamp(cam.min_radius, cam.
 
 // Moves a tool from one spot to another, the shorter way round.
 pub fn carve(edit wheel: Cam, tool: Tool, from: Spot, to: Spot) {
-  // Shape never makes a cliff, wherever it goes. A blank is gentle, and `travel` claims that a
-  // gentle cam never jams.
-  claim if tool == :shape and is_gentle(old wheel) { is_gentle(wheel) }
+  // Only Pencil makes a cliff. A blank is gentle, and `travel` claims that a gentle cam never jams.
+  claim if tool != :pencil and is_gentle(old wheel) { is_gentle(wheel) }
 
   match tool {
     :shape => for spot in spots_between(from, to) { shape(edit wheel, spot) }
@@ -97,6 +96,15 @@ fn ramp_height(degrees: Int) -> Int {
 
 // Evens out the edge round a spoke, most of all in the middle.
 fn sand(edit wheel: Cam, middle: Spoke) {
+  // It leaves no step that's steeper than the steepest that was within its reach.
+  claim every limit: Int {
+    if has_no_step_over(limit, old wheel, middle) { has_no_step_over(limit, wheel, middle) }
+  }
+
+  claim every spoke in 0..full_turn {
+    is_in_reach(spoke, middle) or wheel.radii[spoke] == old wheel.radii[spoke]
+  }
+
   rough = copy wheel.radii
   for offset in -sanding_reach..=sanding_reach {
     spoke = spoke_at(middle + offset)
@@ -106,6 +114,20 @@ fn sand(edit wheel: Cam, middle: Spoke) {
     excess = rough[spoke] - total / (2 * sanding_blur + 1)
     pressure = sanding_reach - offset.abs()
     wheel.cut(spoke, nearest_radius(rough[spoke] - excess * pressure / sanding_reach))
+  }
+}
+
+// Sand reaches wood that's under 24° away, either way round.
+spec fn is_in_reach(spoke: Int, middle: Int) -> Bool {
+  (spoke - middle).abs() < 24 or (spoke - middle).abs() > full_turn - 24
+}
+
+// This takes in each step that has wood within reach on either side, even a step onto the plate.
+spec fn has_no_step_over(limit: Int, wheel: Cam, middle: Spoke) -> Bool {
+  every spoke in 1..full_turn {
+    if is_in_reach(spoke - 1, middle) or is_in_reach(spoke, middle) {
+      -limit <= wheel.radii[spoke] - wheel.radii[spoke - 1] <= limit
+    }
   }
 }
 

@@ -142,6 +142,15 @@ test "sanding a ramp on either side of the plate leaves it gentle" {
   expect steepest_step(wheel) <= 450 and runs_smoothly(wheel)
 }
 
+test "a cam that's carved with Shape and Sand alone never jams" (strokes: List<(Spot, Spot, u8)>) {
+  var wheel = Cam.blank()
+  for (from, to, degrees) in strokes {
+    carve(edit wheel, :shape, from, to)
+    wheel = sanded(wheel, to.spoke, to.spoke + Int(degrees) % 40)
+    expect steepest_step(wheel) <= 450 and steep_spokes(wheel).is_empty()
+  }
+}
+
 test "Sand wears down a cliff and a crest at its usual pace" {
   // Each is in micrometers, and may be off by 15%.
   (from, to, cliff_left, crest_lost) =
