@@ -78,9 +78,12 @@ It's also proved that working out a performance and listing its incidents never 
 
 - **A stroke or a drag works on the wood that you point at, however the page is scrolled.**
   - Only tested: That the cam or the lane stays put from press to release, with each tool, in windows of random sizes and scrolls.
-- **A cam that's made from a blank with Shape and Move alone never jams.**
+- **A cam that's made from a blank with Shape, Sand and Move alone never jams.**
   - Proved: Such a cam's edge nowhere climbs or drops by more than 0.45 mm in a degree, even after a Height or a removal, and no such edge jams a rod.
   - Only tested: Where a stroke puts the edge.
+- **Sand never roughens a cam.**
+  - Proved: It changes only wood that's under 24° from where it's used. It leaves no step there, from one degree to the next, that's steeper than the steepest that was there, counting the steps onto the plate.
+  - Only tested: That it does smooth cliffs and crests, and how quickly.
 - **A slide never changes a lobe's shape.**
   - Proved: The lobe keeps its outline, and so do any that touch it. Sliding back gives exactly the cam that you had.
   - Only tested: That a drag is worked out from the cam as it began.
@@ -102,7 +105,7 @@ It's also proved that working out a performance and listing its incidents never 
 
 ### The rest
 
-That every scene can be won is only tested, and so are Pencil, Sand, the advice for a jam, what a move does to the crank and the hearts, saving and links. Undo and Redo are compared with a plain model, through loans, links, changes of scene and a second tab. Nobody has listened to the sounds, and no test checks them.
+That every scene can be won is only tested, and so are Pencil, the advice for a jam, what a move does to the crank and the hearts, saving and links. Undo and Redo are compared with a plain model, through loans, links, changes of scene and a second tab. Nobody has listened to the sounds, and no test checks them.
 
 ## Where the brief is silent
 

@@ -10,7 +10,6 @@ pub const ramp_slope = 450
 const shoulder = 9
 
 const sanding_reach = 24
-const sanding_blur = 6
 
 pub type Tool = shape | pencil | sand | move
 
@@ -105,16 +104,22 @@ fn sand(edit wheel: Cam, middle: Spoke) {
     is_in_reach(spoke, middle) or wheel.radii[spoke] == old wheel.radii[spoke]
   }
 
-  rough = copy wheel.radii
-  for offset in -sanding_reach..=sanding_reach {
-    spoke = spoke_at(middle + offset)
-    var total = 0
-    for near in -sanding_blur..=sanding_blur { total += rough[spoke_at(spoke + near)] }
-
-    excess = rough[spoke] - total / (2 * sanding_blur + 1)
-    pressure = sanding_reach - offset.abs()
-    wheel.cut(spoke, nearest_radius(rough[spoke] - excess * pressure / sanding_reach))
+  // Each pass is wider than the last, so the middle gets them all.
+  for reach in 0..sanding_reach {
+    for offset in -reach..=reach { even_out(edit wheel, spoke_at(middle + offset)) }
   }
+}
+
+// Takes a spoke part of the way to halfway between its neighbors. The steps on its two sides come
+// nearer to each other, so neither ends up steeper than the steeper was. The plate is no exception,
+// since a spoke that stays put changes no step.
+fn even_out(edit wheel: Cam, spoke: Spoke) {
+  if is_under_plate(spoke) { return }
+  radius = wheel.radii[spoke]
+  bend = (wheel.radii[spoke + 1] - radius) - (radius - wheel.radii[spoke - 1])
+
+  // Half of the bend would be the whole way. This share sets how quickly Sand works.
+  wheel.cut(spoke, radius + bend * 2 / 7)
 }
 
 // Sand reaches wood that's under 24° away, either way round.
