@@ -347,3 +347,33 @@ test "the focus goes from field to field as entries change the lobe" {
   enter(tab, "Height", "50")
   expect tab.is_focused("Height")
 }
+
+test "Ctrl+Z in Height undoes the entry, and leaving the field then changes nothing" {
+  set_time_limit(120s)
+  tab = ready_to_move([(100, 110, 50), (150, 160, 54)])
+  before = drawn_outline(tab)
+  enter(tab, "Height", "46.5")
+  after = drawn_outline(tab)
+  expect lobe_and_height(tab) == "132–178 at 46.5"
+  tab.press("ctrl+z")
+  expect drawn_outline(tab) == before and lobe_and_height(tab) == "74–195 at 54.0"
+  tab.click(css("h1"))
+  expect drawn_outline(tab) == before and lobe_and_height(tab) == "74–195 at 54.0"
+  tab.click("Redo")
+  expect drawn_outline(tab) == after
+}
+
+test "Ctrl+Z in a field drops a half-typed entry first, and undoes one that the page rewrote" {
+  set_time_limit(120s)
+  tab = ready_to_move([(120, 200, 60)])
+  enter(tab, "End", "140")
+  tab.press("ctrl+z")
+  expect lobe_and_height(tab) == "72–248 at 60.0"
+  enter(tab, "Height", "66")
+  tab.type("Height", "50")
+  for (key, height) in [("ctrl+z", 66), ("ctrl+z", 60), ("ctrl+shift+z", 66)] {
+    tab.press(key)
+    expect tab.value("Height") == "{height}.0" and tab.is_focused("Height")
+    expect drawn_outline(tab) == outline(shaped([(120, 200, height)]))
+  }
+}
