@@ -1,4 +1,5 @@
 // Choosing and moving lobes by the bench's controls and the keys.
+import random
 import test_tabs { BrowserTab, css, open_blank_tab, open_tab, wait }
 import ../gestures {
   chosen_lobe, drawn_lengths, drawn_outline, drawn_radii, enter, lobe_notice, open_scene, raise,
@@ -375,5 +376,65 @@ test "Ctrl+Z in a field drops a half-typed entry first, and undoes one that the 
     tab.press(key)
     expect tab.value("Height") == "{height}.0" and tab.is_focused("Height")
     expect drawn_outline(tab) == outline(shaped([(120, 200, height)]))
+  }
+}
+
+// The outline and the three fields.
+fn bench_state(tab: BrowserTab) -> (Text, Text) { (lobe_and_height(tab), drawn_outline(tab)) }
+
+test "wherever the focus is, the keys only go through the cams that there have been" {
+  set_time_limit(300s)
+  var rng = random.new(each(1, 2, 3))
+  tab = ready_to_move([])
+  var versions: List<(Text, Text)> = [bench_state(tab)], at = 1
+  tab.click("Shape")
+  sweep(tab, 150, 200, 55)
+  tab.click("Move")
+  versions.push(bench_state(tab))
+  for _ in 0..30 {
+    (field, least, spread) = [("Start", 60, 80), ("End", 210, 80), ("Height", 45, 20)][rng.below(3)]
+    var is_half_typed = false
+
+    // The first version is a blank, whose fields are disabled.
+    if at > 0 {
+      tab.focus(field)
+      for _ in 0..rng.below(3) {
+        enter(tab, field, "{["", "+"][rng.below(2)]}{least + rng.below(spread)}")
+        if bench_state(tab) == versions[at] { continue }
+        versions.truncate(at + 1)
+        versions.push(bench_state(tab))
+        at += 1
+      }
+
+      // The browser has an undo of its own, which works on a field even from a dialog.
+      if rng.below(5) == 0 {
+        tab.click("Help")
+        tab.press("ctrl+z")
+        tab.click("Close")
+        tab.focus(field)
+        expect bench_state(tab) == versions[at]
+      }
+
+      is_half_typed = rng.below(2) == 0
+      if is_half_typed { tab.type(field, ["5", "58.", "200.", "", "x"][rng.below(5)]) }
+    }
+
+    for _ in 0..=rng.below(4) {
+      (key, step) = [("ctrl+z", -1), ("ctrl+z", -1), ("ctrl+shift+z", 1)][rng.below(3)]
+      tab.press(key)
+      if not is_half_typed { at = (at + step).clamp(0, versions.size - 1) }
+      is_half_typed = false
+      expect bench_state(tab) == versions[at]
+    }
+
+    // Ctrl+Y is the browser's other key for its own redo.
+    if rng.below(3) == 0 { tab.press("ctrl+y") }
+    if rng.below(2) == 0 { tab.press(["tab", "enter"][rng.below(2)]) } else { tab.click(css("h1")) }
+    expect bench_state(tab) == versions[at]
+    expect tab.is_enabled("Undo") == (at > 0) and tab.is_enabled("Redo") == (at < versions.size - 1)
+    if at == 0 and rng.below(2) == 0 {
+      tab.press("ctrl+shift+z")
+      at = 1
+    }
   }
 }
