@@ -26,6 +26,7 @@ A lobe is an unbroken run of degrees whose wood is all over 40 mm, or all under 
 - **Enter a Height,** which is the crest's distance from the shaft, in millimeters, to one decimal place at most. The crest goes there, at the same degree, and the rest of the lobe goes up or down by the same amount. A lobe over 40 mm can be from 40.1 to 70 mm, and one under it from 30 to 39.9 mm.
   - **Toward 40 mm,** wood that would pass 40 mm stops there, so the ends draw in. A lobe with two humps may part, and the part with the crest stays chosen.
   - **Away from 40 mm,** each end runs on to 40 mm by 0.45 mm a degree, even where it was a cliff, so the ends spread out.
+- **The keys for Undo and Redo** work in Start, End and Height just as the buttons do. If an entry is half typed, either key only drops it.
 - **"Remove lobe"** makes just that lobe 40 mm.
 - **A move goes as far as it can,** and the bench says what stopped it. Lobes stay within 11°–349°, and never jump the plate. One degree of 40 mm wood stays before the next lobe, and an end that already touches one can only draw away. Start never passes End.
 - **The crank pauses** where it is, unless a jam now stops it sooner, and the toy, goals and replay follow the drag. A drag saves and wins nothing until you let go, and dragging back or Escape restores the cam. Each drag, entry or press that changes the cam is one Undo step, and counts as carving on borrowed cams.
@@ -99,6 +100,8 @@ It's also proved that working out a performance and listing its incidents never 
 - **The nearest lobe is chosen.**
   - Proved: A cam's lobes are all found, in order, and none is made up. The one that's picked for an angle is the nearest, or the earlier of two that are as near.
   - Only tested: That nearness isn't measured across the plate, when the page chooses again, and from which angle.
+- **The keys for Undo and Redo never lead to a new change to a cam.**
+  - Only tested: That they agree with a plain model in all three fields, with entries made and half typed, and that leaving a field afterward changes nothing.
 - **Nothing on the page drops carving on borrowed cams without asking.** A reload does drop it, and doesn't ask.
   - Proved: Opening a scene, borrowing cams and giving them back all go through the same piece of code.
   - Only tested: That it asks just when the borrowed cams have changed, and does as it's told.
@@ -121,7 +124,7 @@ That every scene can be won is only tested, and so are Pencil, the advice for a 
 - An entry is digits, with or without a sign. A Height may have a point too, with one digit after it at most, so "62." is read and "62.50" isn't. A comma will do for the point, since some phones' keypads have only that. An entry that's out of range goes as far as it can.
 - A Height stops where either end's ramp would run out of room, at the plate or a degree short of the next lobe. That may be between two tenths, and the field shows the nearer. So a lobe can't go away from 40 mm at all if it touches another, or has a cliff with no room for its ramp. An entry that leaves the crest where it is cuts no ramps.
 - A lobe that was carved within 0.1 mm of 40 mm may show a Height of 40.0. An entry toward 40 mm leaves it as it is, since no move goes the opposite way.
-- A half-typed entry takes effect when you leave its field, and is dropped if a finger chooses another lobe first.
+- A half-typed entry takes effect when you leave its field, and is dropped if a finger chooses another lobe first. Text that's exactly the lobe's own value isn't half typed. The browser's own undo and redo do nothing in those fields.
 - From a press on the cam or in a lane to its release, every panel keeps its height, so the wood stays under the pointer. What outgrows its panel meanwhile, such as a longer replay, is cut short until then. The wheel and the keys don't scroll the page in the middle of a stroke or a drag.
 - In a narrow window, picking Move puts the lanes above the replay.
 - The keys carve at the roller. Where a jam holds it back, a chisel shows their place, and the arrows can take that on to the red edge.

@@ -1,6 +1,8 @@
 import random
 import test_tabs { BrowserTab, css, open_blank_tab, open_tab, wait }
-import ./gestures { aim, drawn_radii, drawn_radius, open_scene, raise, replay_rows, rub, sweep, sweep_cam }
+import ./gestures {
+  aim, drawn_radii, drawn_radius, open_scene, raise, replay_rows, rub, sweep, sweep_cam,
+}
 
 with test_tabs
 

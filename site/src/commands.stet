@@ -1,5 +1,6 @@
 // The keyboard's shortcuts.
 import widgets/shortcuts { Command, Listener }
+import ./entries { Field }
 import ./playback
 import ./rules/carving { Tool }
 import ./workshop
@@ -22,7 +23,20 @@ pub const all: List<Command<Action>> = [
 var listener = Listener()
 
 pub fn hear(event: KeyEvent) {
-  chosen = @listener.press(event, all) else return
+  if @listener.press(event, all) is some(chosen) { run(chosen) }
+}
+
+// The listener would leave a field's keys for Undo and Redo to the browser. They're the page's here
+// too, except that they only drop an entry that's half typed.
+pub fn hear_in(field: Field, event: KeyEvent) {
+  undo_and_redo = all.filter(it => it.id is :undo | :redo)
+  chosen = @listener.press(KeyEvent { ..event, in_text_field: false }, undo_and_redo) else return
+  is_half_typed = entries.text_in(field) != entries.lobe_value(field)
+  entries.drop(field)
+  if not is_half_typed { run(chosen) }
+}
+
+fn run(chosen: Action) {
   match chosen {
     :crank => playback.toggle()
     :step(frames) => playback.step(frames)

@@ -1,5 +1,6 @@
 // Choosing and dragging a lobe with a pointer. Each picture gives the pointer's place in degrees,
 // which go on below 0° and past 360°, so no drag can jump the plate.
+import ./entries
 import ./rules/lobes { Lobe, nearest_lobe }
 import ./rules/moving { Grip }
 import ./rules/shaft { Drive }
@@ -17,6 +18,9 @@ pub fn press_handle(grip: Grip) { @pressed_handle = grip }
 pub fn press(event: PointerEvent, drive: Drive, angle: F64, reach: Int) -> Bool {
   handle = @pressed_handle.take()
   if workshop.tool != :move or event.button != 0 or workshop.is_carving { return false }
+
+  // A mouse is about to take the focus from any field, whose entry would then end the drag.
+  if not event.touch { entries.send() }
   grip = handle else choose_at(drive, whole(angle), reach) else return false
   @pointer_id = event.id
   @pressed_angle = angle

@@ -14,11 +14,11 @@ pub table Panel | label: Str {
 
 var is_pressed = false
 
-// In pixels, as they were last measured.
+// In pixels, as of the latest press.
 var heights = Map<Panel, F64>()
 
 // A second finger may come and go in the middle of a stroke.
-pub live is_held = @is_pressed or workshop.is_carving or hold_for_entry.running
+pub live is_held = @is_pressed or workshop.is_carving
 
 pub fn held_height(panel: Panel) -> F64? {
   if @is_held { @heights.get(panel) } else { none }
@@ -27,23 +27,11 @@ pub fn held_height(panel: Panel) -> F64? {
 // A press calls this before it changes anything.
 pub fn hold(event: PointerEvent) {
   if event.button != 0 { return }
-  measure()
-  @is_pressed = true
-}
-
-// A press sends off a half-typed entry before it's heard itself, so an entry holds the page for
-// just long enough that such a press can take over.
-pub action hold_for_entry() {
-  restart if running
-
-  measure()
-  await sleep(0ms)
-}
-
-fn measure() {
   for panel in Panel.all {
     if page.rect(".panel.{panel.name}") is some(box) { @heights[panel] = box.height }
   }
+
+  @is_pressed = true
 }
 
 task let_go {

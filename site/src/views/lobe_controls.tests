@@ -429,7 +429,12 @@ test "wherever the focus is, the keys only go through the cams that there have b
 
     // Ctrl+Y is the browser's other key for its own redo.
     if rng.below(3) == 0 { tab.press("ctrl+y") }
-    if rng.below(2) == 0 { tab.press(["tab", "enter"][rng.below(2)]) } else { tab.click(css("h1")) }
+    if rng.below(2) == 0 and tab.is_focused(field) {
+      tab.press(["tab", "enter"][rng.below(2)])
+    } else {
+      tab.click(css("h1"))
+    }
+
     expect bench_state(tab) == versions[at]
     expect tab.is_enabled("Undo") == (at > 0) and tab.is_enabled("Redo") == (at < versions.size - 1)
     if at == 0 and rng.below(2) == 0 {
@@ -437,4 +442,30 @@ test "wherever the focus is, the keys only go through the cams that there have b
       at = 1
     }
   }
+}
+
+test "a key that's held down in a field undoes step after step, back to a blank" {
+  set_time_limit(120s)
+  tab = ready_to_move([(120, 200, 60)])
+  for height in ["62", "64"] { enter(tab, "Height", height) }
+  tab.type("Height", "5")
+  for key in ["ctrl", "z"] { tab.key_down(key) }
+  for height in ["64.0", "62.0", "60.0", ""] {
+    expect tab.value("Height") == height
+    tab.key_repeat("z")
+  }
+
+  for key in ["z", "ctrl"] { tab.key_up(key) }
+  tab.press("ctrl+shift+z")
+  expect lobe_and_height(tab) == "72–248 at 60.0"
+}
+
+test "an entry that a key dropped can be typed again" {
+  set_time_limit(120s)
+  tab = ready_to_move([(120, 200, 60)])
+  tab.type("Height", "50")
+  tab.press("ctrl+shift+z")
+  expect lobe_and_height(tab) == "72–248 at 60.0"
+  for key in ["ctrl+a", "5", "0", "enter"] { tab.press(key) }
+  expect lobe_and_height(tab) == "94–226 at 50.0"
 }
