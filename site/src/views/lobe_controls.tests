@@ -6,6 +6,7 @@ import ../gestures {
   ready_to_move, replay_rows, sweep, watch_toy_maker,
 }
 import ../rules/cam { Cam }
+import ../rules/geometry { polar }
 import ../rules/samples { shaped }
 import ../rules/scenes { SceneId }
 import ../rules/shaft { Drive }
@@ -468,4 +469,30 @@ test "an entry that a key dropped can be typed again" {
   expect lobe_and_height(tab) == "72–248 at 60.0"
   for key in ["ctrl+a", "5", "0", "enter"] { tab.press(key) }
   expect lobe_and_height(tab) == "94–226 at 50.0"
+}
+
+test "entering the Height that's shown leaves a lobe that's a little off it alone" {
+  set_time_limit(120s)
+  tab = ready_to_move([])
+  tab.click("Pencil")
+  for degrees in [100.0, 140.0] {
+    point = polar(59.97, degrees)
+    tab.point_at(css(".lathe"), point.x, point.y)
+    if degrees == 100.0 { tab.pointer_down() } else { tab.pointer_up() }
+  }
+
+  tab.click("Move")
+  before = drawn_outline(tab)
+  expect drawn_lengths(tab)[100].to_fixed(2) == "59.97"
+  for entry in ["60", "+60,0"] {
+    enter(tab, "Height", entry)
+    expect lobe_and_height(tab) == "100–140 at 60.0" and lobe_notice(tab) == ""
+    expect drawn_outline(tab) == before
+  }
+
+  tab.click("Undo")
+  expect drawn_outline(tab) == outline(Cam.blank())
+  tab.click("Redo")
+  enter(tab, "Height", "60.1")
+  expect lobe_and_height(tab) == "56–184 at 60.1"
 }
