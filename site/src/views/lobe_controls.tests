@@ -2,12 +2,13 @@
 import random
 import test_tabs { BrowserTab, css, open_blank_tab, open_tab, wait }
 import ../gestures {
-  chosen_lobe, drawn_lengths, drawn_outline, drawn_radii, enter, lobe_notice, open_scene, raise,
-  ready_to_move, replay_rows, sweep, watch_toy_maker,
+  chosen_lobe, drawn_lengths, drawn_outline, drawn_radii, enter, load_toy, lobe_notice, open_scene,
+  raise, ready_to_move, replay_rows, sweep, watch_toy_maker,
 }
 import ../rules/cam { Cam }
+import ../rules/carving { Tool, swept }
 import ../rules/geometry { polar }
-import ../rules/samples { shaped }
+import ../rules/samples { shaft_of, shaped }
 import ../rules/scenes { SceneId }
 import ../rules/shaft { Drive }
 import ./paths { outline }
@@ -495,4 +496,27 @@ test "entering the Height that's shown leaves a lobe that's a little off it alon
   tab.click("Redo")
   enter(tab, "Height", "60.1")
   expect lobe_and_height(tab) == "56–184 at 60.1"
+}
+
+test "entering what a field shows changes nothing, for any lobe and in any spelling" {
+  set_time_limit(120s)
+  var rng = random.new(4)
+
+  // These are on a tie between two tenths, or nearly at the end of a range.
+  awkward = [59_950, 60_050, 35_050, 40_001, 40_049, 40_051, 39_999, 39_951, 69_999, 30_001]
+  tab = open_tab("/")
+  for radius in List.filled_by(10, _ => 30_000 + rng.below(40_001)) + awkward {
+    wheel = swept([Tool.pencil, :shape][rng.below(2)], 120 + rng.below(60), 200, radius)
+    load_toy(tab, shaft_of([(:left_neck, wheel)]))
+    tab.click("Move")
+    for field in ["Start", "End", "Height"] {
+      shown = tab.value(field)
+      for entry in [" +0{shown.replace(".", ",")} ", shown.strip_suffix(".0") else "0{shown}"] {
+        enter(tab, field, entry)
+        expect (radius, entry, tab.is_enabled("Undo"), lobe_notice(tab))
+          == (radius, entry, false, "")
+        expect tab.value(field) == shown and drawn_outline(tab) == outline(wheel)
+      }
+    }
+  }
 }
