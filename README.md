@@ -23,7 +23,7 @@ A lobe is an unbroken run of degrees whose wood is all over 40 mm, or all under 
 - **Choose one** with Move (key 4) by pressing it, on the cam or in any lane, or with ← and → on the cam. A replay row chooses the lobe nearest the blamed wood. Picking the tool or a cam, removing a lobe, or changing the cam without Move, as by Undo, chooses the one nearest the crank's angle. Nearest is never measured across the plate, and ties go to the earlier.
 - **Slide it** by dragging, or by 1° with "Earlier" and "Later", or ↓ and ↑. It keeps its outline, and leaves 40 mm behind. Lobes that touch slide together.
 - **Slide one side,** from Start to the crest or from the crest to End, by dragging a handle or entering a whole number. A gap between the sides is filled level with the crest, and where they overlap, the wood nearer 40 mm is kept.
-- **Enter a Height,** which is the crest's distance from the shaft, in millimeters, to one decimal place at most. The crest goes there, at the same degree, and the rest of the lobe goes up or down by the same amount. A lobe over 40 mm can be from 40.1 to 70 mm, and one under it from 30 to 39.9 mm.
+- **Enter a Height,** which is the crest's distance from the shaft, in millimeters, to one decimal place at most. The crest goes there, at the same degree, and the rest of the lobe goes up or down by the same amount. A lobe over 40 mm can be from 40.1 to 70 mm, and one under it from 30 to 39.9 mm. An entry that equals the Height that's shown changes nothing, even if the crest is between two tenths.
   - **Toward 40 mm,** wood that would pass 40 mm stops there, so the ends draw in. A lobe with two humps may part, and the part with the crest stays chosen.
   - **Away from 40 mm,** each end runs on to 40 mm by 0.45 mm a degree, even where it was a cliff, so the ends spread out.
 - **The keys for Undo and Redo** work in Start, End and Height just as the buttons do. If an entry is half typed, either key only drops it.
@@ -93,7 +93,7 @@ It's also proved that working out a performance and listing its incidents never 
   - Only tested: That the page moves the lobe that it marks. That it's a real lobe of that cam is checked on every move.
 - **A Height moves all of a lobe by the same amount.**
   - Proved: All of the lobe's wood goes as far as the crest, except that wood that would pass 40 mm stops there. Away from 40 mm, each end runs on by 0.45 mm a degree. No other wood changes. The crest stays at its degree, and on its side of 40 mm.
-  - Only tested: That the part with the crest stays chosen on the page, when a lobe parts.
+  - Only tested: That the part with the crest stays chosen on the page, when a lobe parts. That entering the Height that's shown changes nothing.
 - **A move goes as far as it can.**
   - Proved: A slide or a handle goes the whole way, unless the lobe is right up against the plate or the next lobe, or Start has met End. A Height does too, unless the crest is at the end of its range, or a ramp has no more room before the plate or the next lobe. A move that stops names which of these it was. None goes too far or the opposite way, and an end that goes outward still has a degree of 40 mm wood in front of it.
   - Only tested: That the plate and the next lobe never stop a handle that's going inward.
@@ -123,6 +123,7 @@ That every scene can be won is only tested, and so are Pencil, the advice for a 
 - A crank that a jam pushes back during a drag comes forward again if you drag back or press Escape. Once you let go, it stays.
 - An entry is digits, with or without a sign. A Height may have a point too, with one digit after it at most, so "62." is read and "62.50" isn't. A comma will do for the point, since some phones' keypads have only that. An entry that's out of range goes as far as it can.
 - A Height stops where either end's ramp would run out of room, at the plate or a degree short of the next lobe. That may be between two tenths, and the field shows the nearer. So a lobe can't go away from 40 mm at all if it touches another, or has a cliff with no room for its ramp. An entry that leaves the crest where it is cuts no ramps.
+- Entering the Height that's shown doesn't pause the crank. If it's spelled another way, it takes away an earlier notice.
 - A lobe that was carved within 0.1 mm of 40 mm may show a Height of 40.0. An entry toward 40 mm leaves it as it is, since no move goes the opposite way.
 - A half-typed entry takes effect when you leave its field, and is dropped if a finger chooses another lobe first. Text that's exactly the lobe's own value isn't half typed. The browser's own undo and redo do nothing in those fields.
 - From a press on the cam or in a lane to its release, every panel keeps its height, so the wood stays under the pointer. What outgrows its panel meanwhile, such as a longer replay, is cut short until then. The wheel and the keys don't scroll the page in the middle of a stroke or a drag.

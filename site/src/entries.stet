@@ -40,7 +40,16 @@ pub fn send() {
       workshop.move_lobe(:start, wanted - lobe.start)
     }
     :end => if entered_angle(text) is some(wanted) { workshop.move_lobe(:end, wanted - lobe.end) }
-    :height => if entered_height(text) is some(wanted) { workshop.set_lobe_height(wanted) }
+    :height => if entered_height(text) is some(wanted) { enter_height(wanted) }
+  }
+}
+
+// The field rounds to a tenth. Going on to that tenth, however near it is, could recut the lobe.
+fn enter_height(wanted: Size) {
+  if wanted == entered_height(lobe_value(:height)) {
+    workshop.forget_obstacle()
+  } else {
+    workshop.set_lobe_height(wanted)
   }
 }
 

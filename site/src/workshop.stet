@@ -187,6 +187,8 @@ pub fn set_lobe_height(wanted: Size) {
   end_stroke()
 }
 
+pub fn forget_obstacle() { @obstacle = none }
+
 pub fn remove_lobe() {
   removed = @lobe else return
   playback.pause()

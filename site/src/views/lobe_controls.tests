@@ -520,3 +520,13 @@ test "entering what a field shows changes nothing, for any lobe and in any spell
     }
   }
 }
+
+test "the Height that's shown takes away an earlier notice, and lets the crank turn on" {
+  set_time_limit(120s)
+  tab = ready_to_move([(60, 100, 60)])
+  enter(tab, "Height", "65")
+  expect tab.value("Height") == "60.5" and lobe_notice(tab) == "Stopped by the brass plate."
+  tab.click("Turn the crank")
+  enter(tab, "Height", "60,5")
+  expect lobe_notice(tab) == "" and tab.is_visible("Pause")
+}
