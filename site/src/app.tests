@@ -517,6 +517,33 @@ test "a jam's advice is to shape the red edge, which frees the crank even beside
   expect tab.texts(css(".incidents .when")) == ["79°"]
 }
 
+test "a crest that Shape left bounces the rod, and the advice, which fits a phone, leads to Sand" {
+  set_time_limit(120s)
+  tab = open_tab("/")
+  open_scene(tab, :sunday)
+  for (from, to, millimeters) in [(210, 250, 60), (160, 220, 65), (140, 210, 55)] {
+    sweep(tab, from, to, millimeters)
+  }
+
+  expect replay_rows(tab) == ["A rod bounces 238°"]
+  tab.click(css(".incidents button"))
+  expect tab.texts(css(".caption strong")) == ["A rod bounces · Otto’s neck cam, at 230°"]
+  expect tab.texts(css(".caption span"))
+    == ["The rod flew off there. Give a drop a ramp with Shape, or round a crest with Sand."]
+  for width in [320, 360] {
+    tab.resize(width, 1700)
+    (caption, words) = (tab.bounding_box(css(".caption")), tab.bounding_box(css(".caption p")))
+    expect caption.y <= words.y and words.y + words.height <= caption.y + caption.height
+    expect not tab.overflows_horizontally(css(".caption"))
+  }
+
+  tab.click("Sand")
+  rub(tab, 225, 235)
+  expect replay_rows(tab).is_empty()
+  tab.click("Help")
+  expect tab.has_text(css("dialog"), "So can a sharp crest, even one that Shape left.")
+}
+
 test "a jam's number is clear of the roller and the red edge, which nothing covers" {
   tab = open_tab("/")
   tab.click("Pencil")
