@@ -2,7 +2,7 @@
 
 Carve the cams of a wooden toy, so that two long-nosed sweethearts lean, tilt and kiss without knocking each other's hats off. There are five scenes, with three hearts to win in each: for a kiss, for a long one, and for a turn with no bump or bounce.
 
-- **Carve.** Choose one of the six cams, and drag where its edge should be. Shape cuts gentle ramps, Pencil draws exactly, and Sand smooths. The toy follows your tool, and a rise that's too steep is marked in red.
+- **Carve.** Choose one of the six cams, and drag where its edge should be. Shape cuts gentle ramps, Pencil draws exactly, and Sand smooths. The toy follows your tool, and a rise that's too steep is marked in red. A sudden drop can bounce a rod, and so can a sharp crest, even one that Shape left. Give a drop a ramp with Shape, or round a crest with Sand.
 - **Move.** The fourth tool slides a lobe earlier or later, or just one side of it, and lets you type its height. See "Moving a lobe", below.
 - **Turn the crank,** with the button or by winding its handle.
 - **Replay.** Click a bump, jam, bounce or skipped notch to stop on its frame. A thread runs from a bump to the degree of the cam that caused it, and you can step from there.
@@ -108,7 +108,7 @@ It's also proved that working out a performance and listing its incidents never 
 
 ### The rest
 
-That every scene can be won is only tested, and so are Pencil, the advice for a jam, what a move does to the crank and the hearts, saving and links. Undo and Redo are compared with a plain model, through loans, links, changes of scene and a second tab. Nobody has listened to the sounds, and no test checks them.
+That every scene can be won is only tested, and so are Pencil, the advice for a jam or a bounce, what a move does to the crank and the hearts, saving and links. Undo and Redo are compared with a plain model, through loans, links, changes of scene and a second tab. Nobody has listened to the sounds, and no test checks them.
 
 ## Where the brief is silent
 

@@ -36,7 +36,7 @@ pub fn explanation(what: Happening) -> Str {
     :late_kiss(_) => "It doesn’t count, since something else has already collided."
     :bump(_) => "That wood closed the gap. Change it, or move something out of the way sooner."
     :jam => "The rise is too steep for the crank to go on. Go over the red edge with Shape."
-    :bounce => "The rod flew off a sudden drop there. Give it a ramp to roll down."
+    :bounce => "The rod flew off there. Give a drop a ramp with Shape, or round a crest with Sand."
     :skipped_notch => "It’s too narrow for the roller, which rides over the top."
   }
 }

@@ -15,7 +15,10 @@ pub view Help(on.close) {
       </p>
       <ul>
         <li>"A kiss counts only if the lips meet before anything else collides."</li>
-        <li>"A steep rise jams the crank, and a sudden drop makes a rod bounce."</li>
+        <li>
+          "A steep rise jams the crank, and a sudden drop makes a rod bounce. So can a sharp crest, "
+          "even one that Shape left. Sand rounds it off."
+        </li>
         <li>"The roller skips a notch that’s too narrow for it."</li>
         <li>
           "Hats fall at a touch. The waists are sprung, so leaning in too far does no harm in itself."
