@@ -33,10 +33,12 @@ A lobe is an unbroken run of degrees whose wood is all over 40 mm, or all under 
 
 ## Limits
 
-- The roller follows the outline. A notch is "too narrow for it" when the roller rides across. One that it drops into may bounce or jam the rod, as on a real cam.
+- The roller follows the outline. A notch is "too narrow for it" when the roller rides across. One that it drops into may bounce or jam the rod, as on a real cam. So a notch that's narrower than the roller can still jam it.
+- A second drop during a bounce isn't listed in the replay, since a bounce lasts until the rod is rolling again.
+- A lobe that touches another can be lowered, and then can't be raised again, except by Undo.
 - A performance is its frames, one to a degree. A graze that no frame shows isn't a collision.
 - Hooked parts may slip through each other. That counts as a bump, and the crank goes on.
-- A reload clears every scene's Undo and Redo, and ends a loan.
+- A reload clears every scene's Undo and Redo, and ends a loan. It drops any carving on borrowed cams, without asking.
 - Another tab's change to a scene's cams clears that scene's Undo and Redo, whichever scene is open here, and even during a loan.
 
 ## The rules that it keeps
