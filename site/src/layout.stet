@@ -12,13 +12,11 @@ pub table Panel | label: Str {
   timing        | "Timing"
 }
 
-var is_pressed = false
-
 // In pixels, as of the latest press.
 var heights = Map<Panel, F64>()
 
 // A second finger may come and go in the middle of a stroke.
-pub live is_held = @is_pressed or workshop.is_carving
+pub live is_held = wait_for_release.running or workshop.is_carving
 
 pub fn held_height(panel: Panel) -> F64? {
   if @is_held { @heights.get(panel) } else { none }
@@ -31,12 +29,11 @@ pub fn hold(event: PointerEvent) {
     if page.rect(".panel.{panel.name}") is some(box) { @heights[panel] = box.height }
   }
 
-  @is_pressed = true
+  wait_for_release()
 }
 
-task let_go {
-  run while @is_pressed
+action wait_for_release() {
+  skip if running
 
   await Window.wait_for(["pointerup", "pointercancel"])
-  @is_pressed = false
 }

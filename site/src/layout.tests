@@ -105,13 +105,14 @@ test "the replay has its full length again once the touch is over, however that 
   expect tab.bounding_box(replay).height < at_first / 2.0
 }
 
-test "and so it has after an entry" {
+test "and so it has after a quick tap, and then an entry" {
   set_time_limit(120s)
   tab = open_tab("/")
   tab.resize(360, 2400)
   load_toy(tab, busy_toy(:cliff))
   tab.click("Move")
   at_first = tab.bounding_box(css(".replay")).height
+  tab.tap(css(".lathe"))
   enter(tab, "Start", "11")
   expect tab.bounding_box(css(".replay")).height < at_first / 2.0
 }
