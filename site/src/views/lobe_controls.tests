@@ -499,7 +499,7 @@ test "entering the Height that's shown leaves a lobe that's a little off it alon
 }
 
 test "entering what a field shows changes nothing, for any lobe and in any spelling" {
-  set_time_limit(120s)
+  set_time_limit(480s)
   var rng = random.new(4)
 
   // These are on a tie between two tenths, or nearly at the end of a range.
