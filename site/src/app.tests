@@ -1,7 +1,8 @@
 import random
-import test_tabs { BrowserTab, css, open_blank_tab, open_tab, wait }
+import test_tabs { BrowserTab, css, open_tab, wait }
 import ./gestures {
-  aim, drawn_radii, drawn_radius, open_scene, raise, replay_rows, rub, sweep, sweep_cam,
+  aim, cam_on_bench, drawn_radii, drawn_radius, hearts_kept, inspect, open_scene, open_touch_screen,
+  raise, replay_rows, rub, sunday_best, sweep, sweep_cam, watch_toy_maker,
 }
 
 with test_tabs
@@ -96,7 +97,7 @@ test "Undo brings back the cam that it changes" {
   tab.click("Pia’s waist")
   expect drawn_radius(tab, 180) == 60
   tab.click("Undo")
-  expect tab.texts(css("[role=tab][aria-selected=true]")) == ["Otto’s neck"]
+  expect cam_on_bench(tab) == "Otto’s neck"
   expect drawn_radius(tab, 100) == 42
 }
 
@@ -109,9 +110,7 @@ test "a cam can be traced from its partner, or begun again" {
 }
 
 test "a second finger is ignored, and a canceled touch leaves the cam as it was" {
-  tab = open_blank_tab()
-  tab.add_touch_screen()
-  tab.visit("/")
+  tab = open_touch_screen()
   lathe = css(".lathe")
   tab.finger_down(lathe, 0.0, 80.0)
   tab.finger_down(lathe, 80.0, 0.0, finger: 2)
@@ -126,10 +125,10 @@ test "the replay leads from a bumped nose to its frame, its cam and its wood" {
   tab = open_tab("/")
   expect tab.texts(css(".incidents strong")) == ["Otto’s nose bumps Pia’s face"]
   expect tab.count(css(".thread")) == 0 and tab.count(css(".flag")) == 0
-  tab.click(css(".incidents button"))
+  inspect(tab, 1)
   expect tab.value("Crank angle") == "129" and tab.count(css(".thread")) == 1
   expect tab.texts(css(".incidents small")) == ["Otto’s waist cam, at 133°"]
-  expect tab.texts(css("[role=tab][aria-selected=true]")) == ["Otto’s waist"]
+  expect cam_on_bench(tab) == "Otto’s waist"
 
   // That wood is 22° down a ramp from 61 mm, so it's 53.125 mm out, and 4° short of the top.
   expect tab.count(css(".flag path[d^='M 38.85 36.23 ']")) == 1
@@ -161,8 +160,7 @@ test "a rub of Sand beside the plate leaves a toy that meets all three goals" {
 
 test "one rub of Sand frees a cliff of 6 mm, and leaves the drop beyond it" {
   set_time_limit(120s)
-  tab = open_tab("/")
-  open_scene(tab, :sunday)
+  tab = sunday_best()
   tab.click("Pencil")
   sweep(tab, 150, 200, 46)
   expect replay_rows(tab) == ["A rod jams 140°"]
@@ -191,8 +189,7 @@ test "a penciled notch is reported as skipped, and hardly moves the roller" {
 }
 
 test "two notches on one of Pia's cams are each listed once" {
-  tab = open_tab("/")
-  open_scene(tab, :sunday)
+  tab = sunday_best()
   tab.click("Pencil")
   sweep_cam(tab, "Pia’s neck", 58, 62, 30)
   sweep(tab, 198, 202, 30)
@@ -212,7 +209,7 @@ test "another scene begins at rest, with nothing to undo" {
   tab.click("Trace Pia’s neck")
   tab.click("Turn the crank")
   wait(1s)
-  tab.click(css("nav button:nth-child(3)"))
+  open_scene(tab, :flowers)
   wait(1s)
   expect tab.texts(css(".brief h2")) == ["Hands Full"] and tab.value("Crank angle") == "0"
   expect tab.is_disabled("Undo") and drawn_radius(tab, 180) == 40
@@ -279,7 +276,7 @@ test "the hearts that are kept are the most that an ending has announced for one
       caption = tab.texts(css(".caption strong"))
       announced = [1, 2, 3].first_where(it => caption == ["The end · {it} of 3 hearts"]) else 0
       if tab.count(css(".loan")) == 0 { best = max(best, announced) }
-      expect tab.count(css(".won .full")) == best
+      expect hearts_kept(tab) == best
     }
   }
 }
@@ -293,7 +290,7 @@ test "each scene keeps its own cams after a reload" {
   tab.click("Undo")
   tab.reload()
   expect tab.texts(css(".brief h2")) == ["Sunday Best"] and drawn_radius(tab, 180) == 42
-  tab.click(css("nav button:first-child"))
+  open_scene(tab, :gate)
   expect drawn_radius(tab, 180) == 66
 }
 
@@ -318,13 +315,12 @@ test "the toy maker's cams play from the start, win nothing, and leave one's own
   tab = open_tab("/")
   raise(tab, 180, 2)
   tab.click("Turn the crank")
-  tab.click("A hint")
-  tab.click("Watch the toy maker’s cams")
+  watch_toy_maker(tab)
   wait(1s)
   expect tab.value("Crank angle").to_int() is some(43..=46)
   tab.set_frame_rate(10)
   wait(8s)
-  expect tab.is_visible("The end · 3 of 3 hearts") and tab.count(css(".won .full")) == 0
+  expect tab.is_visible("The end · 3 of 3 hearts") and hearts_kept(tab) == 0
   raise(tab, 180, 1)
   tab.click("Back to mine")
   tab.click("Drop it")
@@ -334,8 +330,7 @@ test "the toy maker's cams play from the start, win nothing, and leave one's own
 }
 
 test "a link shows a friend the toy, which they can keep and then undo" {
-  tab = open_tab("/")
-  tab.click(css("nav button:nth-child(2)"))
+  tab = sunday_best()
   raise(tab, 180, 3)
   tab.click("Copy a link to this toy")
   copied = tab.copied() else ""
@@ -458,8 +453,7 @@ test "the kiss is as long as the goal says" {
 }
 
 test "hats that are knocked off fall, and are back on when the crank is wound back" {
-  tab = open_tab("/")
-  tab.click(css("nav button:nth-child(2)"))
+  tab = sunday_best()
   tab.click("Otto’s waist")
   sweep(tab, 110, 200, 64)
   expect tab.texts(css(".incidents strong")) == ["Both hats are knocked off"]
@@ -478,7 +472,7 @@ test "of two incidents in one frame, the one that's clicked is shown" {
   }
 
   for index, name in ["Otto’s neck", "Otto’s arm"] {
-    tab.click(css(".incidents li:nth-child({index + 1}) button"))
+    inspect(tab, index + 1)
     expect tab.texts(css(".caption strong")) == ["A notch is skipped · {name} cam, at 60°"]
   }
 }
@@ -501,8 +495,7 @@ test "near the plate, the keys raise the edge only as far as a ramp can" {
 }
 
 test "a jam's advice is to shape the red edge, which frees the crank even beside the plate" {
-  tab = open_tab("/")
-  tab.click(css("nav button:nth-child(2)"))
+  tab = sunday_best()
   tab.click("Pencil")
   sweep(tab, 11, 60, 60)
   expect tab.texts(css(".incidents strong")) == ["A rod jams"] and tab.value("Crank angle") == "1"
@@ -519,14 +512,13 @@ test "a jam's advice is to shape the red edge, which frees the crank even beside
 
 test "a crest that Shape left bounces the rod, and the advice, which fits a phone, leads to Sand" {
   set_time_limit(120s)
-  tab = open_tab("/")
-  open_scene(tab, :sunday)
+  tab = sunday_best()
   for (from, to, millimeters) in [(210, 250, 60), (160, 220, 65), (140, 210, 55)] {
     sweep(tab, from, to, millimeters)
   }
 
   expect replay_rows(tab) == ["A rod bounces 238°"]
-  tab.click(css(".incidents button"))
+  inspect(tab, 1)
   expect tab.texts(css(".caption strong")) == ["A rod bounces · Otto’s neck cam, at 230°"]
   expect tab.texts(css(".caption span"))
     == ["The rod flew off there. Give a drop a ramp with Shape, or round a crest with Sand."]
@@ -549,7 +541,7 @@ test "a jam's number is clear of the roller and the red edge, which nothing cove
   tab.click("Pencil")
   (from, to, millimeters) = each((11, 60, 60), (90, 180, 70), (180, 200, 46), (300, 349, 30))
   sweep(tab, from, to, millimeters)
-  tab.click(css(".incidents li:last-child button"))
+  inspect(tab, replay_rows(tab).size)
   expect tab.has_text(css(".caption"), "A rod jams")
   expect tab.count(css(".lathe > .steep:last-child")) == 1
 
@@ -561,8 +553,7 @@ test "a jam's number is clear of the roller and the red edge, which nothing cove
 }
 
 test "the replay names the moving wood for a bump that comes through the springs" {
-  tab = open_tab("/")
-  tab.click(css("nav button:nth-child(2)"))
+  tab = sunday_best()
   tab.click("Otto’s waist")
   sweep(tab, 170, 200, 58)
   tab.click("Pia’s waist")
@@ -622,7 +613,7 @@ test "a bounce at 360° that was looked at doesn't hide the next turn's verdict"
   sweep(tab, 280, 300, 55)
   tab.click("Pencil")
   sweep(tab, 295, 349, 55)
-  tab.click(css(".incidents li:last-child button"))
+  inspect(tab, replay_rows(tab).size)
   expect tab.texts(css(".caption strong")) == ["A rod bounces · Otto’s arm cam, at 349°"]
   tab.type("Crank angle", "0")
   tab.type("Crank angle", "360")
@@ -644,7 +635,7 @@ test "a new turn ends the same way, whichever incident was looked at before it" 
   ending = tab.texts(css(".caption"))
   expect tab.count(css(".incidents li")) == 3
   for row in 1..=3 {
-    tab.click(css(".incidents li:nth-child({row}) button"))
+    inspect(tab, row)
 
     // A step away and back stays with the one that was clicked.
     for name in ["Previous frame", "Next frame"] { tab.click(name) }

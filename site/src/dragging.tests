@@ -1,28 +1,14 @@
 // Dragging lobes, on the cam and in the lanes.
-import test_tabs { BrowserTab, css, open_blank_tab, open_tab }
+import test_tabs { css, open_tab }
 import ./gestures {
-  aim, chosen_lobe, drag_round, drawn_outline, enter, go_round, lobe_notice, ready_to_move,
-  replay_rows, sweep,
+  aim, aim_in_lane, cam_on_bench, chosen_lobe, drag_along, drag_round, drawn_outline, enter,
+  go_round, hearts_kept, lobe_notice, open_touch_screen, ready_to_move, replay_rows, sweep,
 }
 import ./rules/cam { Cam }
 import ./rules/samples { shaped }
 import ./views/paths { outline }
 
 with test_tabs
-
-fn hearts_kept(tab: BrowserTab) -> Int { tab.count(css(".won .full")) }
-
-// Moves the pointer along a cam's lane, at the level of its wood.
-fn aim_in_lane(tab: BrowserTab, drive: Drive, degrees: Int) {
-  tab.point_at(css(".lane-{drive.name}"), F64(degrees), -30.0)
-}
-
-fn drag_along(tab: BrowserTab, drive: Drive, from: Int, to: Int) {
-  aim_in_lane(tab, drive, from)
-  tab.pointer_down()
-  aim_in_lane(tab, drive, to)
-  tab.pointer_up()
-}
 
 test "a drag in a lane is one step to undo, and one that comes back to where it began is none" {
   set_time_limit(120s)
@@ -46,7 +32,7 @@ test "a lobe in any lane can be taken, and its mark spans it there" {
   tab.resize(1280, 1200)
   top = tab.bounding_box(css(".lane-right_waist")).y
   drag_along(tab, :right_waist, 83, 93)
-  expect tab.texts(css("[role=tab][aria-selected=true]")) == ["Pia’s waist"]
+  expect cam_on_bench(tab) == "Pia’s waist"
   expect chosen_lobe(tab) == "92–288" and tab.value("Crank angle") == "0"
   (lane, mark) = (tab.bounding_box(css(".lane-right_waist")), tab.bounding_box(css(".lobe-span")))
   expect lane.y == top and mark.y == top
@@ -92,9 +78,7 @@ test "a handle in a lane slides one side, and Escape abandons that without turni
 
 test "on a phone, a finger drags a lobe, a second is ignored, and a canceled touch abandons it" {
   set_time_limit(120s)
-  tab = open_blank_tab()
-  tab.add_touch_screen()
-  tab.visit("/")
+  tab = open_touch_screen()
   tab.resize(360, 2400)
   tab.tap("Move")
   (lane, other) = (css(".lane-right_neck"), css(".lane-left_waist"))

@@ -1,9 +1,16 @@
 // Steps and questions that the page tests share.
 import json
-import test_tabs { BrowserTab, css, open_tab }
+import test_tabs { BrowserTab, css, open_blank_tab, open_tab }
 import ./rules/geometry { polar }
 import ./rules/scenes { SceneId }
-import ./rules/shaft { Shaft }
+import ./rules/shaft { Drive, Shaft }
+
+pub fn open_touch_screen() -> BrowserTab {
+  tab = open_blank_tab()
+  tab.add_touch_screen()
+  tab.visit("/")
+  tab
+}
 
 // Moves the pointer to a place on the cam that's on the bench.
 pub fn aim(tab: BrowserTab, degrees: Int, millimeters: Int) {
@@ -53,6 +60,13 @@ pub fn open_scene(tab: BrowserTab, scene: SceneId) {
   tab.click(css("nav button:nth-child({Int(scene) + 1})"))
 }
 
+// Opens a tab in the scene that has six blanks.
+pub fn sunday_best() -> BrowserTab {
+  tab = open_tab("/")
+  open_scene(tab, :sunday)
+  tab
+}
+
 // Reloads the page in Sunday Best, with these as its saved cams.
 pub fn load_toy(tab: BrowserTab, toy: Shaft) {
   kept = "\{\"scene\":\"sunday\",\"toys\":\{\"sunday\":{json.encode(toy)}}}"
@@ -95,6 +109,17 @@ pub fn replay_rows(tab: BrowserTab) -> List<Text> {
   List.filled_by(frames.size, it => "{headlines[it]} {frames[it]}")
 }
 
+// Clicks the replay's row that has this number.
+pub fn inspect(tab: BrowserTab, number: Int) {
+  tab.click(css(".incidents li:nth-child({number}) button"))
+}
+
+pub fn hearts_kept(tab: BrowserTab) -> Int { tab.count(css(".won .full")) }
+
+pub fn cam_on_bench(tab: BrowserTab) -> Text {
+  tab.texts(css("[role=tab][aria-selected=true]")).join("")
+}
+
 pub fn enter(tab: BrowserTab, field: Str, text: Str) {
   tab.type(field, text)
   tab.press("enter")
@@ -110,4 +135,16 @@ pub fn drag_round(tab: BrowserTab, from: Int, degrees: Int, millimeters: Int = 4
 pub fn go_round(tab: BrowserTab, from: Int, degrees: Int, millimeters: Int = 45) {
   steps = degrees.abs() / 120 + 1
   for step in 1..=steps { aim(tab, from + degrees * step / steps, millimeters) }
+}
+
+// Moves the pointer along a cam's lane, at the level of its wood.
+pub fn aim_in_lane(tab: BrowserTab, drive: Drive, degrees: Int) {
+  tab.point_at(css(".lane-{drive.name}"), F64(degrees), -30.0)
+}
+
+pub fn drag_along(tab: BrowserTab, drive: Drive, from: Int, to: Int) {
+  aim_in_lane(tab, drive, from)
+  tab.pointer_down()
+  aim_in_lane(tab, drive, to)
+  tab.pointer_up()
 }

@@ -1,7 +1,9 @@
 // Nothing moves under a pointer that's down.
 import random
-import test_tabs { BrowserTab, css, open_blank_tab, open_tab }
-import ./gestures { aim, drawn_radii, enter, load_toy, open_scene, replay_rows, sweep }
+import test_tabs { BrowserTab, css, open_tab }
+import ./gestures {
+  aim, aim_in_lane, drawn_radii, enter, load_toy, open_scene, open_touch_screen, replay_rows, sweep,
+}
 import ./rules/geometry { polar }
 import ./rules/samples { lobe, penciled, shaft_of }
 import ./rules/shaft { Shaft }
@@ -24,9 +26,7 @@ fn scroll_down(tab: BrowserTab, pixels: F64) -> F64 {
 
 test "on a scrolled tablet, the cam stays under a finger whose stroke shortens the replay" {
   set_time_limit(120s)
-  tab = open_blank_tab()
-  tab.add_touch_screen()
-  tab.visit("/")
+  tab = open_touch_screen()
   tab.resize(1024, 1292)
   pencil_ten_notches(tab)
   expect scroll_down(tab, 176.0) == 176.0
@@ -82,9 +82,7 @@ test "nor does it jump at a press that sends off a half-typed entry" {
 
 test "the replay has its full length again once the touch is over, however that ends" {
   set_time_limit(120s)
-  tab = open_blank_tab()
-  tab.add_touch_screen()
-  tab.visit("/")
+  tab = open_touch_screen()
   tab.resize(360, 2400)
   load_toy(tab, busy_toy(:cliff))
   tab.click("Pencil")
@@ -186,7 +184,7 @@ test "from press to release, the cam or the lane stays put, in any window and at
 
 fn aim_for(tab: BrowserTab, work: Work, degrees: Int, millimeters: Int) {
   if work == :move_in_lane {
-    tab.point_at(css(".lane-left_neck"), F64(degrees), -30.0)
+    aim_in_lane(tab, :left_neck, degrees)
   } else {
     aim(tab, degrees, millimeters)
   }

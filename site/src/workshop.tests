@@ -1,18 +1,13 @@
 // Undo and Redo, through loans, links, changes of scene and other tabs.
 import random
 import test_tabs { BrowserTab, css, open_tab }
-import ./gestures { aim, drawn_radii, drawn_radius, open_scene, raise, sweep_cam, watch_toy_maker }
+import ./gestures {
+  aim, drawn_radii, drawn_radius, open_scene, raise, sunday_best, sweep_cam, watch_toy_maker,
+}
 import ./rules/link { Gift }
 import ./rules/samples { lobe, shaft_of }
-import ./rules/scenes { SceneId }
 
 with test_tabs
-
-fn sunday_best() -> BrowserTab {
-  tab = open_tab("/")
-  open_scene(tab, :sunday)
-  tab
-}
 
 fn link_to(scene: SceneId) -> Text {
   "/#{link.write(Gift { scene, carved: shaft_of([(:right_arm, lobe(100, 140, 50))]) })}"

@@ -1,7 +1,7 @@
 // The numbers on a cam, read back from its drawing.
 import random
 import test_tabs { BrowserTab, css, open_tab }
-import ../gestures { open_scene, sweep_cam }
+import ../gestures { inspect, open_scene, sunday_best, sweep_cam }
 import ../rules/geometry { Capsule, disc }
 import ../rules/link { Gift }
 import ../rules/samples { lobe, shaft_of }
@@ -63,14 +63,9 @@ fn expect_on_show(tab: BrowserTab, number: Int) {
   }
 }
 
-fn inspect(tab: BrowserTab, number: Int) {
-  tab.click(css(".incidents li:nth-child({number}) button"))
-}
-
 test "three bumps within four degrees each have a whole number, and the chosen one stands out" {
   set_time_limit(120s)
-  tab = open_tab("/")
-  open_scene(tab, :sunday)
+  tab = sunday_best()
   sweep_cam(tab, "Otto’s waist", 150, 240, 54)
   sweep_cam(tab, "Pia’s waist", 90, 170, 66)
   sweep_cam(tab, "Pia’s neck", 90, 140, 66)

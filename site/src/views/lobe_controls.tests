@@ -1,9 +1,9 @@
 // Choosing and moving lobes by the bench's controls and the keys.
 import random
-import test_tabs { BrowserTab, css, open_blank_tab, open_tab, wait }
+import test_tabs { BrowserTab, css, open_tab, wait }
 import ../gestures {
-  chosen_lobe, drawn_lengths, drawn_outline, drawn_radii, enter, load_toy, lobe_notice, open_scene,
-  raise, ready_to_move, replay_rows, sweep, watch_toy_maker,
+  chosen_lobe, drawn_lengths, drawn_outline, drawn_radii, enter, inspect, load_toy, lobe_notice,
+  open_scene, open_touch_screen, raise, ready_to_move, replay_rows, sweep, watch_toy_maker,
 }
 import ../rules/cam { Cam }
 import ../rules/carving { Tool, swept }
@@ -267,7 +267,7 @@ test "a greater Height turns a bump into a kiss, with the crank still at the bum
   set_time_limit(120s)
   tab = ready_to_move([(135, 225, 55)], scene: :gate)
   expect replay_rows(tab)[0] == "Noses bump 142°"
-  tab.click(css(".incidents li:first-child button"))
+  inspect(tab, 1)
   tab.click("Otto’s neck")
   expect tab.value("Crank angle") == "142"
   enter(tab, "Height", "62")
@@ -317,9 +317,7 @@ test "the three fields fit in a window 360 px wide, and a notice moves nothing" 
 
 test "a Height that's still being typed never goes to the next lobe that's pressed" {
   set_time_limit(120s)
-  tab = open_blank_tab()
-  tab.add_touch_screen()
-  tab.visit("/")
+  tab = open_touch_screen()
   for degrees in [90, 270] { raise(tab, degrees, 5) }
   tab.resize(360, 2400)
   tab.click("Move")
