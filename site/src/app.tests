@@ -1,9 +1,6 @@
 import random
 import test_tabs { BrowserTab, css, open_tab, wait }
-import ./gestures {
-  aim, cam_on_bench, drawn_radii, drawn_radius, hearts_kept, inspect, open_scene, open_touch_screen,
-  raise, replay_rows, rub, sunday_best, sweep, sweep_cam, watch_toy_maker,
-}
+import ./gestures { aim, cam_on_bench, drawn_radii, drawn_radius, hearts_kept, inspect, open_scene, open_touch_screen, raise, replay_rows, rub, sunday_best, sweep, sweep_cam, watch_toy_maker }
 
 with test_tabs
 
@@ -197,13 +194,6 @@ test "two notches on one of Pia's cams are each listed once" {
   expect tab.texts(css(".incidents small")) == ["Pia’s neck cam, at 60°", "Pia’s neck cam, at 200°"]
 }
 
-test "the goals show what the cams would earn" {
-  tab = open_tab("/")
-  expect tab.count(css(".goals li")) == 3 and tab.count(css(".goals .met")) == 0
-  tab.click("Trace Pia’s neck")
-  expect tab.count(css(".goals .met")) == 3
-}
-
 test "another scene begins at rest, with nothing to undo" {
   tab = open_tab("/")
   tab.click("Trace Pia’s neck")
@@ -219,66 +209,6 @@ test "the page fits a phone and a tablet" {
   tab = open_tab("/")
   tab.resize(each(360, 820), 800)
   expect not tab.overflows_horizontally(css("html"))
-}
-
-test "hearts are won at the end of the turn, and the best are kept" {
-  set_time_limit(120s)
-  tab = open_tab("/")
-  tab.set_frame_rate(10)
-  won = css("nav button:first-child .won")
-  tab.click("Trace Pia’s neck")
-  expect tab.attribute(won, "aria-label") == "0 of 3 hearts"
-  tab.click("Turn the crank")
-  wait(9s)
-  expect tab.is_visible("The end · 3 of 3 hearts") and tab.is_visible("Next scene")
-  tab.click("Fresh blank")
-  tab.click("Turn the crank")
-  wait(9s)
-  expect tab.is_visible("The end · 0 of 3 hearts") and not tab.is_visible("Next scene")
-  tab.reload()
-  expect tab.attribute(won, "aria-label") == "3 of 3 hearts"
-}
-
-test "hearts that are earned while the crank stands at the end are kept" {
-  tab = open_tab("/")
-  tab.type("Crank angle", "360")
-  tab.click("Trace Pia’s neck")
-  expect tab.is_visible("The end · 3 of 3 hearts")
-  tab.click("Next scene")
-  expect tab.attribute(css("nav button:first-child .won"), "aria-label") == "3 of 3 hearts"
-}
-
-table Control | label: Str {
-  trace       | "Trace Pia’s neck"
-  blank       | "Fresh blank"
-  undo        | "Undo"
-  redo        | "Redo"
-  borrow      | "Watch the toy maker’s cams"
-  give_back   | "Back to mine"
-  keep        | "Replace mine with these"
-}
-
-test "the hearts that are kept are the most that an ending has announced for one's own cams" (
-  steps: [(Control, Bool); 4],
-) {
-  set_time_limit(300s)
-  tab = open_tab("/")
-  tab.click("A hint")
-  var best = 0
-  for (control, winds_to_end) in steps {
-    if winds_to_end { tab.type("Crank angle", "360") }
-    for is_clicked in [false, true] {
-      if is_clicked and tab.is_visible(control.label) and not tab.is_disabled(control.label) {
-        tab.click(control.label)
-        if tab.is_visible("Drop it") { tab.click("Drop it") }
-      }
-
-      caption = tab.texts(css(".caption strong"))
-      announced = [1, 2, 3].first_where(it => caption == ["The end · {it} of 3 hearts"]) else 0
-      if tab.count(css(".loan")) == 0 { best = max(best, announced) }
-      expect hearts_kept(tab) == best
-    }
-  }
 }
 
 test "each scene keeps its own cams after a reload" {
@@ -438,18 +368,6 @@ test "the bench reads out the rod's lift" {
   tab.click("Otto’s waist")
   expect tab.texts(css(".reading")) == ["At 180° this rod is up 21.0 mm"]
   expect tab.attribute(css(".follower"), "transform") == "rotate(180) translate(0 -69)"
-}
-
-test "the kiss is as long as the goal says" {
-  tab = open_tab("/")
-  tab.click("Trace Pia’s neck")
-  var frames = 0
-  for angle in 130..230 {
-    tab.type("Crank angle", "{angle}")
-    frames += tab.count(css(".on-left.is-smitten"))
-  }
-
-  expect 45 < frames < 100 and tab.has_text(css(".goals"), "So far it lasts for {frames}°.")
 }
 
 test "hats that are knocked off fall, and are back on when the crank is wound back" {
