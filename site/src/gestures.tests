@@ -110,7 +110,7 @@ pub fn replay_rows(tab: BrowserTab) -> List<Text> {
 }
 
 // Clicks the replay's row that has this number.
-pub fn inspect(tab: BrowserTab, number: Int) {
+pub fn click_row(tab: BrowserTab, number: Int) {
   tab.click(css(".incidents li:nth-child({number}) button"))
 }
 

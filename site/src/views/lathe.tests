@@ -1,7 +1,7 @@
 // The numbers on a cam, read back from its drawing.
 import random
 import test_tabs { BrowserTab, css, open_tab }
-import ../gestures { inspect, open_scene, sunday_best, sweep_cam }
+import ../gestures { click_row, open_scene, replay_rows, sunday_best, sweep, sweep_cam }
 import ../rules/geometry { Capsule, disc }
 import ../rules/link { Gift }
 import ../rules/samples { lobe, shaft_of }
@@ -69,7 +69,7 @@ test "three bumps within four degrees each have a whole number, and the chosen o
   sweep_cam(tab, "Otto’s waist", 150, 240, 54)
   sweep_cam(tab, "Pia’s waist", 90, 170, 66)
   sweep_cam(tab, "Pia’s neck", 90, 140, 66)
-  inspect(tab, 3)
+  click_row(tab, 3)
   expect numbers_on_cam(tab) == [3, 4, 5]
   expect tab.texts(css(".incidents small"))[2..5]
     == [161, 164, 165].map(it => "Pia’s neck cam, at {it}°")
@@ -122,8 +122,24 @@ test "up to twelve numbers on a cam are all clear, and of any more, the one on s
     List.filled_by(rows.size, it => it + 1).filter(it => rows[it - 1].starts_with("Otto’s waist"))
   expect numbers_on_cam(tab) == numbers
   for number in numbers {
-    inspect(tab, number)
+    click_row(tab, number)
     if numbers.size <= 12 { expect_all_clear(tab) } else { expect_clear(tab, number) }
     expect_on_show(tab, number)
   }
+}
+
+test "a jam's number is clear of the roller and the red edge, which nothing covers" {
+  tab = open_tab("/")
+  tab.click("Pencil")
+  (from, to, millimeters) = each((11, 60, 60), (90, 180, 70), (180, 200, 46), (300, 349, 30))
+  sweep(tab, from, to, millimeters)
+  click_row(tab, replay_rows(tab).size)
+  expect tab.has_text(css(".caption"), "A rod jams")
+  expect tab.count(css(".lathe > .steep:last-child")) == 1
+
+  // The number's disc has a radius of 6.4 mm, and no edge or roller comes within 30 mm of the
+  // shaft.
+  number = css(".flag:last-of-type text")
+  place = ["x", "y"].map(axis => tab.attribute(number, axis)?.to_float() else panic("no {axis}"))
+  expect place[0].hypot(place[1]) + 6.4 < 28.0
 }

@@ -2,7 +2,7 @@
 import random
 import test_tabs { BrowserTab, css, open_tab, wait }
 import ../gestures {
-  chosen_lobe, drawn_lengths, drawn_outline, drawn_radii, enter, inspect, load_toy, lobe_notice,
+  chosen_lobe, click_row, drawn_lengths, drawn_outline, drawn_radii, enter, load_toy, lobe_notice,
   open_scene, open_touch_screen, raise, ready_to_move, replay_rows, sweep, watch_toy_maker,
 }
 import ../rules/cam { Cam }
@@ -267,7 +267,7 @@ test "a greater Height turns a bump into a kiss, with the crank still at the bum
   set_time_limit(120s)
   tab = ready_to_move([(135, 225, 55)], scene: :gate)
   expect replay_rows(tab)[0] == "Noses bump 142°"
-  inspect(tab, 1)
+  click_row(tab, 1)
   tab.click("Otto’s neck")
   expect tab.value("Crank angle") == "142"
   enter(tab, "Height", "62")
