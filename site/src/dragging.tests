@@ -98,15 +98,6 @@ test "on a phone, a finger drags a lobe, a second is ignored, and a canceled tou
   expect chosen_lobe(tab) == "53–307" and tab.is_disabled("Undo")
 }
 
-test "in a narrow window, a lane stays under the pointer as its drag changes the replay" {
-  set_time_limit(120s)
-  tab = ready_to_move([(190, 270, 66)], scene: :gate)
-  tab.resize(each(360, 820), 2400)
-  (top, rows) = (tab.bounding_box(css(".lane-left_neck")).y, replay_rows(tab).size)
-  drag_along(tab, :left_neck, 230, 190)
-  expect replay_rows(tab).size < rows and tab.bounding_box(css(".lane-left_neck")).y == top
-}
-
 test "another tab's change ends a drag, and isn't overwritten by it" {
   set_time_limit(120s)
   tab = ready_to_move([(120, 200, 60)])

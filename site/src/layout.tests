@@ -1,8 +1,10 @@
-// Nothing moves under a pointer that's down.
+// The page keeps still. Nothing moves under a pointer that's down, and in a narrow window the wood
+// is still in the same place after it's let go.
 import random
 import test_tabs { BrowserTab, css, open_tab }
 import ./gestures {
-  aim, aim_in_lane, drawn_radii, enter, load_toy, open_scene, open_touch_screen, replay_rows, sweep,
+  aim, aim_in_lane, drag_along, drawn_radii, enter, load_toy, open_scene, open_touch_screen,
+  ready_to_move, replay_rows, sweep,
 }
 import ./rules/geometry { polar }
 import ./rules/samples { lobe, penciled, shaft_of }
@@ -188,4 +190,59 @@ fn aim_for(tab: BrowserTab, work: Work, degrees: Int, millimeters: Int) {
   } else {
     aim(tab, degrees, millimeters)
   }
+}
+
+test "in a narrow window, the cam stays under the pointer as a stroke makes a kiss" {
+  tab = open_tab("/")
+  tab.resize(390, 1700)
+  top = tab.bounding_box(css(".lathe")).y
+  sweep(tab, 100, 200, 64)
+  expect tab.count(css(".goals .met")) > 0 and tab.bounding_box(css(".lathe")).y == top
+}
+
+fn places_of_cam(tab: BrowserTab) -> List<Int> {
+  var places = List<Int>()
+  for width in 320..=440 by 5 {
+    tab.resize(width, 1700)
+    places.push(tab.bounding_box(css(".lathe")).y.round().to_int_clamped())
+  }
+
+  places
+}
+
+test "at any phone's width, nothing that a stroke changes moves the cam" {
+  set_time_limit(120s)
+  tab = open_tab("/")
+  at_first = places_of_cam(tab)
+
+  // These make a kiss, a jam and a bump, so the goals, the caption and the replay all change.
+  for (tool, from, to, millimeters) in [
+    ("Shape", 100, 200, 64),
+    ("Pencil", 280, 290, 70),
+    ("Shape", 100, 130, 30),
+  ] {
+    tab.click(tool)
+    sweep(tab, from, to, millimeters)
+    expect places_of_cam(tab) == at_first
+  }
+}
+
+test "in a narrow window, a lane stays under the pointer as its drag changes the replay" {
+  set_time_limit(120s)
+  tab = ready_to_move([(190, 270, 66)], scene: :gate)
+  tab.resize(each(360, 820), 2400)
+  (top, rows) = (tab.bounding_box(css(".lane-left_neck")).y, replay_rows(tab).size)
+  drag_along(tab, :left_neck, 230, 190)
+  expect replay_rows(tab).size < rows and tab.bounding_box(css(".lane-left_neck")).y == top
+}
+
+test "the three fields fit in a window 360 px wide, and a notice moves nothing" {
+  set_time_limit(120s)
+  tab = ready_to_move([(120, 200, 60)])
+  tab.resize(360, 2400)
+  top = tab.bounding_box(css(".lane-left_neck")).y
+  enter(tab, "Height", "20")
+  expect tab.bounding_box(css(".lane-left_neck")).y == top
+  expect not tab.overflows_horizontally(css("html"))
+  expect ["Start", "End", "Height"].all(it => not tab.overflows_horizontally(it))
 }

@@ -1,8 +1,9 @@
 // Undo and Redo, through loans, links, changes of scene and other tabs.
 import random
-import test_tabs { BrowserTab, css, open_tab }
+import test_tabs { BrowserTab, css, open_tab, wait }
 import ./gestures {
-  aim, drawn_radii, drawn_radius, open_scene, raise, sunday_best, sweep_cam, watch_toy_maker,
+  aim, cam_on_bench, drawn_radii, drawn_radius, hearts_kept, open_scene, raise, sunday_best,
+  sweep_cam, watch_toy_maker,
 }
 import ./rules/link { Gift }
 import ./rules/samples { lobe, shaft_of }
@@ -30,6 +31,35 @@ fn is_asking(tab: BrowserTab) -> Bool { tab.is_visible("Drop your carving?") }
 fn radius_of(tab: BrowserTab, name: Str, degrees: Int) -> Int {
   tab.click(name)
   drawn_radius(tab, degrees)
+}
+
+test "Undo brings back the cam that it changes" {
+  tab = open_tab("/")
+  raise(tab, 100, 3)
+  tab.click("Pia’s waist")
+  expect drawn_radius(tab, 180) == 60
+  tab.click("Undo")
+  expect cam_on_bench(tab) == "Otto’s neck"
+  expect drawn_radius(tab, 100) == 42
+}
+
+test "the toy maker's cams play from the start, win nothing, and leave one's own alone" {
+  set_time_limit(120s)
+  tab = open_tab("/")
+  raise(tab, 180, 2)
+  tab.click("Turn the crank")
+  watch_toy_maker(tab)
+  wait(1s)
+  expect tab.value("Crank angle").to_int() is some(43..=46)
+  tab.set_frame_rate(10)
+  wait(8s)
+  expect tab.is_visible("The end · 3 of 3 hearts") and hearts_kept(tab) == 0
+  raise(tab, 180, 1)
+  tab.click("Back to mine")
+  tab.click("Drop it")
+  expect drawn_radius(tab, 180) == 42
+  tab.click("Undo")
+  expect drawn_radius(tab, 180) == 41
 }
 
 test "cams that were replaced come back, even after another look at the toy maker's" {

@@ -304,17 +304,6 @@ test "a Height on the toy maker's cams counts as carving on them" {
   expect tab.value("Height") == "" and tab.is_disabled("Height")
 }
 
-test "the three fields fit in a window 360 px wide, and a notice moves nothing" {
-  set_time_limit(120s)
-  tab = ready_to_move([(120, 200, 60)])
-  tab.resize(360, 2400)
-  top = tab.bounding_box(css(".lane-left_neck")).y
-  enter(tab, "Height", "20")
-  expect tab.bounding_box(css(".lane-left_neck")).y == top
-  expect not tab.overflows_horizontally(css("html"))
-  expect ["Start", "End", "Height"].all(it => not tab.overflows_horizontally(it))
-}
-
 test "a Height that's still being typed never goes to the next lobe that's pressed" {
   set_time_limit(120s)
   tab = open_touch_screen()
