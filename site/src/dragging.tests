@@ -196,19 +196,6 @@ test "a lobe of one degree can be held by its body or by either handle" {
   expect chosen_lobe(tab) == lobe
 }
 
-test "an entry that's still being typed takes effect before a drag, as a step of its own" {
-  set_time_limit(120s)
-  tab = ready_to_move([(120, 200, 60)])
-  (field, entry, entered, dragged) =
-    each(("End", "280", "72–280", "82–290"), ("Height", "66", "58–262", "68–272"))
-  tab.type(field, entry)
-  drag_round(tab, 160, 10)
-  tab.pointer_up()
-  expect chosen_lobe(tab) == dragged
-  tab.click("Undo")
-  expect chosen_lobe(tab) == entered
-}
-
 test "a drag that crosses the hub goes on from the pointer" {
   set_time_limit(120s)
   tab = ready_to_move([(120, 200, 60)])

@@ -101,6 +101,8 @@ pub fn ready_to_move(
 
 pub fn chosen_lobe(tab: BrowserTab) -> Text { "{tab.value("Start")}–{tab.value("End")}" }
 
+pub fn lobe_and_height(tab: BrowserTab) -> Text { "{chosen_lobe(tab)} at {tab.value("Height")}" }
+
 pub fn lobe_notice(tab: BrowserTab) -> Text { tab.texts(css(".lobe-notice")).join("") }
 
 pub fn replay_rows(tab: BrowserTab) -> List<Text> {
