@@ -1,7 +1,9 @@
 // The shortcuts, and carving by the arrows.
 import random
 import test_tabs { css, open_tab }
-import ./gestures { drawn_radii, drawn_radius, raise, sweep }
+import ./gestures {
+  drawn_lengths, drawn_outline, drawn_radii, drawn_radius, open_scene, raise, replay_rows, sweep,
+}
 
 with test_tabs
 
@@ -58,6 +60,29 @@ test "the keys reach a red edge beside the plate, and free the crank" {
   tab.press_in(css(".lathe"), "down")
   tab.type("Crank angle", "360")
   expect tab.value("Crank angle") == "360"
+}
+
+test "either arrow sands at the chisel, past the jam that holds the crank" {
+  set_time_limit(120s)
+  var outlines = List<Text>()
+  for key in ["up", "down"] {
+    tab = open_tab("/", browser: key)
+    open_scene(tab, :sunday)
+    tab.click("Pencil")
+    sweep(tab, 150, 200, 46)
+    expect replay_rows(tab) == ["A rod jams 140°"]
+    tab.click("Sand")
+    tab.type("Crank angle", "140")
+    for _ in 0..10 { tab.press_in(css(".lathe"), "right") }
+    expect tab.value("Crank angle") == "140"
+    expect tab.attribute(css(".chisel"), "transform")?.starts_with("rotate(150) ") == true
+    tab.press_in(css(".lathe"), key)
+    expect drawn_lengths(tab)[149..151].map(it => it.to_fixed(1)) == ["42.7", "43.3"]
+    expect tab.value("Crank angle") == "150" and replay_rows(tab) == ["A rod bounces 211°"]
+    outlines.push(drawn_outline(tab))
+  }
+
+  expect outlines[0] == outlines[1]
 }
 
 test "any run of arrows pencils just where the left and right ones have led" {

@@ -2,7 +2,8 @@
 import test_tabs { css, open_tab }
 import ./gestures {
   aim, aim_in_lane, cam_on_bench, chosen_lobe, drag_along, drag_round, drawn_outline, enter,
-  go_round, hearts_kept, lobe_notice, open_touch_screen, ready_to_move, replay_rows, sweep,
+  go_round, hearts_kept, lobe_and_height, lobe_notice, open_touch_screen, ready_to_move,
+  replay_rows, sweep,
 }
 import ./rules/cam { Cam }
 import ./rules/samples { shaped }
@@ -96,6 +97,20 @@ test "on a phone, a finger drags a lobe, a second is ignored, and a canceled tou
   expect chosen_lobe(tab) == "83–337"
   tab.click("Undo")
   expect chosen_lobe(tab) == "53–307" and tab.is_disabled("Undo")
+}
+
+test "a tool's key ends a drag, and keeps what it did" {
+  set_time_limit(120s)
+  tab = ready_to_move([(120, 200, 60)])
+  drag_round(tab, 160, 30)
+  tab.press("1")
+  go_round(tab, 190, 30)
+  tab.pointer_up()
+  expect tab.attribute("Shape", "aria-pressed") == "true"
+  tab.click("Move")
+  expect lobe_and_height(tab) == "102–278 at 60.0"
+  tab.click("Undo")
+  expect lobe_and_height(tab) == "72–248 at 60.0"
 }
 
 test "another tab's change ends a drag, and isn't overwritten by it" {

@@ -116,6 +116,21 @@ pub fn click_row(tab: BrowserTab, number: Int) {
   tab.click(css(".incidents li:nth-child({number}) button"))
 }
 
+// The caption's two lines.
+pub fn caption(tab: BrowserTab) -> List<Text> { tab.texts(css(".caption strong, .caption span")) }
+
+// Takes the crank to 360°, and reads the caption.
+pub fn ending(tab: BrowserTab) -> List<Text> {
+  tab.type("Crank angle", "360")
+  caption(tab)
+}
+
+// How long the goals say that the kiss lasts, in degrees.
+pub fn kiss_length(tab: BrowserTab) -> Int {
+  words = tab.texts(css(".so-far")).join("")
+  words.strip_prefix("So far it lasts for ")?.strip_suffix("°.")?.to_int() else panic("no length")
+}
+
 pub fn hearts_kept(tab: BrowserTab) -> Int { tab.count(css(".won .full")) }
 
 pub fn cam_on_bench(tab: BrowserTab) -> Text {

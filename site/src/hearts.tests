@@ -1,6 +1,8 @@
 // The goals, the endings, and the hearts that are kept.
 import test_tabs { BrowserTab, css, open_tab, wait }
-import ./gestures { hearts_kept }
+import ./gestures {
+  caption, ending, hearts_kept, kiss_length, replay_rows, sunday_best, sweep, sweep_cam,
+}
 
 with test_tabs
 
@@ -21,6 +23,49 @@ test "the kiss is as long as the goal says" {
   }
 
   expect 45 < frames < 100 and tab.has_text(css(".goals"), "So far it lasts for {frames}°.")
+}
+
+test "uncarved, The Garden Gate ends with a collision and no hearts" {
+  expect ending(open_tab("/"))
+    == ["The end · 0 of 3 hearts", "Something collided first. The replay shows which wood did it."]
+}
+
+test "a kiss that's short and ends in a bump wins one heart" {
+  tab = open_tab("/")
+  sweep(tab, 130, 160, 66)
+  expect kiss_length(tab) == 35
+  expect ending(tab) == ["The end · 1 of 3 hearts", "A true kiss, though a short and clumsy one."]
+}
+
+test "a kiss that's exactly as long as is asked wins the second heart, even with a bump after it" {
+  tab = open_tab("/")
+  sweep(tab, 135, 170, 66)
+  expect kiss_length(tab) == 45
+    and tab.has_text(css(".goals"), "The kiss lasts for 45° of the turn.")
+  expect replay_rows(tab).has("Noses bump 189°")
+  expect ending(tab)
+    == ["The end · 2 of 3 hearts", "A fine long kiss. The replay shows what’s left to tidy."]
+}
+
+test "a long kiss with no bump wins all three" {
+  tab = open_tab("/")
+  sweep(tab, 135, 225, 66)
+  expect replay_rows(tab) == ["A kiss! 144°"] and kiss_length(tab) == 73
+  expect ending(tab)
+    == ["The end · 3 of 3 hearts", "A long, true kiss, and not a hat out of place."]
+}
+
+test "six blanks never touch, and a peck with no bump wins two hearts" {
+  set_time_limit(120s)
+  tab = sunday_best()
+  expect ending(tab) == ["The end · 0 of 3 hearts", "They never touched. Lean them further in."]
+  expect tab.texts(css(".replay p"))
+    == ["Nothing touches yet. Build up the waist cams to lean them together."]
+  for name in ["Otto’s neck", "Pia’s neck"] { sweep_cam(tab, name, 115, 245, 66) }
+  for name in ["Otto’s waist", "Pia’s waist"] { sweep_cam(tab, name, 175, 185, 62) }
+  expect replay_rows(tab) == ["A kiss! 163°"] and kiss_length(tab) == 35
+  expect ending(tab)
+    == ["The end · 2 of 3 hearts", "Neatly done, but only a peck. Keep them together for longer."]
 }
 
 test "hearts are won at the end of the turn, and the best are kept" {
@@ -87,8 +132,8 @@ fn use_control(tab: BrowserTab, control: Control, before: Situation) -> Situatio
   if control == :wind { tab.type(control.label, "360") } else { tab.click(control.label) }
   if tab.is_visible("Drop it") { tab.click("Drop it") }
   after = situation_in(tab, before.own_goals)
-  caption = tab.texts(css(".caption strong"))
-  announced = [1, 2, 3].first_where(it => caption == ["The end · {it} of 3 hearts"]) else 0
+  headline = caption(tab)[0]
+  announced = [1, 2, 3].first_where(it => headline == "The end · {it} of 3 hearts") else 0
   best = if after.is_on_loan { before.kept } else { max(before.kept, announced) }
   expect (before, control, after.kept) == (before, control, best)
   after

@@ -1,7 +1,8 @@
 // The replay, and the incident that it puts on show.
 import test_tabs { css, open_tab }
 import ./gestures {
-  cam_on_bench, click_row, drawn_radius, replay_rows, sunday_best, sweep, sweep_cam,
+  cam_on_bench, caption, click_row, drawn_radius, ending, replay_rows, sunday_best, sweep,
+  sweep_cam,
 }
 
 with test_tabs
@@ -30,6 +31,18 @@ test "the replay names the moving wood for a bump that comes through the springs
   sweep(tab, 190, 270, 60)
   tab.type("Crank angle", "218")
   expect tab.has_text(css(".caption strong"), "Otto’s waist cam, at 214°")
+}
+
+test "lips that meet after a bump are listed as too late, and win nothing" {
+  tab = open_tab("/")
+  sweep(tab, 170, 250, 66)
+  expect replay_rows(tab) == ["Noses bump 143°", "Lips meet, too late 150°"]
+  click_row(tab, 2)
+  expect caption(tab) == [
+    "Lips meet, too late · Otto’s neck cam, at 153°",
+    "It doesn’t count, since something else has already collided.",
+  ]
+  expect ending(tab)[0] == "The end · 0 of 3 hearts"
 }
 
 test "a penciled notch is reported as skipped, and hardly moves the roller" {
@@ -94,7 +107,7 @@ test "a new turn ends the same way, whichever incident was looked at before it" 
   tab.click("Pia’s arm")
   tab.click("Trace Otto’s arm")
   tab.type("Crank angle", "360")
-  ending = tab.texts(css(".caption"))
+  at_first = tab.texts(css(".caption"))
   expect tab.count(css(".incidents li")) == 3
   for row in 1..=3 {
     click_row(tab, row)
@@ -103,6 +116,6 @@ test "a new turn ends the same way, whichever incident was looked at before it" 
     for name in ["Previous frame", "Next frame"] { tab.click(name) }
     expect tab.count(css(".incidents li:nth-child({row}) [aria-current=true]")) == 1
     for angle in ["0", "360"] { tab.type("Crank angle", angle) }
-    expect tab.texts(css(".caption")) == ending
+    expect tab.texts(css(".caption")) == at_first
   }
 }

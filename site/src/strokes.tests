@@ -1,9 +1,11 @@
 // Carving with a pointer, by Shape, Pencil and Sand.
 import test_tabs { css, open_tab }
 import ./gestures {
-  aim, click_row, drawn_radius, open_touch_screen, raise, replay_rows, rub, sunday_best, sweep,
-  sweep_cam,
+  aim, click_row, drawn_outline, drawn_radii, drawn_radius, open_touch_screen, raise, replay_rows,
+  rub, sunday_best, sweep, sweep_cam,
 }
+import ./rules/cam { Cam }
+import ./views/paths { outline }
 
 with test_tabs
 
@@ -65,6 +67,29 @@ test "Escape or Undo in the middle of a stroke takes all of it back" {
   aim(tab, 200, 60)
   tab.pointer_up()
   expect tab.is_disabled("Fresh blank") and tab.is_disabled("Undo")
+}
+
+test "a tool's key ends a stroke, and keeps what it did" {
+  tab = sunday_best()
+  aim(tab, 150, 60)
+  tab.pointer_down()
+  aim(tab, 170, 60)
+  tab.press("2")
+  aim(tab, 250, 60)
+  tab.pointer_up()
+  expect tab.attribute("Pencil", "aria-pressed") == "true"
+  expect drawn_radii(tab)[150..171] == List.filled(21, 60) and drawn_radius(tab, 250) == 40
+  tab.click("Undo")
+  expect drawn_outline(tab) == outline(Cam.blank()) and tab.is_disabled("Undo")
+}
+
+test "Pencil goes no further than 70 mm from the shaft, and no nearer than 30 mm" {
+  tab = sunday_best()
+  tab.click("Pencil")
+  sweep(tab, 100, 110, 85)
+  sweep(tab, 200, 210, 20)
+  expect drawn_radii(tab)[99..112] == [40] + List.filled(11, 70) + [40]
+  expect drawn_radii(tab)[199..212] == [40] + List.filled(11, 30) + [40]
 }
 
 test "a penciled cliff is marked, and stops the crank" {

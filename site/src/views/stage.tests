@@ -1,6 +1,6 @@
 // The toy, as the stage draws it.
 import test_tabs { css, open_tab }
-import ../gestures { sunday_best, sweep }
+import ../gestures { cam_on_bench, replay_rows, sunday_best, sweep, sweep_cam }
 
 with test_tabs
 
@@ -35,4 +35,23 @@ test "hats that are knocked off fall, and are back on when the crank is wound ba
   expect tab.count(css(".fallen")) == 2 and tab.count(css(".head .hat")) == 0
   tab.type("Crank angle", "20")
   expect tab.count(css(".fallen")) == 0 and tab.count(css(".head .hat")) == 2
+}
+
+test "a hat that's kissed falls off, and the other stays on" {
+  set_time_limit(120s)
+  tab = sunday_best()
+  sweep(tab, 115, 245, 60)
+  for name in ["Otto’s waist", "Pia’s waist"] { sweep_cam(tab, name, 150, 210, 56) }
+  expect replay_rows(tab)
+    == ["A hat is kissed, and falls off 132°", "Pia’s nose bumps Otto’s lips 143°"]
+  tab.type("Crank angle", "360")
+  expect tab.count(css(".on-left .head .hat")) == 1 and tab.count(css(".on-right .head .hat")) == 0
+  expect tab.count(css(".fallen")) == 1
+}
+
+test "a press on a cam in the box brings it to the bench, and leaves the crank where it is" {
+  tab = sunday_best()
+  tab.type("Crank angle", "77")
+  tab.click(css(".right_arm .cam-face"))
+  expect cam_on_bench(tab) == "Pia’s arm" and tab.value("Crank angle") == "77"
 }
