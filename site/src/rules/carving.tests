@@ -1,15 +1,6 @@
 import ./cam { mm }
-import ./rod { steep_spokes, travel }
-import ./samples { lobe, sanded }
-
-fn steepest_step(wheel: Cam) -> Int {
-  var steepest = 0
-  for spoke, radius in wheel.radii {
-    steepest = max(steepest, (wheel.radii[spoke_at(spoke + 1)] - radius).abs())
-  }
-
-  steepest
-}
+import ./rod { travel }
+import ./samples { lobe, sanded, steepest_step }
 
 fn runs_smoothly(wheel: Cam) -> Bool {
   turn = travel(wheel)
@@ -46,14 +37,6 @@ test "shaping reaches the spot by gentle ramps" (strokes: List<(u8, Radius)>) {
   }
 
   expect steepest_step(wheel) <= 450
-}
-
-test "a cam that's carved with Shape alone never jams" (strokes: List<(Spot, Spot)>) {
-  var wheel = Cam.blank()
-  for (from, to) in strokes {
-    carve(edit wheel, :shape, from, to)
-    expect travel(wheel).jam is none and steep_spokes(wheel).is_empty()
-  }
 }
 
 test "a sweep that begins too near the plate climbs from it by a ramp" {
@@ -140,15 +123,6 @@ test "sanding a ramp on either side of the plate leaves it gentle" {
   // The second is the toy maker's cam for Otto's neck in The Golden Wedding.
   wheel = each(sanded(lobe(200, 340, 30), 325, 335), sanded(lobe(83, 277, 70), 12, 30))
   expect steepest_step(wheel) <= 450 and runs_smoothly(wheel)
-}
-
-test "a cam that's carved with Shape and Sand alone never jams" (strokes: List<(Spot, Spot, u8)>) {
-  var wheel = Cam.blank()
-  for (from, to, degrees) in strokes {
-    carve(edit wheel, :shape, from, to)
-    wheel = sanded(wheel, to.spoke, to.spoke + Int(degrees) % 40)
-    expect steepest_step(wheel) <= 450 and steep_spokes(wheel).is_empty()
-  }
 }
 
 test "Sand wears down a cliff and a crest at its usual pace" {

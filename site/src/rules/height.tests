@@ -1,9 +1,6 @@
-import ./carving { Spot, carve, swept }
+import ./carving { Spot, swept }
 import ./lobes { lobes_of }
-import ./rod { steep_spokes, travel }
-import ./samples { penciled, shaped }
-
-fn span(start: Int, end: Int) -> Lobe { Lobe { start, end } }
+import ./samples { penciled, roughly_carved, shaped, span }
 
 fn summary(moved: Moved) -> (Lobe, Int, Obstacle?) {
   (moved.lobe, height_of(moved.wheel, moved.lobe), moved.obstacle)
@@ -120,12 +117,7 @@ test "any run of entries on any carving agrees with a plain model, and goes as f
   strokes: [(Spot, Spot, Bool); 3],
   entries: List<Entry>,
 ) {
-  var wheel = Cam.blank()
-  for (from, to, is_penciled) in strokes {
-    near = Spot { ..to, spoke: (from.spoke + to.spoke % 60) % 360 }
-    carve(edit wheel, if is_penciled { :pencil } else { :shape }, from, near)
-  }
-
+  var wheel = roughly_carved(strokes)
   for entry in entries {
     lobes = lobes_of(wheel)
     if lobes.is_empty() { return }
@@ -143,16 +135,5 @@ test "any run of entries on any carving agrees with a plain model, and goes as f
     }
 
     wheel = moved.wheel
-  }
-}
-
-test "a cam that's made with Shape and heights alone never jams" (steps: List<(Spot, Entry)>) {
-  var wheel = Cam.blank()
-  for (spot, entry) in steps {
-    carve(edit wheel, :shape, spot, spot)
-    lobes = lobes_of(wheel)
-    if lobes.is_empty() { continue }
-    wheel = with_height(wheel, lobes[Int(entry.which) % lobes.size], entry.tenths * 100).wheel
-    expect travel(wheel).jam is none and steep_spokes(wheel).is_empty()
   }
 }

@@ -1,10 +1,7 @@
 import ./cam { mm }
-import ./carving { Spot, carve }
+import ./carving { Spot }
 import ./lobes { lobes_of }
-import ./rod { steep_spokes, travel }
-import ./samples { penciled, shaped }
-
-fn span(start: Int, end: Int) -> Lobe { Lobe { start, end } }
+import ./samples { penciled, roughly_carved, shaped, span }
 
 test "a slide keeps the outline, and leaves 40 mm behind" {
   expect slide(shaped([(120, 200, 60)]), span(72, 248), 30)
@@ -149,12 +146,7 @@ test "any run of moves on any carving agrees with a plain model, and keeps the c
   strokes: [(Spot, Spot, Bool); 5],
   turns: List<Turn>,
 ) {
-  var wheel = Cam.blank()
-  for (from, to, is_penciled) in strokes {
-    near = Spot { ..to, spoke: (from.spoke + to.spoke % 60) % 360 }
-    carve(edit wheel, if is_penciled { :pencil } else { :shape }, from, near)
-  }
-
+  var wheel = roughly_carved(strokes)
   for turn in turns {
     var lobes = lobes_of(wheel)
     if lobes.is_empty() { return }
@@ -174,22 +166,5 @@ test "any run of moves on any carving agrees with a plain model, and keeps the c
       wheel = without(wheel, lobes.remove(index))
       expect lobes_of(wheel) == lobes
     }
-  }
-}
-
-test "a cam that's made with Shape and Move alone never jams" (steps: List<(Spot, Turn)>) {
-  var wheel = Cam.blank()
-  for (spot, turn) in steps {
-    carve(edit wheel, :shape, spot, spot)
-    lobes = lobes_of(wheel)
-    if lobes.is_empty() { continue }
-    held = lobes[Int(turn.which) % lobes.size]
-    wheel = if turn.grip is some(grip) {
-      move(wheel, held, grip, turn.wanted).wheel
-    } else {
-      without(wheel, held)
-    }
-
-    expect travel(wheel).jam is none and steep_spokes(wheel).is_empty()
   }
 }

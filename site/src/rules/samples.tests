@@ -4,6 +4,7 @@ import ./carving { Spot, Tool, carve, swept }
 import ./contact { Couple }
 import ./figure { Figure, Hat }
 import ./geometry { Point }
+import ./lobes { Lobe }
 import ./shaft { Drive, Shaft }
 
 pub fn twins(hat: Hat = :pillbox) -> Couple {
@@ -31,6 +32,18 @@ fn after_sweeps(tool: Tool, sweeps: [(Int, Int, Int)]) -> Cam {
   wheel
 }
 
+// A blank after generated strokes, by Pencil where the Bool is true and otherwise by Shape. Each is
+// cut down to under 60°, so that there's room for several lobes.
+pub fn roughly_carved(strokes: [(Spot, Spot, Bool)]) -> Cam {
+  var wheel = Cam.blank()
+  for (from, to, is_penciled) in strokes {
+    near = Spot { ..to, spoke: (from.spoke + to.spoke % 60) % 360 }
+    carve(edit wheel, if is_penciled { :pencil } else { :shape }, from, near)
+  }
+
+  wheel
+}
+
 // One clockwise rub of Sand, a degree at a time.
 pub fn sanded(take wheel: Cam, from: Int, to: Int) -> Cam {
   for degrees in from..=to {
@@ -39,6 +52,17 @@ pub fn sanded(take wheel: Cam, from: Int, to: Int) -> Cam {
   }
 
   wheel
+}
+
+pub fn span(start: Int, end: Int) -> Lobe { Lobe { start, end } }
+
+pub fn steepest_step(wheel: Cam) -> Int {
+  var steepest = 0
+  for spoke, radius in wheel.radii {
+    steepest = max(steepest, (wheel.radii[spoke_at(spoke + 1)] - radius).abs())
+  }
+
+  steepest
 }
 
 pub fn shaft_of(carved: [(Drive, Cam)]) -> Shaft {
