@@ -20,8 +20,8 @@ main {
 .timing { grid-area: timing }
 
 /* While the panels keep their heights, nothing in one may lengthen the page, or scroll it by moving. */
-.held { overflow-anchor: none }
-.held .panel { overflow: clip }
+.locked { overflow-anchor: none }
+.locked .panel { overflow: clip }
 
 /* With Move, the lanes come before the replay, whose length changes as a lobe is dragged in them. */
 @media (width < 68rem) {

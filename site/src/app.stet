@@ -25,7 +25,7 @@ view Page() {
   // In the middle of a stroke, the wheel or a key would scroll the wood away from the tool.
   <div
     class="page"
-    class.held={layout.is_held}
+    class.locked={layout.is_locked}
     on.keydown={
       if workshop.is_carving { event.prevent_default() }
       commands.hear(event)
@@ -59,7 +59,7 @@ view Section(panel: Panel, children: view()) {
   <section
     class="panel {panel.name}"
     aria-label={panel.label}
-    style.height={if layout.held_height(panel) is some(pixels) { "{pixels}px" } else { "auto" }}
+    style.height={if layout.locked_height(panel) is some(pixels) { "{pixels}px" } else { "auto" }}
   >
     children()
   </section>

@@ -16,14 +16,14 @@ pub table Panel | label: Str {
 var heights = Map<Panel, F64>()
 
 // A second finger may come and go in the middle of a stroke.
-pub live is_held = wait_for_release.running or workshop.is_carving
+pub live is_locked = wait_for_release.running or workshop.is_carving
 
-pub fn held_height(panel: Panel) -> F64? {
-  if @is_held { @heights.get(panel) } else { none }
+pub fn locked_height(panel: Panel) -> F64? {
+  if @is_locked { @heights.get(panel) } else { none }
 }
 
 // A press calls this before it changes anything.
-pub fn hold(event: PointerEvent) {
+pub fn lock(event: PointerEvent) {
   if event.button != 0 { return }
   for panel in Panel.all {
     if page.rect(".panel.{panel.name}") is some(box) { @heights[panel] = box.height }

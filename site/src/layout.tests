@@ -7,7 +7,7 @@ import ./gestures {
   ready_to_move, replay_rows, sweep,
 }
 import ./rules/geometry { polar }
-import ./rules/samples { lobe, penciled, shaft_of }
+import ./rules/samples { penciled, shaft_of, shaped_once }
 import ./rules/shaft { Shaft }
 
 with test_tabs
@@ -123,7 +123,7 @@ type Neck = smooth | notched | cliff
 // a lobe that takes in 200° to 240°.
 fn busy_toy(neck: Neck) -> Shaft {
   notches = List.filled_by(14, it => (20 + 12 * it, 22 + 12 * it, 32))
-  var wheel = if neck == :cliff { penciled([(195, 300, 66)]) } else { lobe(115, 245, 66) }
+  var wheel = if neck == :cliff { penciled([(195, 300, 66)]) } else { shaped_once(115, 245, 66) }
   if neck == :notched {
     for start in 100..260 by 12 {
       for spoke in start..start + 4 { wheel.cut(spoke, 50_000) }
@@ -131,10 +131,10 @@ fn busy_toy(neck: Neck) -> Shaft {
   }
 
   shaft_of([
-    (:left_waist, lobe(155, 205, 62)),
-    (:right_waist, lobe(155, 205, 62)),
+    (:left_waist, shaped_once(155, 205, 62)),
+    (:right_waist, shaped_once(155, 205, 62)),
     (:left_neck, wheel),
-    (:right_neck, lobe(115, 245, 66)),
+    (:right_neck, shaped_once(115, 245, 66)),
     (:left_arm, penciled(if neck == :cliff { notches } else { [] })),
   ])
 }

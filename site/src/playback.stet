@@ -28,8 +28,9 @@ pub fn pause() { seek(@frame) }
 
 pub fn step(frames: Int) { seek(@frame + frames) }
 
-// Unlike a step, this goes on past a jam, since the wood to be mended is ahead of the roller.
-pub fn move_tool(degrees: Int) {
+// The chisel is where the keys carve. Unlike the crank, it goes on past a jam, since the wood to be
+// mended is ahead of the roller.
+pub fn step_chisel(degrees: Int) {
   @is_playing = false
   @wanted_frame = (@wanted_frame + degrees).clamp(0, full_turn)
 }

@@ -6,12 +6,12 @@ import ./gestures {
   sweep_cam, watch_toy_maker,
 }
 import ./rules/link { Gift }
-import ./rules/samples { lobe, shaft_of }
+import ./rules/samples { shaft_of, shaped_once }
 
 with test_tabs
 
 fn link_to(scene: SceneId) -> Text {
-  "/#{link.write(Gift { scene, carved: shaft_of([(:right_arm, lobe(100, 140, 50))]) })}"
+  "/#{link.write(Gift { scene, carved: shaft_of([(:right_arm, shaped_once(100, 140, 50))]) })}"
 }
 
 // The ways to end a loan without keeping the cams.

@@ -8,8 +8,8 @@ import ./shaft { Drive, pose_of }
 // One degree of one cam's outline.
 pub data Cause { drive: Drive, spoke: Spoke }
 
-// One rod's step into one frame.
-data Move { drive: Drive, frame: Int }
+// The rod that's to blame, and the frame in which it moved.
+data Culprit { drive: Drive, frame: Int }
 
 // Something has to touch in `frame`.
 pub fn cause_of(touch: Touch, show: Performance, frame: Int) -> Cause {
@@ -18,14 +18,14 @@ pub fn cause_of(touch: Touch, show: Performance, frame: Int) -> Cause {
   claim terminates
   claim is_to_blame(result, touch, show, frame)
 
-  move = closing_move(touch, show, frame) else latest_move(show, frame)
-  proof keeps_its_wood(show.carved.cams[Int(move.drive)], move.frame)
-  cause = Cause { drive: move.drive, spoke: show.rod(move.drive, move.frame).spoke }
-  prove if not is_closed_by_rods(touch, show, move.frame) {
-    is_strongest(move.drive, touch, show, move.frame)
+  culprit = last_to_close(touch, show, frame) else last_to_move(show, frame)
+  proof keeps_its_wood(show.carved.cams[Int(culprit.drive)], culprit.frame)
+  cause = Cause { drive: culprit.drive, spoke: show.rod(culprit.drive, culprit.frame).spoke }
+  prove if not is_closed_by_rods(touch, show, culprit.frame) {
+    is_strongest(culprit.drive, touch, show, culprit.frame)
   }
 
-  prove is_blamed_in(move.frame, cause, touch, show, frame)
+  prove is_blamed_in(culprit.frame, cause, touch, show, frame)
   cause
 }
 
@@ -55,13 +55,13 @@ spec fn is_moving_wood(cause: Cause, show: Performance, frame: Int) -> Bool {
 
 // If no rod's move closed the gap in this frame, the springs were still catching up with an earlier
 // one, and the latest that closed it is blamed.
-fn closing_move(touch: Touch, show: Performance, frame: Int) -> Move? {
+fn last_to_close(touch: Touch, show: Performance, frame: Int) -> Culprit? {
   require 0 <= frame < show.frames.size
-  claim if result is some(move) {
-    1 <= move.frame <= frame
-      and has_moved(move.drive, show, move.frame)
-      and is_closed_by_rods(touch, show, move.frame)
-      and is_strongest(move.drive, touch, show, move.frame)
+  claim if result is some(culprit) {
+    1 <= culprit.frame <= frame
+      and has_moved(culprit.drive, show, culprit.frame)
+      and is_closed_by_rods(touch, show, culprit.frame)
+      and is_strongest(culprit.drive, touch, show, culprit.frame)
   }
 
   claim every later in ((result?.frame else 0) + 1)..=frame {
@@ -70,7 +70,7 @@ fn closing_move(touch: Touch, show: Performance, frame: Int) -> Move? {
 
   for step in reverse 1..=frame {
     drive = closer_in(touch, show, step) else continue
-    return Move { drive, frame: step }
+    return Culprit { drive, frame: step }
   }
 
   none
@@ -78,7 +78,7 @@ fn closing_move(touch: Touch, show: Performance, frame: Int) -> Move? {
 
 // Springs that are catching up could close a gap that no rod ever narrowed. It was a rod that set
 // them going, so the last to move is blamed, or of several, the one that moved furthest.
-fn latest_move(show: Performance, frame: Int) -> Move {
+fn last_to_move(show: Performance, frame: Int) -> Culprit {
   require 0 <= frame < show.frames.size, not show.frames[frame].touches.is_empty()
   claim never panics
   claim 1 <= result.frame <= frame and has_moved(result.drive, show, result.frame)
@@ -87,7 +87,7 @@ fn latest_move(show: Performance, frame: Int) -> Move {
     moving = moving_in(show, step)
     drive = moving.max_by(it => (show.rod(it, step).height - show.rod(it, step - 1).height).abs())
       else continue
-    return Move { drive, frame: step }
+    return Culprit { drive, frame: step }
   }
 
   proof waits_for_a_rod(show, frame)

@@ -2,7 +2,7 @@ import random
 import ./cam { rest_radius }
 import ./incidents { incidents_in }
 import ./performance { perform }
-import ./samples { lobe, shaft_of, twins }
+import ./samples { shaft_of, shaped_once, twins }
 import ./scenes
 import ./shaft { Shaft }
 
@@ -13,7 +13,7 @@ fn random_toy(seed: u32, index: Int) -> Shaft {
     if rng.chance(0.25) { continue }
     from = rng.between(90, 190)
     to = from + rng.below(80)
-    var wheel = lobe(from, to, rng.between(if drive.joint == :waist { 50 } else { 30 }, 70))
+    var wheel = shaped_once(from, to, rng.between(if drive.joint == :waist { 50 } else { 30 }, 70))
     if wheel.radii[to] > rest_radius and rng.chance(0.25) {
       for spoke in (to + 1)..360 { wheel.cut(spoke, rest_radius) }
     }
@@ -71,10 +71,10 @@ test "where any two of three rods would close a gap, a fourth that's moving isn'
 
 test "a gap that no rod ever narrowed is blamed on the last rod to move, or the furthest" {
   carved = shaft_of([
-    (:left_waist, lobe(100, 260, 55)),
-    (:right_waist, lobe(100, 260, 55)),
-    (:left_arm, lobe(140, 170, 44)),
-    (:right_arm, lobe(150, 160, 44)),
+    (:left_waist, shaped_once(100, 260, 55)),
+    (:right_waist, shaped_once(100, 260, 55)),
+    (:left_arm, shaped_once(140, 170, 44)),
+    (:right_arm, shaped_once(150, 160, 44)),
   ])
   show = perform(twins(), carved)
 

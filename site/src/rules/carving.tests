@@ -1,6 +1,6 @@
 import ./cam { mm }
 import ./rod { travel }
-import ./samples { lobe, sanded, steepest_step }
+import ./samples { sanded, shaped_once, steepest_step }
 
 fn runs_smoothly(wheel: Cam) -> Bool {
   turn = travel(wheel)
@@ -121,7 +121,8 @@ test "sanding wears a cliff down, and leaves the far side alone" {
 
 test "sanding a ramp on either side of the plate leaves it gentle" {
   // The second is the toy maker's cam for Otto's neck in The Golden Wedding.
-  wheel = each(sanded(lobe(200, 340, 30), 325, 335), sanded(lobe(83, 277, 70), 12, 30))
+  wheel =
+    each(sanded(shaped_once(200, 340, 30), 325, 335), sanded(shaped_once(83, 277, 70), 12, 30))
   expect steepest_step(wheel) <= 450 and runs_smoothly(wheel)
 }
 

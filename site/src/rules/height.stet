@@ -164,7 +164,7 @@ fn tighter(one: Bound, other: Bound) -> Bound {
 }
 
 // Each end's ramp comes to 40 mm short of the plate, over 40 mm wood, with a degree of it to spare.
-spec fn has_room(wheel: Cam, lobe: Lobe, growth: Int) -> Bool {
+spec fn has_room_for_ramps(wheel: Cam, lobe: Lobe, growth: Int) -> Bool {
   (early, late) = (relief(wheel.radii[lobe.start]) + growth, relief(wheel.radii[lobe.end]) + growth)
   early <= 450 * (lobe.start - 10)
     and late <= 450 * (350 - lobe.end)
@@ -178,7 +178,7 @@ spec fn has_room(wheel: Cam, lobe: Lobe, growth: Int) -> Bool {
 
 fn grown(wheel: Cam, lobe: Lobe, growth: Int) -> Cam {
   require is_lobe(wheel, lobe.start, lobe.end)
-  proved require growth <= 0 or has_room(wheel, lobe, growth)
+  proved require growth <= 0 or has_room_for_ramps(wheel, lobe, growth)
   claim has_risen(
     result,
     wheel,

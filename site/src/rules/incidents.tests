@@ -4,7 +4,7 @@ import ./contact { Couple }
 import ./figure { Figure }
 import ./geometry { Point }
 import ./performance { perform }
-import ./samples { lobe, mirrored, shaft_of, twins }
+import ./samples { mirrored, shaft_of, shaped_once, twins }
 import ./scenes { SceneId }
 import ./shaft { Shaft }
 
@@ -12,14 +12,15 @@ fn replay(carved: Shaft) -> List<Incident> { incidents_in(perform(twins(), carve
 
 test "a bump is blamed on the cam that was moving, and not on one that had already stopped" {
   (early, late) = each((Drive.left_waist, Drive.right_waist), (Drive.right_waist, Drive.left_waist))
-  [bump] = replay(shaft_of([(early, lobe(60, 300, 49)), (late, lobe(180, 200, 49))]))
+  [bump] = replay(shaft_of([(early, shaped_once(60, 300, 49)), (late, shaped_once(180, 200, 49))]))
     else panic("one bump")
   expect bump.what is :bump(Touch { left: :nose, right: :nose, .. })
   expect bump.cause.drive == late and bump.frame is 165..180
 }
 
 test "the wood that's blamed is the wood that did it" {
-  carved = shaft_of([(:left_waist, lobe(60, 300, 49)), (:right_waist, lobe(180, 200, 55))])
+  carved =
+    shaft_of([(:left_waist, shaped_once(60, 300, 49)), (:right_waist, shaped_once(180, 200, 55))])
   bump = replay(carved)[0]
   expect bump.cause.spoke > bump.frame
 
@@ -37,15 +38,15 @@ test "the wood that's blamed is the wood that did it" {
 }
 
 test "a neck that nods during a kiss is blamed for the bump" {
-  var carved = mirrored(lobe(150, 290, 64), lobe(100, 290, 65))
-  carved.cams[4] = lobe(100, 180, 65)
+  var carved = mirrored(shaped_once(150, 290, 64), shaped_once(100, 290, 65))
+  carved.cams[4] = shaped_once(100, 180, 65)
   found = replay(carved)
   expect found[0].what is :kiss(_) and found[0].cause.drive.joint == :waist
   expect found[1].what is :bump(_) and found[1].cause.drive == :right_neck
 }
 
 test "a bump by a falling rod is blamed on the edge that it fell from" {
-  var carved = mirrored(lobe(150, 290, 64), lobe(100, 290, 65))
+  var carved = mirrored(shaped_once(150, 290, 64), shaped_once(100, 290, 65))
   for spoke in 201..350 { carved.cams[4].cut(spoke, 40 * mm) }
   bump = replay(carved)[1]
   expect bump.what is :bump(_) and bump.frame > 207
@@ -62,7 +63,7 @@ test "nothing beyond a jam is reported" {
 }
 
 test "every pair of parts that touches is in the replay" (strokes: List<(Drive, u8, Radius)>) {
-  var carved = mirrored(lobe(150, 200, 64), Cam.blank())
+  var carved = mirrored(shaped_once(150, 200, 64), Cam.blank())
   for (drive, place, radius) in strokes {
     spot = Spot { spoke: 60 + Int(place), radius }
     carve(edit carved.cams[Int(drive)], :shape, spot, spot)
@@ -82,7 +83,7 @@ test "noses that meet only because the springs gave are blamed on the cam that p
     right: Figure { nose: Point(150.0, -1.0), hat: :pillbox, prop: :parasol },
   }
 
-  carved = shaft_of([(:right_arm, lobe(150, 210, 70))])
+  carved = shaft_of([(:right_arm, shaped_once(150, 210, 70))])
   found = incidents_in(perform(couple, carved))
   expect found.any(it => it.what is :bump(Touch { left: :nose, right: :nose, .. }))
   expect found.all(it => it.cause.drive == :right_arm)
@@ -112,16 +113,17 @@ fn causes_at(frame: Int, scene: SceneId, carved: Shaft) -> List<Cause> {
 
 test "a neck that lets the springs push a nose into a face is blamed, and not a waist that's still" {
   carved = shaft_of([
-    (:left_waist, lobe(150, 240, 54)),
-    (:right_waist, lobe(90, 170, 66)),
-    (:right_neck, lobe(90, 140, 66)),
+    (:left_waist, shaped_once(150, 240, 54)),
+    (:right_waist, shaped_once(90, 170, 66)),
+    (:right_neck, shaped_once(90, 140, 66)),
   ])
   expect causes_at(127, :sunday, carved) == [Cause { drive: :left_waist, spoke: 131 }]
   expect causes_at(164, :sunday, carved) == [Cause { drive: :right_neck, spoke: 161 }]
 }
 
 test "a waist that draws back, and lets the other spring forward, is blamed" {
-  carved = shaft_of([(:left_waist, lobe(170, 200, 58)), (:right_waist, lobe(190, 270, 60))])
+  carved =
+    shaft_of([(:left_waist, shaped_once(170, 200, 58)), (:right_waist, shaped_once(190, 270, 60))])
 
   // The noses slip apart for a frame, and meet again just as his nose reaches her face.
   expect causes_at(218, :sunday, carved)
@@ -130,40 +132,41 @@ test "a waist that draws back, and lets the other spring forward, is blamed" {
 
 test "a bump long after both waists stopped is blamed on the neck that's moving" {
   carved = shaft_of([
-    (:left_waist, lobe(140, 270, 68)),
-    (:right_waist, lobe(140, 240, 68)),
-    (:left_neck, lobe(90, 220, 52)),
+    (:left_waist, shaped_once(140, 270, 68)),
+    (:right_waist, shaped_once(140, 240, 68)),
+    (:left_neck, shaped_once(90, 220, 52)),
   ])
   expect causes_at(237, :moonlight, carved) == [Cause { drive: :left_neck, spoke: 233 }]
 }
 
 test "lips that spring together as the noses part are traced to a neck" {
-  var carved = mirrored(lobe(90, 270, 64), lobe(90, 270, 66))
-  carved.cams[0] = lobe(90, 270, 62)
+  var carved = mirrored(shaped_once(90, 270, 64), shaped_once(90, 270, 66))
+  carved.cams[0] = shaped_once(90, 270, 62)
   expect causes_at(78, :sunday, carved) == [Cause { drive: :left_neck, spoke: 81 }]
 }
 
 test "a bump that takes two rods is blamed on one of them, in its own frame" {
   // At 87°, neither Otto's arm nor Pia's waist would close the gap without the other.
   carved = shaft_of([
-    (:left_waist, lobe(110, 170, 60)),
-    (:left_arm, lobe(120, 210, 66)),
-    (:right_waist, lobe(120, 120, 68)),
+    (:left_waist, shaped_once(110, 170, 60)),
+    (:left_arm, shaped_once(120, 210, 66)),
+    (:right_waist, shaped_once(120, 120, 68)),
   ])
   expect causes_at(87, :golden, carved) == [Cause { drive: :right_waist, spoke: 90 }]
 }
 
 test "springs that are still catching up are traced to the last move that closed the gap" {
   // The noses slip apart at 190°, when Otto's roller is 3° behind his rod on the way down.
-  carved = shaft_of([(:left_waist, lobe(150, 180, 50)), (:right_waist, lobe(170, 260, 50))])
+  carved =
+    shaft_of([(:left_waist, shaped_once(150, 180, 50)), (:right_waist, shaped_once(170, 260, 50))])
   expect causes_at(191, :golden, carved) == List.filled(2, Cause { drive: :left_waist, spoke: 187 })
 }
 
 test "noses that part, and are soon bumped again by another cam, are listed again" {
   carved = shaft_of([
-    (:left_waist, lobe(144, 191, 67)),
-    (:right_arm, lobe(96, 159, 60)),
-    (:right_waist, lobe(147, 223, 67)),
+    (:left_waist, shaped_once(144, 191, 67)),
+    (:right_arm, shaped_once(96, 159, 60)),
+    (:right_waist, shaped_once(147, 223, 67)),
   ])
 
   // Pia's parasol pries the noses apart after 183°, and lets them spring together at 190°.
@@ -179,7 +182,7 @@ test "a notch that the roller jams in isn't said to be skipped" {
 }
 
 test "a skipped notch at the foot of a cliff is named where it is" {
-  var wheel = lobe(120, 200, 60)
+  var wheel = shaped_once(120, 200, 60)
   for spoke in 201..350 {
     wheel.cut(spoke, if spoke <= 203 { 30 * mm } else { 40 * mm })
   }

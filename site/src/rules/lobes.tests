@@ -1,6 +1,6 @@
 import ./cam { mm }
 import ./carving { swept }
-import ./samples { lobe, penciled, shaped }
+import ./samples { penciled, shaped, shaped_once }
 
 fn ends_of(wheel: Cam) -> List<(Int, Int)> {
   lobes_of(wheel).map(it => (Int(it.start), Int(it.end)))
@@ -11,7 +11,7 @@ test "a blank has no lobes" {
 }
 
 test "a lobe takes in its ramps, and may be a hollow" {
-  expect ends_of(lobe(120, 200, 60)) == [(72, 248)]
+  expect ends_of(shaped_once(120, 200, 60)) == [(72, 248)]
   expect ends_of(shaped([(60, 70, 50), (200, 220, 32)])) == [(34, 96), (178, 242)]
 }
 

@@ -170,7 +170,7 @@ pub fn without(wheel: Cam, lobe: Lobe) -> Cam {
 fn slide(wheel: Cam, lobe: Lobe, wanted: Int) -> Moved {
   (first, last) = (first_touching(wheel, lobe.start), last_touching(wheel, lobe.end))
   (degrees, obstacle) = within(wanted, limit_before(wheel, first), limit_after(wheel, last))
-  prove has_room(wheel, first, last, degrees)
+  prove has_room_to_slide(wheel, first, last, degrees)
   Moved {
     wheel: shifted(wheel, first, last, degrees),
     lobe: Lobe { start: lobe.start + degrees, end: lobe.end + degrees },
@@ -179,7 +179,7 @@ fn slide(wheel: Cam, lobe: Lobe, wanted: Int) -> Moved {
 }
 
 // There's only 40 mm wood on each side, as far as a degree beyond where the run is going.
-spec fn has_room(wheel: Cam, first: Int, last: Int, degrees: Int) -> Bool {
+spec fn has_room_to_slide(wheel: Cam, first: Int, last: Int, degrees: Int) -> Bool {
   every spoke in (first + min(0, degrees) - 1)..=(last + max(0, degrees) + 1) {
     first <= spoke <= last or wheel.radii[spoke] == rest_radius
   }
@@ -198,8 +198,8 @@ fn shifted(wheel: Cam, first: FreeSpoke, last: FreeSpoke, degrees: Int) -> Cam {
       }
   }
 
-  claim if is_gentle(wheel) and has_room(wheel, first, last, degrees) { is_gentle(result) }
-  claim if has_room(wheel, first, last, degrees) {
+  claim if is_gentle(wheel) and has_room_to_slide(wheel, first, last, degrees) { is_gentle(result) }
+  claim if has_room_to_slide(wheel, first, last, degrees) {
     every other: Lobe {
       if is_lobe(wheel, other.start, other.end) {
         is_slid(result, wheel, other, if first <= other.start <= last { degrees } else { 0 })

@@ -2,7 +2,7 @@ import ./cam { Cam, mm }
 import ./carving { swept }
 import ./figure { Figure }
 import ./geometry { Point }
-import ./samples { lobe, mirrored, shaft_of, twins }
+import ./samples { mirrored, shaft_of, shaped_once, twins }
 
 test "blank cams turn once, and nobody moves" {
   show = perform(twins(), Shaft.blank())
@@ -18,7 +18,7 @@ test "the earliest jam stops every cam" {
 }
 
 test "noses that are pressed together stop where they touch, and part again" {
-  show = perform(twins(), mirrored(lobe(150, 210, 70), Cam.blank()))
+  show = perform(twins(), mirrored(shaped_once(150, 210, 70), Cam.blank()))
   expect show.frames[180].touches.map(touch => (touch.left, touch.right)) == [(:nose, :nose)]
 
   // The cams ask for 39°, but 174 sin a + 76 cos a + 6 reaches 114 at 11.1°.
@@ -29,7 +29,7 @@ test "noses that are pressed together stop where they touch, and part again" {
 }
 
 test "hats that meet fall off, and stay off" {
-  show = perform(twins(hat: :cartwheel), mirrored(lobe(150, 210, 46), Cam.blank()))
+  show = perform(twins(hat: :cartwheel), mirrored(shaped_once(150, 210, 46), Cam.blank()))
   expect show.frames.flat_map(frame => frame.touches.map(it => (it.left, it.right)))
     == [(:hat, :hat)]
   expect not show.frames[360].embrace.left.wears_hat
@@ -39,6 +39,6 @@ test "hats that meet fall off, and stay off" {
 test "a nose knocks off only the hat that it touches" {
   var couple = twins(hat: :cartwheel)
   couple.right = Figure { legs: 135.0, nose: Point(76.0, 2.0), hat: :pillbox }
-  ending = perform(couple, mirrored(lobe(150, 210, 47), Cam.blank())).frames[360].embrace
+  ending = perform(couple, mirrored(shaped_once(150, 210, 47), Cam.blank())).frames[360].embrace
   expect not ending.left.wears_hat and ending.right.wears_hat
 }

@@ -12,7 +12,8 @@ pub fn twins(hat: Hat = :pillbox) -> Couple {
   Couple { left: twin, right: twin }
 }
 
-pub fn lobe(from: Spoke, to: Spoke, millimeters: Int) -> Cam {
+// A blank after one sweep of Shape.
+pub fn shaped_once(from: Spoke, to: Spoke, millimeters: Int) -> Cam {
   swept(:shape, from, to, Radius(millimeters * mm))
 }
 

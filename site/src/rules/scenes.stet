@@ -9,7 +9,7 @@ import ./shaft { Drive, Shaft }
 pub type SceneId = gate | sunday | flowers | moonlight | golden
 
 // One sweep of the Shape tool, on one cam.
-pub data Lobe { drive: Drive, from: Spoke, to: Spoke, radius: Radius }
+pub data Sweep { drive: Drive, from: Spoke, to: Spoke, radius: Radius }
 
 // `linger` is how many degrees a kiss must last for the second heart. `begun` is what's carved
 // already, and `solution` is one way to earn all three.
@@ -20,30 +20,30 @@ pub data Scene {
   hint: Text,
   couple: Couple,
   linger: Int,
-  begun: List<Lobe> = [],
-  solution: List<Lobe>,
+  begun: List<Sweep> = [],
+  solution: List<Sweep>,
   first_cam: Drive = :left_neck,
 }
 
 pub const all: List<Scene> = [garden_gate, sunday_best, flowers, long_and_short, golden_wedding]
 
-pub fn shaft_with(lobes: [Lobe]) -> Shaft {
+pub fn shaft_with(sweeps: [Sweep]) -> Shaft {
   var carved = Shaft.blank()
-  for it in lobes {
+  for it in sweeps {
     carved.cams[Int(it.drive)] = swept(:shape, it.from, it.to, it.radius)
   }
 
   carved
 }
 
-fn lobe(drive: Drive, from: Spoke, to: Spoke, millimeters: Int) -> Lobe {
-  Lobe { drive, from, to, radius: Radius(millimeters * mm) }
+fn sweep(drive: Drive, from: Spoke, to: Spoke, millimeters: Int) -> Sweep {
+  Sweep { drive, from, to, radius: Radius(millimeters * mm) }
 }
 
-const gate_lobes: List<Lobe> = [
-  lobe(:left_waist, 155, 205, 61),
-  lobe(:right_waist, 130, 230, 60),
-  lobe(:right_neck, 115, 245, 66),
+const gate_sweeps: List<Sweep> = [
+  sweep(:left_waist, 155, 205, 61),
+  sweep(:right_waist, 130, 230, 60),
+  sweep(:right_neck, 115, 245, 66),
 ]
 
 const garden_gate = Scene {
@@ -56,15 +56,15 @@ const garden_gate = Scene {
     right: Figure { nose: Point(74.0, -26.0), hat: :pillbox },
   },
   linger: 45,
-  begun: gate_lobes,
-  solution: gate_lobes + [lobe(:left_neck, 135, 225, 66)],
+  begun: gate_sweeps,
+  solution: gate_sweeps + [sweep(:left_neck, 135, 225, 66)],
 }
 
-const plain_kiss: List<Lobe> = [
-  lobe(:left_waist, 155, 205, 62),
-  lobe(:right_waist, 155, 205, 62),
-  lobe(:left_neck, 115, 245, 66),
-  lobe(:right_neck, 115, 245, 66),
+const plain_kiss: List<Sweep> = [
+  sweep(:left_waist, 155, 205, 62),
+  sweep(:right_waist, 155, 205, 62),
+  sweep(:left_neck, 115, 245, 66),
+  sweep(:right_neck, 115, 245, 66),
 ]
 
 const sunday_best = Scene {
@@ -92,12 +92,12 @@ const flowers = Scene {
   linger: 80,
   begun: plain_kiss,
   solution: [
-    lobe(:left_waist, 148, 212, 62),
-    lobe(:right_waist, 148, 212, 62),
-    lobe(:left_neck, 115, 245, 66),
-    lobe(:right_neck, 115, 245, 66),
-    lobe(:left_arm, 85, 275, 70),
-    lobe(:right_arm, 60, 300, 30),
+    sweep(:left_waist, 148, 212, 62),
+    sweep(:right_waist, 148, 212, 62),
+    sweep(:left_neck, 115, 245, 66),
+    sweep(:right_neck, 115, 245, 66),
+    sweep(:left_arm, 85, 275, 70),
+    sweep(:right_arm, 60, 300, 30),
   ],
   first_cam: :left_arm,
 }
@@ -113,10 +113,10 @@ const long_and_short = Scene {
   },
   linger: 60,
   solution: [
-    lobe(:left_waist, 150, 210, 68),
-    lobe(:right_waist, 150, 210, 58),
-    lobe(:left_neck, 100, 260, 62),
-    lobe(:right_neck, 100, 260, 68),
+    sweep(:left_waist, 150, 210, 68),
+    sweep(:right_waist, 150, 210, 58),
+    sweep(:left_neck, 100, 260, 62),
+    sweep(:right_neck, 100, 260, 68),
   ],
 }
 
@@ -131,10 +131,10 @@ const golden_wedding = Scene {
   },
   linger: 80,
   solution: [
-    lobe(:left_waist, 143, 217, 61),
-    lobe(:right_waist, 143, 217, 61),
-    lobe(:left_neck, 83, 277, 70),
-    lobe(:right_neck, 100, 260, 70),
-    lobe(:left_arm, 60, 300, 30),
+    sweep(:left_waist, 143, 217, 61),
+    sweep(:right_waist, 143, 217, 61),
+    sweep(:left_neck, 83, 277, 70),
+    sweep(:right_neck, 100, 260, 70),
+    sweep(:left_arm, 60, 300, 30),
   ],
 }

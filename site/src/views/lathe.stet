@@ -36,7 +36,7 @@ pub view Lathe() {
   var wound_angle = 0.0
 
   fn press(event: PointerEvent) {
-    layout.hold(event)
+    layout.lock(event)
     if @is_moving {
       angle = angle_under(event, 180.0) else return
       if dragging.press(event, workshop.drive, angle, lobe_reach) { @wound_angle = angle }
@@ -132,7 +132,7 @@ fn what_the_arrows_do() -> Text {
 }
 
 fn step_along(step: Int) {
-  if @is_moving { workshop.choose_neighbor(step) } else { playback.move_tool(step) }
+  if @is_moving { workshop.choose_neighbor(step) } else { playback.step_chisel(step) }
 }
 
 // A step is a degree for Move, and a millimeter for the other tools.

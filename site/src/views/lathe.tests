@@ -4,7 +4,7 @@ import test_tabs { BrowserTab, css, open_tab }
 import ../gestures { click_row, open_scene, replay_rows, sunday_best, sweep, sweep_cam }
 import ../rules/geometry { Capsule, disc }
 import ../rules/link { Gift }
-import ../rules/samples { lobe, shaft_of }
+import ../rules/samples { shaft_of, shaped_once }
 
 with test_tabs
 
@@ -97,7 +97,7 @@ test "the numbers on both waists can be read, even on a phone" {
 // Pia's nose too.
 fn link_to_crowded_toy(notches: Int) -> Text {
   var rng = random.new(notches)
-  var waist = lobe(100, 260, 45 + rng.below(25)), spoke = 90 + rng.below(40)
+  var waist = shaped_once(100, 260, 45 + rng.below(25)), spoke = 90 + rng.below(40)
   for _ in 0..notches {
     spoke += 3 + rng.below(3)
     waist.cut(spoke, 30 * mm)
@@ -109,7 +109,8 @@ fn link_to_crowded_toy(notches: Int) -> Text {
     }
   }
 
-  carved = shaft_of([(:left_waist, waist), (:right_waist, lobe(150, 200, 45 + rng.below(20)))])
+  carved =
+    shaft_of([(:left_waist, waist), (:right_waist, shaped_once(150, 200, 45 + rng.below(20)))])
   "/#{link.write(Gift { scene: :golden, carved })}"
 }
 

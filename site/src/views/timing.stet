@@ -39,7 +39,7 @@ view Lane(drive: Drive) {
   var has_taken_lobe = false
 
   fn press(event: PointerEvent) {
-    layout.hold(event)
+    layout.lock(event)
     reach = (lobe_reach / event.width * F64(full_turn)).round().to_int_clamped()
     @has_taken_lobe = dragging.press(event, drive, angle_under(event), reach)
   }
