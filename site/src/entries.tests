@@ -6,7 +6,7 @@ import ./gestures {
   lobe_notice, open_touch_screen, raise, ready_to_move, sweep,
 }
 import ./rules/cam { Cam }
-import ./rules/carving { Tool, swept }
+import ./rules/carving { Cutter, swept }
 import ./rules/geometry { polar }
 import ./rules/samples { shaft_of, shaped }
 import ./views/paths { outline }
@@ -70,7 +70,7 @@ test "entering what a field shows changes nothing, for any lobe and in any spell
   awkward = [59_950, 60_050, 35_050, 40_001, 40_049, 40_051, 39_999, 39_951, 69_999, 30_001]
   tab = open_tab("/")
   for radius in List.filled_by(10, _ => 30_000 + rng.below(40_001)) + awkward {
-    wheel = swept([Tool.pencil, :shape][rng.below(2)], 120 + rng.below(60), 200, radius)
+    wheel = swept([Cutter.pencil, :shape][rng.below(2)], 120 + rng.below(60), 200, radius)
     load_toy(tab, shaft_of([(:left_neck, wheel)]))
     tab.click("Move")
     for field in ["Start", "End", "Height"] {

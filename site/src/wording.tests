@@ -1,6 +1,8 @@
 import ./rules/cam { Cam, Radius, Spoke, spoke_at }
-import ./rules/carving { Spot, Tool, carve, swept }
+import ./rules/carving { Cutter, Spot, Tool, carve, swept }
 import ./rules/rod { steep_spokes, travel }
+
+fn cutter_of(tool: Tool) -> Cutter { tool.cutter else panic("the advice names Move") }
 
 test "each tool that a jam's advice names frees any penciled jam, in one pass over the red edge" (
   from: Spoke,
@@ -16,7 +18,7 @@ test "each tool that a jam's advice names frees any penciled jam, in one pass ov
     for spoke in steep_spokes(jammed) {
       ends = [spoke_at(spoke - 1), spoke].map(it => Spot { spoke: it, radius: jammed.radii[it] })
       (start, end) = if is_uphill { (ends[0], ends[1]) } else { (ends[1], ends[0]) }
-      carve(edit wheel, tool, start, end)
+      carve(edit wheel, cutter_of(tool), start, end)
     }
 
     expect travel(wheel).jam is none
@@ -68,7 +70,7 @@ test "a bounce's advice names a tool for a drop and one for a crest, and one pas
       var wheel = copy before
       for spoke in (turn.rods[frame].spoke - 5)..=turn.rods[frame].spoke {
         spot = Spot { spoke, radius: before.radii[spoke] }
-        carve(edit wheel, tool, spot, spot)
+        carve(edit wheel, cutter_of(tool), spot, spot)
       }
 
       expect (radius, depth, travel(wheel).jam, travel(wheel).bounces())

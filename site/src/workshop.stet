@@ -144,8 +144,8 @@ pub fn begin_stroke(spot: Spot) {
 }
 
 pub fn continue_stroke(spot: Spot) {
-  if edit @stroke is some(current) {
-    carve(edit @shaft.cams[Int(@drive)], @tool, current.last else spot, spot)
+  if edit @stroke is some(current) and @tool.cutter is some(cutter) {
+    carve(edit @shaft.cams[Int(@drive)], cutter, current.last else spot, spot)
     current.last = spot
   }
 }

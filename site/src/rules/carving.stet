@@ -1,4 +1,5 @@
-// What each tool does to a cam.
+// What Shape, Pencil and Sand do to a cam. The fourth tool, Move, is in moving.stet and
+// height.stet.
 import ./cam {
   Cam, Radius, Spoke, full_turn, is_gentle, is_under_plate, plate_reach, spoke_at, turn_between,
 }
@@ -11,23 +12,30 @@ const shoulder = 9
 
 const sanding_reach = 24
 
-pub type Tool = shape | pencil | sand | move
+// These work at a spot, whereas Move works on a whole lobe.
+pub type Cutter = shape | pencil | sand
+
+pub table Tool | cutter: Cutter? {
+  shape        | :shape
+  pencil       | :pencil
+  sand         | :sand
+  move         | none
+}
 
 // A place on a cam's face.
 pub data Spot { spoke: Spoke, radius: Radius }
 
 pub fn nearest_radius(length: Int) -> Radius { length.clamp(cam.min_radius, cam.max_radius) }
 
-// Moves a tool from one spot to another, the shorter way round.
-pub fn carve(edit wheel: Cam, tool: Tool, from: Spot, to: Spot) {
+// Takes a cutter from one spot to another, the shorter way round.
+pub fn carve(edit wheel: Cam, cutter: Cutter, from: Spot, to: Spot) {
   // Only Pencil makes a cliff. A blank is gentle, and `travel` claims that a gentle cam never jams.
-  claim if tool != :pencil and is_gentle(old wheel) { is_gentle(wheel) }
+  claim if cutter != :pencil and is_gentle(old wheel) { is_gentle(wheel) }
 
-  match tool {
+  match cutter {
     :shape => for spot in spots_between(from, to) { shape(edit wheel, spot) }
     :pencil => for spot in spots_between(from, to) { wheel.cut(spot.spoke, spot.radius) }
     :sand => sand(edit wheel, to.spoke)
-    :move => panic("Move takes a lobe, and not a spot")
   }
 }
 
@@ -136,12 +144,12 @@ spec fn has_no_step_over(limit: Int, wheel: Cam, middle: Spoke) -> Bool {
   }
 }
 
-// A blank, after one clockwise sweep of a tool at a steady distance from the shaft.
-pub fn swept(tool: Tool, from: Spoke, to: Spoke, radius: Radius) -> Cam {
+// A blank, after one clockwise sweep of a cutter at a steady distance from the shaft.
+pub fn swept(cutter: Cutter, from: Spoke, to: Spoke, radius: Radius) -> Cam {
   var wheel = Cam.blank()
   for spoke in from..=to {
     spot = Spot { spoke, radius }
-    carve(edit wheel, tool, spot, spot)
+    carve(edit wheel, cutter, spot, spot)
   }
 
   wheel

@@ -1,6 +1,6 @@
 // Toys for the tests of the rules.
 import ./cam { Cam, Radius, Spoke, mm, spoke_at }
-import ./carving { Spot, Tool, carve, swept }
+import ./carving { Cutter, Spot, carve, swept }
 import ./contact { Couple }
 import ./figure { Figure, Hat }
 import ./geometry { Point }
@@ -21,12 +21,12 @@ pub fn shaped_once(from: Spoke, to: Spoke, millimeters: Int) -> Cam {
 pub fn shaped(sweeps: [(Int, Int, Int)]) -> Cam { after_sweeps(:shape, sweeps) }
 pub fn penciled(sweeps: [(Int, Int, Int)]) -> Cam { after_sweeps(:pencil, sweeps) }
 
-fn after_sweeps(tool: Tool, sweeps: [(Int, Int, Int)]) -> Cam {
+fn after_sweeps(cutter: Cutter, sweeps: [(Int, Int, Int)]) -> Cam {
   var wheel = Cam.blank()
   for (from, to, millimeters) in sweeps {
     for spoke in from..=to {
       spot = Spot { spoke, radius: millimeters * mm }
-      carve(edit wheel, tool, spot, spot)
+      carve(edit wheel, cutter, spot, spot)
     }
   }
 
