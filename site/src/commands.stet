@@ -41,8 +41,8 @@ fn run(chosen: Action) {
     :crank => playback.toggle()
     :step(frames) => playback.step(frames)
     :pick(tool) => workshop.choose_tool(tool)
-    :undo => workshop.undo_change()
-    :redo => workshop.redo_change()
+    :undo => workshop.undo_or_redo(:undo)
+    :redo => workshop.undo_or_redo(:redo)
     :cancel => workshop.cancel_stroke()
   }
 }

@@ -1,5 +1,5 @@
 // The toy that's on the bench, and every change that can be made to it.
-import extra/undo { History }
+import ./history { Direction, Toy }
 import ./playback
 import ./rules/cam { Cam }
 import ./rules/carving { Spot, Tool, carve }
@@ -7,7 +7,7 @@ import ./rules/height { with_height }
 import ./rules/lobes { Lobe, lobes_of, nearest_lobe }
 import ./rules/moving { Grip, Moved, Obstacle, move, without }
 import ./rules/performance { perform }
-import ./rules/scenes { Scene, SceneId }
+import ./rules/scenes { Scene }
 import ./rules/shaft { Drive, Shaft }
 import ./rules/verdict { judge }
 import ./shelf
@@ -19,11 +19,6 @@ data Stroke { before: Shaft, last: Spot? = none, hold: Hold? = none }
 data Hold { lobe: Lobe, grip: Grip }
 
 pub type Lender = toy_maker | friend
-
-// A set of cams that has an Undo and a Redo of its own.
-type Toy = own(SceneId) | borrowed
-
-const undo_steps = 200
 
 pub var scene = shelf.last_scene()
 pub var shaft = shelf.toy_for(shelf.last_scene())
@@ -45,21 +40,15 @@ pub var lender: Lender? = none
 // The cams that were last borrowed, as they were lent.
 var lent = Shaft.blank()
 
-var histories = Map<Toy, History<Shaft>>()
 var stroke: Stroke? = none
 
-// Each scene's saved cams as this tab last knew them, which shows up another tab's change.
-var last_saved = scenes.all.map(it => shelf.saved_toy(it))
-
-live toy: Toy = if @lender is none { :own(@scene.id) } else { :borrowed }
+pub live toy: Toy = if @lender is none { :own(@scene.id) } else { :borrowed }
 
 pub live wheel = @shaft.cams[Int(@drive)]
 pub live lobe: Lobe? = if @tool == :move { nearest_lobe(@wheel, @chosen_angle) } else { none }
 pub live show = perform(@scene.couple, @shaft)
 pub live outcome = judge(@show, @scene.linger)
 pub live is_carving = @stroke is not none
-pub live can_undo = @histories.get(@toy)?.can_undo() else false
-pub live can_redo = @histories.get(@toy)?.can_redo() else false
 
 pub fn open(opened: Scene) {
   end_stroke()
@@ -92,18 +81,13 @@ fn fit(take fitted: Shaft, from: Lender?) {
   @shaft = fitted
   @lender = from
   if changes_wheel { choose_lobe_at_crank() }
-  _ = @histories.swap_remove(:borrowed)
+  history.forget(:borrowed)
 }
 
 // A scene that another tab has changed loses its history, since undoing would erase that work.
-pub fn follow_other_tab() {
-  for it in scenes.all {
-    newest = shelf.saved_toy(it)
-    if newest == @last_saved[Int(it.id)] { continue }
-    @last_saved[Int(it.id)] = newest
-    _ = @histories.swap_remove(:own(it.id))
-    if @toy == :own(it.id) { fit(shelf.toy_for(it), from: none) }
-  }
+pub fn follow_other_tab(changed: Scene) {
+  history.forget(:own(changed.id))
+  if @toy == :own(changed.id) { fit(shelf.toy_for(changed), from: none) }
 }
 
 pub fn choose_drive(chosen: Drive) {
@@ -222,38 +206,23 @@ fn replace_cam(replaced: Drive, take replacement: Cam) {
 
 fn finish_change(take before: Shaft) {
   if before == @shaft { return }
-  @histories.get_or_insert(@toy, History.new(max_steps: undo_steps)).record(before)
+  history.record(@toy, before)
   save()
 }
 
 fn save() {
-  if @lender is not none { return }
-  shelf.keep_toy(@scene, @shaft)
-  @last_saved[Int(@scene.id)] = @shaft
+  if @lender is none { shelf.keep_toy(@scene, @shaft) }
 }
 
 pub fn collect_hearts() {
   if @lender is none { shelf.keep_hearts(@scene, @outcome.hearts.size) }
 }
 
-pub fn undo_change() {
-  end_stroke()
-  before = copy @shaft
-  if edit @histories.get(@toy) is some(history) and history.undo(edit @shaft) {
-    finish_undoing(before)
-  }
-}
-
-pub fn redo_change() {
-  end_stroke()
-  before = copy @shaft
-  if edit @histories.get(@toy) is some(history) and history.redo(edit @shaft) {
-    finish_undoing(before)
-  }
-}
-
 // A cam that changed is put on the bench, so that nothing is undone out of sight.
-fn finish_undoing(before: Shaft) {
+pub fn undo_or_redo(direction: Direction) {
+  end_stroke()
+  before = copy @shaft
+  if not history.step(@toy, direction, edit @shaft) { return }
   changed = Drive.all.filter(it => before.cams[Int(it)] != @shaft.cams[Int(it)])
   if not changed.has(@drive) { @drive = changed.first() else @drive }
   choose_lobe_at_crank()

@@ -7,6 +7,7 @@ import ./gestures {
 }
 import ./rules/link { Gift }
 import ./rules/samples { shaft_of, shaped_once }
+import ./rules/scenes { SceneId }
 
 with test_tabs
 

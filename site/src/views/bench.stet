@@ -1,6 +1,7 @@
 // The workbench, where a cam and a tool are chosen.
 import icons { Icon }
 import widgets/tabs
+import ../history
 import ../playback
 import ../rules/cam { Cam, in_mm }
 import ../rules/carving { Tool }
@@ -82,8 +83,8 @@ view Tools() {
       class="icon ghost"
       aria-label="Undo"
       data-tip="Undo"
-      disabled={not workshop.can_undo}
-      on.click={workshop.undo_change()}
+      disabled={not history.can_undo}
+      on.click={workshop.undo_or_redo(:undo)}
     >
       <Icon name={icons.undo_2}/>
     </button>
@@ -91,8 +92,8 @@ view Tools() {
       class="icon ghost"
       aria-label="Redo"
       data-tip="Redo"
-      disabled={not workshop.can_redo}
-      on.click={workshop.redo_change()}
+      disabled={not history.can_redo}
+      on.click={workshop.undo_or_redo(:redo)}
     >
       <Icon name={icons.redo_2}/>
     </button>
