@@ -1,9 +1,15 @@
 import widgets/dialog
 import widgets/toasts { ToastList }
 import widgets/tooltips { Tooltips }
+
+// The state's files import each other. With this one first, shelf.stet starts before those whose
+// vars begin from what it has saved.
+import ./workshop
+
 import ./changeover
 import ./commands
 import ./layout { Panel }
+import ./selection
 import ./views/bench { Bench }
 import ./views/brief { Brief }
 import ./views/caption { Caption }
@@ -14,7 +20,6 @@ import ./views/playbill { Playbill }
 import ./views/stage { Stage }
 import ./views/timing { Timing }
 import ./views/transport { Transport }
-import ./workshop
 
 // Each of these drops any cams that are borrowed, so it's reached only by the action that asks.
 claim never uses workshop.open except [changeover.go_to]
@@ -38,7 +43,7 @@ view Page() {
       <Extras/>
     </header>
     <LoanNotice/>
-    <main class.with-move={workshop.tool == :move}>
+    <main class.with-move={selection.tool == :move}>
       <Section panel={:brief}><Brief/></Section>
       <Section panel={:theater}>
         <Stage/>

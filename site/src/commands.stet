@@ -3,6 +3,7 @@ import widgets/shortcuts { Command, Listener }
 import ./entries { Field }
 import ./playback
 import ./rules/carving { Tool }
+import ./selection
 import ./workshop
 
 pub type Action = crank | step(Int) | pick(Tool) | undo | redo | cancel
@@ -40,7 +41,7 @@ fn run(chosen: Action) {
   match chosen {
     :crank => playback.toggle()
     :step(frames) => playback.step(frames)
-    :pick(tool) => workshop.choose_tool(tool)
+    :pick(tool) => selection.choose_tool(tool)
     :undo => workshop.undo_or_redo(:undo)
     :redo => workshop.undo_or_redo(:redo)
     :cancel => workshop.cancel_stroke()

@@ -4,6 +4,7 @@ import ./entries
 import ./rules/lobes { Lobe, nearest_lobe }
 import ./rules/moving { Grip }
 import ./rules/shaft { Drive }
+import ./selection
 import ./workshop
 
 var pointer_id = 0
@@ -17,7 +18,7 @@ pub fn press_handle(grip: Grip) { @pressed_handle = grip }
 // Takes hold of a handle, or else of a lobe that's within `reach` degrees. Returns whether it did.
 pub fn press(event: PointerEvent, drive: Drive, angle: F64, reach: Int) -> Bool {
   handle = @pressed_handle.take()
-  if workshop.tool != :move or event.button != 0 or workshop.is_carving { return false }
+  if selection.tool != :move or event.button != 0 or workshop.is_carving { return false }
 
   // A mouse is about to take the focus from any field, whose entry would then end the drag.
   if not event.touch { entries.send() }
@@ -31,9 +32,9 @@ pub fn press(event: PointerEvent, drive: Drive, angle: F64, reach: Int) -> Bool 
 fn choose_at(drive: Drive, angle: Int, reach: Int) -> Grip? {
   lobe = try nearest_lobe(workshop.shaft.cams[Int(drive)], angle)
   if lobe.distance_to(angle) > reach { return none }
-  if drive == workshop.drive and lobe == workshop.lobe { return grip_at(lobe, angle, reach) }
-  workshop.choose_drive(drive)
-  workshop.choose_lobe_near(angle)
+  if drive == selection.drive and lobe == selection.lobe { return grip_at(lobe, angle, reach) }
+  selection.choose_drive(drive)
+  selection.choose_lobe_near(angle)
   :body
 }
 
@@ -44,7 +45,7 @@ fn grip_at(lobe: Lobe, angle: Int, reach: Int) -> Grip {
 }
 
 pub fn is_held_by(event: PointerEvent) -> Bool {
-  workshop.tool == :move and workshop.is_carving and event.id == @pointer_id
+  selection.tool == :move and workshop.is_carving and event.id == @pointer_id
 }
 
 pub fn drag_to(angle: F64) { workshop.continue_move(whole(angle - @pressed_angle)) }

@@ -1,6 +1,7 @@
 // What's typed in the fields for the chosen lobe, and what entering it does.
 import ./rules/cam { full_turn, in_mm, mm }
 import ./rules/height { height_of }
+import ./selection
 import ./workshop
 
 pub table Field | label: Str | keypad: Literal {
@@ -15,11 +16,11 @@ data Draft { field: Field, text: Text }
 var draft: Draft? = none
 
 pub fn lobe_value(field: Field) -> Text {
-  lobe = workshop.lobe else return ""
+  lobe = selection.lobe else return ""
   match field {
     :start => "{lobe.start}"
     :end => "{lobe.end}"
-    :height => in_mm(height_of(workshop.wheel, lobe)).to_fixed(1)
+    :height => in_mm(height_of(selection.wheel, lobe)).to_fixed(1)
   }
 }
 
@@ -34,7 +35,7 @@ pub fn drop(field: Field) {
 }
 
 pub fn send() {
-  (some(Draft { field, text }), some(lobe)) = (@draft.take(), workshop.lobe) else return
+  (some(Draft { field, text }), some(lobe)) = (@draft.take(), selection.lobe) else return
   match field {
     :start => if entered_angle(text) is some(wanted) {
       workshop.move_lobe(:start, wanted - lobe.start)
@@ -47,7 +48,7 @@ pub fn send() {
 // The field rounds to a tenth. Going on to that tenth, however near it is, could recut the lobe.
 fn enter_height(wanted: Size) {
   if wanted == entered_height(lobe_value(:height)) {
-    workshop.forget_obstacle()
+    selection.forget_obstacle()
   } else {
     workshop.set_lobe_height(wanted)
   }

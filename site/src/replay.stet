@@ -1,6 +1,7 @@
 // The incidents of the performance, and the one that's being looked at.
 import ./playback
 import ./rules/incidents { Incident, incidents_in }
+import ./selection
 import ./workshop
 
 // An incident stays on show for this many frames, which is long enough to see as the motor runs.
@@ -30,7 +31,7 @@ task forget_pick {
 // Stops the toy at an incident, and puts the cam and the lobe that are responsible on the bench.
 pub fn inspect(incident: Incident) {
   @picked = incident
-  workshop.choose_drive(incident.cause.drive)
-  workshop.choose_lobe_near(incident.cause.spoke)
+  selection.choose_drive(incident.cause.drive)
+  selection.choose_lobe_near(incident.cause.spoke)
   playback.seek(incident.frame)
 }

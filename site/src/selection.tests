@@ -56,10 +56,10 @@ test "another tab's change chooses again only if it's to the cam on the bench" {
   tab = ready_to_move([(60, 70, 50), (200, 220, 32)])
   tab.type("Crank angle", "360")
   other = open_tab("/")
-  (name, lobe) = each(("Pia’s arm", "34–96"), ("Otto’s neck", "178–242"))
+  (name, chosen) = each(("Pia’s arm", "34–96"), ("Otto’s neck", "178–242"))
   other.click(name)
   raise(other, 65, 1)
-  expect chosen_lobe(tab) == lobe
+  expect chosen_lobe(tab) == chosen
 }
 
 test "when a lobe parts, the part with the crest stays chosen" {

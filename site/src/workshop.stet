@@ -2,14 +2,15 @@
 import ./history { Direction, Toy }
 import ./playback
 import ./rules/cam { Cam }
-import ./rules/carving { Spot, Tool, carve }
+import ./rules/carving { Spot, carve }
 import ./rules/height { with_height }
-import ./rules/lobes { Lobe, lobes_of, nearest_lobe }
-import ./rules/moving { Grip, Moved, Obstacle, move, without }
+import ./rules/lobes { Lobe }
+import ./rules/moving { Grip, Moved, move, without }
 import ./rules/performance { perform }
 import ./rules/scenes { Scene }
 import ./rules/shaft { Drive, Shaft }
 import ./rules/verdict { judge }
+import ./selection
 import ./shelf
 
 // A tool that's on the wood. However far it goes, it's one step to undo.
@@ -22,17 +23,6 @@ pub type Lender = toy_maker | friend
 
 pub var scene = shelf.last_scene()
 pub var shaft = shelf.toy_for(shelf.last_scene())
-pub var drive = shelf.last_scene().first_cam
-pub var tool = Tool.shape
-
-// Move works on the lobe that's nearest to this angle.
-var chosen_angle = 0
-
-// How often a lobe has been chosen. One that's moved is still the same choice.
-pub var choice_count = 0
-
-// What stopped the last move short.
-pub var obstacle: Obstacle? = none
 
 // While the cams are borrowed, they aren't saved and win no hearts.
 pub var lender: Lender? = none
@@ -44,8 +34,6 @@ var stroke: Stroke? = none
 
 pub live toy: Toy = if @lender is none { :own(@scene.id) } else { :borrowed }
 
-pub live wheel = @shaft.cams[Int(@drive)]
-pub live lobe: Lobe? = if @tool == :move { nearest_lobe(@wheel, @chosen_angle) } else { none }
 pub live show = perform(@scene.couple, @shaft)
 pub live outcome = judge(@show, @scene.linger)
 pub live is_carving = @stroke is not none
@@ -53,9 +41,8 @@ pub live is_carving = @stroke is not none
 pub fn open(opened: Scene) {
   end_stroke()
   @scene = opened
-  @drive = opened.first_cam
   fit(shelf.toy_for(opened), from: none)
-  choose_lobe_at_crank()
+  selection.choose_drive(opened.first_cam)
   shelf.keep_scene(opened)
 }
 
@@ -76,11 +63,11 @@ pub fn keep_borrowed() {
 
 // Puts another set of cams on the shaft. That ends any loan, and its history with it.
 fn fit(take fitted: Shaft, from: Lender?) {
-  changes_wheel = fitted.cams[Int(@drive)] != @wheel
+  changes_wheel = fitted.cams[Int(selection.drive)] != selection.wheel
   @stroke = none
   @shaft = fitted
   @lender = from
-  if changes_wheel { choose_lobe_at_crank() }
+  if changes_wheel { selection.choose_lobe_at_crank() }
   history.forget(:borrowed)
 }
 
@@ -90,37 +77,6 @@ pub fn follow_other_tab(changed: Scene) {
   if @toy == :own(changed.id) { fit(shelf.toy_for(changed), from: none) }
 }
 
-pub fn choose_drive(chosen: Drive) {
-  end_stroke()
-  @drive = chosen
-  choose_lobe_at_crank()
-}
-
-pub fn choose_tool(chosen: Tool) {
-  end_stroke()
-  @tool = chosen
-  choose_lobe_at_crank()
-}
-
-pub fn choose_lobe_near(angle: Int) {
-  @chosen_angle = angle
-  @choice_count += 1
-  @obstacle = none
-}
-
-// Finding the crank may take a whole performance, which the other tools needn't wait for.
-fn choose_lobe_at_crank() {
-  if @tool == :move { choose_lobe_near(playback.frame) }
-}
-
-// A step of -1 is to the previous lobe, and 1 is to the next. Neither crosses the plate.
-pub fn choose_neighbor(step: Int) {
-  end_stroke()
-  all = lobes_of(@wheel)
-  index = all.find_where(it => it == @lobe) else return
-  if all.get(index + step) is some(neighbor) { choose_lobe_near(neighbor.start) }
-}
-
 pub fn begin_stroke(spot: Spot) {
   end_stroke()
   @stroke = Stroke { before: @shaft }
@@ -128,8 +84,8 @@ pub fn begin_stroke(spot: Spot) {
 }
 
 pub fn continue_stroke(spot: Spot) {
-  if edit @stroke is some(current) and @tool.cutter is some(cutter) {
-    carve(edit @shaft.cams[Int(@drive)], cutter, current.last else spot, spot)
+  if edit @stroke is some(current) and selection.tool.cutter is some(cutter) {
+    carve(edit @shaft.cams[Int(selection.drive)], cutter, current.last else spot, spot)
     current.last = spot
   }
 }
@@ -141,7 +97,7 @@ pub fn lift_tool() {
 
 pub fn begin_move(grip: Grip) {
   end_stroke()
-  held = @lobe else return
+  held = selection.lobe else return
   playback.pause()
   @stroke = Stroke { before: @shaft, hold: Hold { lobe: held, grip } }
 }
@@ -149,14 +105,13 @@ pub fn begin_move(grip: Grip) {
 // `degrees` is the whole way since the move began, and it's applied to the cam as it was then.
 pub fn continue_move(degrees: Int) {
   if @stroke is some(current) and current.hold is some(hold) {
-    show_move(move(current.before.cams[Int(@drive)], hold.lobe, hold.grip, degrees))
+    show_move(move(current.before.cams[Int(selection.drive)], hold.lobe, hold.grip, degrees))
   }
 }
 
 fn show_move(take moved: Moved) {
-  @chosen_angle = moved.lobe.start
-  @obstacle = moved.obstacle
-  if moved.wheel != @wheel { @shaft.cams[Int(@drive)] = moved.wheel }
+  selection.follow(moved)
+  if moved.wheel != selection.wheel { @shaft.cams[Int(selection.drive)] = moved.wheel }
 }
 
 pub fn move_lobe(grip: Grip, degrees: Int) {
@@ -167,16 +122,14 @@ pub fn move_lobe(grip: Grip, degrees: Int) {
 
 pub fn set_lobe_height(wanted: Size) {
   begin_move(:body)
-  if @lobe is some(held) { show_move(with_height(@wheel, held, wanted)) }
+  if selection.lobe is some(held) { show_move(with_height(selection.wheel, held, wanted)) }
   end_stroke()
 }
 
-pub fn forget_obstacle() { @obstacle = none }
-
 pub fn remove_lobe() {
-  removed = @lobe else return
+  removed = selection.lobe else return
   playback.pause()
-  replace_cam(@drive, without(@wheel, removed))
+  replace_cam(without(selection.wheel, removed))
 }
 
 pub fn end_stroke() {
@@ -190,17 +143,20 @@ pub fn end_stroke() {
 pub fn cancel_stroke() {
   canceled = @stroke.take() else return
   @shaft = canceled.before
-  if canceled.hold is some(hold) { choose_lobe_near(hold.lobe.start) }
+  if canceled.hold is some(hold) { selection.choose_lobe_near(hold.lobe.start) }
 }
 
-pub fn start_from_blank() { replace_cam(@drive, Cam.blank()) }
-pub fn copy_from_partner() { replace_cam(@drive, copy @shaft.cams[Int(@drive.partner())]) }
+pub fn start_from_blank() { replace_cam(Cam.blank()) }
 
-fn replace_cam(replaced: Drive, take replacement: Cam) {
+pub fn copy_from_partner() {
+  replace_cam(copy @shaft.cams[Int(selection.drive.partner())])
+}
+
+fn replace_cam(take replacement: Cam) {
   end_stroke()
   before = copy @shaft
-  @shaft.cams[Int(replaced)] = replacement
-  choose_lobe_at_crank()
+  @shaft.cams[Int(selection.drive)] = replacement
+  selection.choose_lobe_at_crank()
   finish_change(before)
 }
 
@@ -224,7 +180,7 @@ pub fn undo_or_redo(direction: Direction) {
   before = copy @shaft
   if not history.step(@toy, direction, edit @shaft) { return }
   changed = Drive.all.filter(it => before.cams[Int(it)] != @shaft.cams[Int(it)])
-  if not changed.has(@drive) { @drive = changed.first() else @drive }
-  choose_lobe_at_crank()
+  shown = changed.first_where(it => it == selection.drive) else changed.first() else selection.drive
+  selection.choose_drive(shown)
   save()
 }

@@ -6,6 +6,7 @@ import ../playback
 import ../rules/cam { Cam, in_mm }
 import ../rules/carving { Tool }
 import ../rules/shaft { Drive, Joint }
+import ../selection
 import ../workshop
 import ./lathe { Lathe }
 import ./lobe_controls { LobeControls }
@@ -37,8 +38,8 @@ pub view Bench() {
     class="cams"
     aria-label="Cams"
     items={Drive.all}
-    selected={workshop.drive}
-    on.select={workshop.choose_drive(value)}
+    selected={selection.drive}
+    on.select={selection.choose_drive(value)}
   >
     view label(drive) {
       <span class="cam-tab joint-{drive.joint.name}">
@@ -52,14 +53,14 @@ pub view Bench() {
     <Lathe/>
     <Reading/>
     <Tools/>
-    if workshop.tool == :move { <LobeControls/> }
-    <p class="advice">"{tool_advice(workshop.tool)} {joint_advice(workshop.drive.joint)}"</p>
+    if selection.tool == :move { <LobeControls/> }
+    <p class="advice">"{tool_advice(selection.tool)} {joint_advice(selection.drive.joint)}"</p>
     <Replacements/>
   </tabs.Panel>
 }
 
 view Reading() {
-  live lift = in_mm(workshop.show.rod(workshop.drive, playback.frame).lift())
+  live lift = in_mm(workshop.show.rod(selection.drive, playback.frame).lift())
   live direction = if @lift < 0.0 { "down" } else { "up" }
 
   <p class="reading">
@@ -74,7 +75,7 @@ view Tools() {
   <div class="tools">
     <div class="segmented" role="group" aria-label="Tool">
       for tool in Tool.all {
-        <button aria-pressed={workshop.tool == tool} on.click={workshop.choose_tool(tool)}>
+        <button aria-pressed={selection.tool == tool} on.click={selection.choose_tool(tool)}>
           {tool_name(tool)}
         </button>
       }
@@ -101,12 +102,12 @@ view Tools() {
 }
 
 view Replacements() {
-  live partner = workshop.drive.partner()
+  live partner = selection.drive.partner()
 
   <div class="tools">
     <button
       class="small"
-      disabled={workshop.wheel == workshop.shaft.cams[Int(@partner)]}
+      disabled={selection.wheel == workshop.shaft.cams[Int(@partner)]}
       on.click={workshop.copy_from_partner()}
     >
       <Icon name={icons.copy_plus}/>
@@ -114,7 +115,7 @@ view Replacements() {
     </button>
     <button
       class="small"
-      disabled={workshop.wheel == Cam.blank()}
+      disabled={selection.wheel == Cam.blank()}
       on.click={workshop.start_from_blank()}
     >
       <Icon name={icons.circle}/>

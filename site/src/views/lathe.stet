@@ -11,6 +11,7 @@ import ../rules/incidents { Incident }
 import ../rules/lobes { Lobe }
 import ../rules/moving { Grip }
 import ../rules/roller
+import ../selection
 import ../wording { tone }
 import ../workshop
 import ./flag_layout { flags_on, head_radius, shown_head_radius }
@@ -27,7 +28,7 @@ const lobe_reach = 3
 // The handles are beyond the tallest wood.
 const handle_ring = 76.0
 
-live is_moving = workshop.tool == :move
+live is_moving = selection.tool == :move
 
 pub view Lathe() {
   var pointer_id = 0
@@ -39,7 +40,7 @@ pub view Lathe() {
     layout.lock(event)
     if @is_moving {
       angle = angle_under(event, 180.0) else return
-      if dragging.press(event, workshop.drive, angle, lobe_reach) { @wound_angle = angle }
+      if dragging.press(event, selection.drive, angle, lobe_reach) { @wound_angle = angle }
       return
     }
 
@@ -77,12 +78,12 @@ pub view Lathe() {
   }
 
   <svg
-    class="lathe joint-{workshop.drive.joint.name}"
+    class="lathe joint-{selection.drive.joint.name}"
     viewBox="{-mat_width / 2.0} {-mat_width / 2.0} {mat_width} {mat_width}"
     role="application"
     tabindex="0"
     class.moving={@is_moving}
-    aria-label="{workshop.drive.label()} cam. {what_the_arrows_do()}"
+    aria-label="{selection.drive.label()} cam. {what_the_arrows_do()}"
     on.pointerdown={press(event)}
     on.pointermove={drag(event)}
     on.pointerup={if holds_tool(event) { workshop.end_stroke() }}
@@ -94,8 +95,8 @@ pub view Lathe() {
   >
     <Mat/>
     <Wood/>
-    if workshop.wheel == Cam.blank() { <Invitation/> }
-    if workshop.lobe is some(lobe) { <LobeMark lobe={lobe}/> }
+    if selection.wheel == Cam.blank() { <Invitation/> }
+    if selection.lobe is some(lobe) { <LobeMark lobe={lobe}/> }
     <Roller/>
     if playback.wanted_frame != playback.frame and not @is_moving { <Chisel/> }
     <Flags/>
@@ -127,12 +128,12 @@ fn what_the_arrows_do() -> Text {
     return "The up and down arrows carve it at {playback.wanted_frame}°."
   }
 
-  lobe = workshop.lobe else return "There’s nothing to move."
+  lobe = selection.lobe else return "There’s nothing to move."
   "The up and down arrows slide its lobe at {lobe.start}°–{lobe.end}°. Left and right choose another."
 }
 
 fn step_along(step: Int) {
-  if @is_moving { workshop.choose_neighbor(step) } else { playback.step_chisel(step) }
+  if @is_moving { selection.choose_neighbor(step) } else { playback.step_chisel(step) }
 }
 
 // A step is a degree for Move, and a millimeter for the other tools.
@@ -145,7 +146,7 @@ fn nudge(step: Int) {
   spoke = spoke_at(playback.wanted_frame)
   workshop.begin_stroke(Spot {
     spoke,
-    radius: nearest_radius(workshop.wheel.radii[spoke] + step * mm),
+    radius: nearest_radius(selection.wheel.radii[spoke] + step * mm),
   })
 
   workshop.end_stroke()
@@ -171,7 +172,7 @@ view Invitation() {
 }
 
 view Wood() {
-  live edge = outline(workshop.wheel)
+  live edge = outline(selection.wheel)
   live plate = arc(in_mm(cam.rest_radius), -cam.plate_reach, cam.plate_reach)
 
   <clipPath id="wood"><path d={@edge}/></clipPath>
@@ -191,7 +192,7 @@ view Wood() {
 
 view LobeMark(lobe: Lobe) {
   live edge =
-    List.filled_by(lobe.end - lobe.start + 1, it => edge_point(workshop.wheel, lobe.start + it))
+    List.filled_by(lobe.end - lobe.start + 1, it => edge_point(selection.wheel, lobe.start + it))
 
   <path
     class="lobe-sector"
@@ -222,7 +223,7 @@ view Handle(grip: Grip, degrees: Int) {
 }
 
 view Roller() {
-  live rods = workshop.show.travels[Int(workshop.drive)].rods
+  live rods = workshop.show.travels[Int(selection.drive)].rods
   live track =
     line_through(List.filled_by(@rods.size, angle => polar(in_mm(@rods[angle].height), F64(angle))))
   live height = in_mm(@rods[playback.frame].height)
@@ -236,7 +237,7 @@ view Roller() {
 
 // Shows where the keys will carve, while a jam keeps the roller from getting there.
 view Chisel() {
-  live tip = in_mm(workshop.wheel.radii[spoke_at(playback.wanted_frame)])
+  live tip = in_mm(selection.wheel.radii[spoke_at(playback.wanted_frame)])
 
   <path
     class="chisel"
@@ -248,7 +249,7 @@ view Chisel() {
 // Each incident that this cam caused is pinned to its edge, with the number that the replay gives
 // it.
 view Flags() {
-  live flags = flags_on(workshop.wheel, numbered_incidents())
+  live flags = flags_on(selection.wheel, numbered_incidents())
   live stacked = @flags.sorted_by(it => it.incident == replay.current)
 
   // No line is drawn over a number, and the one on show is on top.
@@ -282,12 +283,12 @@ view Flags() {
 fn numbered_incidents() -> List<(Int, Incident)> {
   List
     .filled_by(replay.all.size, index => (index + 1, replay.all[index]))
-    .filter(((_, incident)) => incident.cause.drive == workshop.drive)
+    .filter(((_, incident)) => incident.cause.drive == selection.drive)
 }
 
 // The wood that would jam a rod. It's drawn last, so that nothing covers it.
 view RedEdge() {
-  live steep = red_edge(workshop.wheel).map(piece => line_through([piece.from, piece.to]))
+  live steep = red_edge(selection.wheel).map(piece => line_through([piece.from, piece.to]))
 
   if not @steep.is_empty() {
     <path class="steep-halo" d={@steep.join(" ")}/>

@@ -3,6 +3,7 @@ import icons { Icon }
 import ../commands
 import ../entries { Field }
 import ../rules/moving { Obstacle }
+import ../selection
 import ../workshop
 
 table stop_notice(obstacle: Obstacle) -> Str {
@@ -16,7 +17,7 @@ table stop_notice(obstacle: Obstacle) -> Str {
 
 // They're all drawn even for a blank, so that the lanes below stay under the pointer.
 pub view LobeControls() {
-  <fieldset class="lobe-controls" aria-label="The chosen lobe" disabled={workshop.lobe is none}>
+  <fieldset class="lobe-controls" aria-label="The chosen lobe" disabled={selection.lobe is none}>
     for field in Field.all { <LobeField field={field}/> }
     <div class="buttons">
       <button class="small" on.click={workshop.move_lobe(:body, -1)}>"Earlier"</button>
@@ -28,9 +29,9 @@ pub view LobeControls() {
     </div>
   </fieldset>
   <p class="lobe-notice" role="status">
-    if workshop.lobe is none {
+    if selection.lobe is none {
       "This cam is a blank, so there’s nothing to move."
-    } else if workshop.obstacle is some(obstacle) {
+    } else if selection.obstacle is some(obstacle) {
       {stop_notice(obstacle)}
     }
   </p>
@@ -39,7 +40,7 @@ pub view LobeControls() {
 view LobeField(field: Field) {
   // Two lobes can be just as high, and an entry for one mustn't go to the next.
   task drop_draft {
-    restart on entries.lobe_value(field), workshop.choice_count
+    restart on entries.lobe_value(field), selection.choice_count
 
     entries.drop(field)
   }

@@ -6,6 +6,7 @@ import ../rules/cam { in_mm }
 import ../rules/geometry { Point, polar }
 import ../rules/roller
 import ../rules/shaft { Drive }
+import ../selection
 import ../workshop
 import ./paths { edge_point, outline, xy }
 
@@ -34,8 +35,8 @@ pub view Mechanism() {
   for drive in Drive.all {
     <g
       class="drive {drive.name} joint-{drive.joint.name}"
-      class.chosen={drive == workshop.drive}
-      on.pointerdown={workshop.choose_drive(drive)}
+      class.chosen={drive == selection.drive}
+      on.pointerdown={selection.choose_drive(drive)}
     >
       <Wheel drive={drive}/>
       <Follower drive={drive}/>

@@ -9,6 +9,7 @@ import ../rules/geometry { Point }
 import ../rules/lobes { Lobe }
 import ../rules/roller
 import ../rules/shaft { Drive }
+import ../selection
 import ../wording { tone }
 import ../workshop
 import ./paths { line_through }
@@ -25,7 +26,7 @@ pub view Timing() {
   </header>
   <div class="lanes">
     for drive in Drive.all {
-      <small class.chosen={drive == workshop.drive}>{drive.label()}</small>
+      <small class.chosen={drive == selection.drive}>{drive.label()}</small>
       <Lane drive={drive}/>
     }
     <div class="scale muted">
@@ -48,12 +49,12 @@ view Lane(drive: Drive) {
     is_in_lane = 0.0 <= event.x <= event.width and 0.0 <= event.y <= event.height
     if @has_taken_lobe or not is_in_lane { return }
     playback.seek(angle_under(event).round().to_int_clamped())
-    workshop.choose_drive(drive)
+    selection.choose_drive(drive)
   }
 
   <div
     class="lane-grip joint-{drive.joint.name}"
-    class.moving={workshop.tool == :move}
+    class.moving={selection.tool == :move}
     role="presentation"
     on.pointerdown={press(event)}
     on.pointermove={if dragging.is_held_by(event) { dragging.drag_to(angle_under(event)) }}
@@ -62,7 +63,7 @@ view Lane(drive: Drive) {
     on.click={look_at(event)}
   >
     <Chart drive={drive}/>
-    if drive == workshop.drive and workshop.lobe is some(lobe) { <LobeMark lobe={lobe}/> }
+    if drive == selection.drive and selection.lobe is some(lobe) { <LobeMark lobe={lobe}/> }
   </div>
 }
 
@@ -93,7 +94,7 @@ view Chart(drive: Drive) {
 
   <svg
     class="lane lane-{drive.name}"
-    class.chosen={drive == workshop.drive}
+    class.chosen={drive == selection.drive}
     viewBox="0 -76 {full_turn} 52"
     preserveAspectRatio="none"
     role="presentation"
