@@ -9,6 +9,7 @@ import ./workshop
 import ./changeover
 import ./commands
 import ./layout { Panel }
+import ./pointer
 import ./selection
 import ./views/bench { Bench }
 import ./views/brief { Brief }
@@ -27,15 +28,16 @@ claim never uses workshop.borrow except [changeover.go_to]
 claim never uses workshop.give_back except [changeover.go_to]
 
 view Page() {
-  // In the middle of a stroke, the wheel or a key would scroll the wood away from the tool.
+  // In the middle of a stroke or a drag, the wheel or a key would scroll the wood away from the
+  // tool.
   <div
     class="page"
     class.locked={layout.is_locked}
     on.keydown={
-      if workshop.is_carving { event.prevent_default() }
+      if pointer.is_at_work { event.prevent_default() }
       commands.hear(event)
     }
-    on.wheel={if workshop.is_carving { event.prevent_default() }}
+    on.wheel={if pointer.is_at_work { event.prevent_default() }}
   >
     <header>
       <h1>"Cams for a Kiss"</h1>

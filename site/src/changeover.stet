@@ -2,6 +2,7 @@
 // here first.
 import widgets/dialog
 import ./playback
+import ./pointer
 import ./rules/link { Gift }
 import ./rules/scenes { Scene }
 import ./workshop
@@ -12,7 +13,7 @@ pub type Destination = scene(Scene) | toy_makers_cams | gift(Gift) | own_cams
 pub action go_to(take destination: Destination) {
   restart if running
 
-  workshop.end_stroke()
+  pointer.finish()
   if workshop.has_carved_loan() {
     is_agreed = await dialog.confirm(
       "Drop your carving?",

@@ -1,7 +1,9 @@
-// The keyboard's shortcuts.
+// What the keys do.
 import widgets/shortcuts { Command, Listener }
+import ./edits
 import ./entries { Field }
 import ./playback
+import ./pointer
 import ./rules/carving { Tool }
 import ./selection
 import ./workshop
@@ -37,6 +39,20 @@ pub fn hear_in(field: Field, event: KeyEvent) {
   if not is_half_typed { run(chosen) }
 }
 
+// Right and up are 1, and left and down are -1.
+pub type Arrow = sideways(Int) | upward(Int)
+
+// The arrows work while the cam has the focus. Up and down are a millimeter for a cutter, and a
+// degree for Move.
+pub fn hear_arrow(arrow: Arrow) {
+  match (selection.tool.cutter, arrow) {
+    (some(_), :sideways(step)) => playback.step_chisel(step)
+    (some(cutter), :upward(step)) => edits.carve_at_chisel(cutter, step)
+    (none, :sideways(step)) => selection.choose_neighbor(step)
+    (none, :upward(step)) => edits.move_lobe(:body, step)
+  }
+}
+
 fn run(chosen: Action) {
   match chosen {
     :crank => playback.toggle()
@@ -44,6 +60,6 @@ fn run(chosen: Action) {
     :pick(tool) => selection.choose_tool(tool)
     :undo => workshop.undo_or_redo(:undo)
     :redo => workshop.undo_or_redo(:redo)
-    :cancel => workshop.cancel_stroke()
+    :cancel => pointer.cancel()
   }
 }

@@ -1,8 +1,8 @@
 // What's typed in the fields for the chosen lobe, and what entering it does.
+import ./edits
 import ./rules/cam { full_turn, in_mm, mm }
 import ./rules/height { height_of }
 import ./selection
-import ./workshop
 
 pub table Field | label: Str | keypad: Literal {
   start         | "Start"    | "numeric"
@@ -38,9 +38,9 @@ pub fn send() {
   (some(Draft { field, text }), some(lobe)) = (@draft.take(), selection.lobe) else return
   match field {
     :start => if entered_angle(text) is some(wanted) {
-      workshop.move_lobe(:start, wanted - lobe.start)
+      edits.move_lobe(:start, wanted - lobe.start)
     }
-    :end => if entered_angle(text) is some(wanted) { workshop.move_lobe(:end, wanted - lobe.end) }
+    :end => if entered_angle(text) is some(wanted) { edits.move_lobe(:end, wanted - lobe.end) }
     :height => if entered_height(text) is some(wanted) { enter_height(wanted) }
   }
 }
@@ -50,7 +50,7 @@ fn enter_height(wanted: Size) {
   if wanted == entered_height(lobe_value(:height)) {
     selection.forget_obstacle()
   } else {
-    workshop.set_lobe_height(wanted)
+    edits.set_lobe_height(wanted)
   }
 }
 

@@ -2,7 +2,7 @@
 // the caption change as the wood does. If their panels changed in height, they'd push the wood
 // about, or shorten the page so that the browser scrolled it. So each keeps the height that it had.
 import page
-import ./workshop
+import ./pointer
 
 pub table Panel | label: Str {
   brief         | "The scene"
@@ -15,8 +15,8 @@ pub table Panel | label: Str {
 // In pixels, as of the latest press.
 var heights = Map<Panel, F64>()
 
-// A second finger may come and go in the middle of a stroke.
-pub live is_locked = wait_for_release.running or workshop.is_carving
+// A second finger may come and go in the middle of a stroke or a drag.
+pub live is_locked = wait_for_release.running or pointer.is_at_work
 
 pub fn locked_height(panel: Panel) -> F64? {
   if @is_locked { @heights.get(panel) } else { none }

@@ -1,5 +1,6 @@
 // How far the crank has been turned, and the motor that can turn it.
 import ./music_box
+import ./pointer
 import ./rules/cam { full_turn }
 import ./rules/scenes { Scene }
 import ./workshop
@@ -57,7 +58,7 @@ fn turn_to(degrees: Int) { @wanted_frame = degrees.clamp(0, workshop.show.last_f
 // Hearts are won at the end of the turn, also by cams that are changed while the crank is there.
 // A drag wins none until it's let go, since it may yet be abandoned.
 task win_hearts {
-  run while @is_at_end and not workshop.is_carving
+  run while @is_at_end and not pointer.is_at_work
   restart on workshop.outcome, workshop.lender
 
   workshop.collect_hearts()

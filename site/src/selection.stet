@@ -1,5 +1,6 @@
 // Which cam is on the bench, which tool is in hand, and which lobe Move works on.
 import ./playback
+import ./pointer
 import ./rules/carving { Tool }
 import ./rules/lobes { Lobe, lobes_of, nearest_lobe }
 import ./rules/moving { Moved, Obstacle }
@@ -23,13 +24,13 @@ pub live wheel = workshop.shaft.cams[Int(@drive)]
 pub live lobe: Lobe? = if @tool == :move { nearest_lobe(@wheel, @chosen_angle) } else { none }
 
 pub fn choose_drive(chosen: Drive) {
-  workshop.end_stroke()
+  pointer.finish()
   @drive = chosen
   choose_lobe_at_crank()
 }
 
 pub fn choose_tool(chosen: Tool) {
-  workshop.end_stroke()
+  pointer.finish()
   @tool = chosen
   choose_lobe_at_crank()
 }
@@ -48,7 +49,7 @@ pub fn choose_lobe_at_crank() {
 
 // A step of -1 is to the previous lobe, and 1 is to the next. Neither crosses the plate.
 pub fn choose_neighbor(step: Int) {
-  workshop.end_stroke()
+  pointer.finish()
   all = lobes_of(@wheel)
   index = all.find_where(it => it == @lobe) else return
   if all.get(index + step) is some(neighbor) { choose_lobe_near(neighbor.start) }

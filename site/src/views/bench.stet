@@ -1,6 +1,7 @@
 // The workbench, where a cam and a tool are chosen.
 import icons { Icon }
 import widgets/tabs
+import ../edits
 import ../history
 import ../playback
 import ../rules/cam { Cam, in_mm }
@@ -108,7 +109,7 @@ view Replacements() {
     <button
       class="small"
       disabled={selection.wheel == workshop.shaft.cams[Int(@partner)]}
-      on.click={workshop.copy_from_partner()}
+      on.click={edits.copy_from_partner()}
     >
       <Icon name={icons.copy_plus}/>
       "Trace {@partner.label()}"
@@ -116,7 +117,7 @@ view Replacements() {
     <button
       class="small"
       disabled={selection.wheel == Cam.blank()}
-      on.click={workshop.start_from_blank()}
+      on.click={edits.start_from_blank()}
     >
       <Icon name={icons.circle}/>
       "Fresh blank"

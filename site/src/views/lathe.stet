@@ -1,8 +1,8 @@
 // The chosen cam, seen face on, where it's carved. Here the cam stays still, and its roller goes
 // round it. Lengths are in millimeters.
-import ../dragging
-import ../layout
+import ../commands
 import ../playback
+import ../pointer { Place }
 import ../replay
 import ../rules/cam { Cam, full_turn, in_mm, mm, spoke_at }
 import ../rules/carving { Spot, nearest_radius }
@@ -31,52 +31,6 @@ const handle_ring = 76.0
 live is_moving = selection.tool == :move
 
 pub view Lathe() {
-  var pointer_id = 0
-
-  // The angle of a pointer that holds a lobe. It counts whole turns too.
-  var wound_angle = 0.0
-
-  fn press(event: PointerEvent) {
-    layout.lock(event)
-    if @is_moving {
-      angle = angle_under(event, 180.0) else return
-      if dragging.press(event, selection.drive, angle, lobe_reach) { @wound_angle = angle }
-      return
-    }
-
-    if event.button != 0 or workshop.is_carving { return }
-    spot = spot_under(event) else return
-    @pointer_id = event.id
-    workshop.begin_stroke(spot)
-    playback.seek(spot.spoke)
-  }
-
-  fn holds_tool(event: PointerEvent) -> Bool {
-    if @is_moving {
-      dragging.is_held_by(event)
-    } else {
-      workshop.is_carving and event.id == @pointer_id
-    }
-  }
-
-  // The crank follows a tool that cuts, so the toy shows what each cut does.
-  fn drag(event: PointerEvent) {
-    if not holds_tool(event) { return }
-    if @is_moving {
-      @wound_angle = angle_under(event, @wound_angle) else return
-      dragging.drag_to(@wound_angle)
-      return
-    }
-
-    spot = spot_under(event) else {
-      workshop.lift_tool()
-      return
-    }
-
-    workshop.continue_stroke(spot)
-    playback.seek(spot.spoke)
-  }
-
   <svg
     class="lathe joint-{selection.drive.joint.name}"
     viewBox="{-mat_width / 2.0} {-mat_width / 2.0} {mat_width} {mat_width}"
@@ -84,14 +38,14 @@ pub view Lathe() {
     tabindex="0"
     class.moving={@is_moving}
     aria-label="{selection.drive.label()} cam. {what_the_arrows_do()}"
-    on.pointerdown={press(event)}
-    on.pointermove={drag(event)}
-    on.pointerup={if holds_tool(event) { workshop.end_stroke() }}
-    on.pointercancel={if holds_tool(event) { workshop.cancel_stroke() }}
-    on.keydown.left.prevent={step_along(-1)}
-    on.keydown.right.prevent={step_along(1)}
-    on.keydown.up.prevent={nudge(1)}
-    on.keydown.down.prevent={nudge(-1)}
+    on.pointerdown={pointer.press(event, place_under(event))}
+    on.pointermove={pointer.follow(event, place_under(event))}
+    on.pointerup={pointer.release(event)}
+    on.pointercancel={pointer.lose(event)}
+    on.keydown.left.prevent={commands.hear_arrow(:sideways(-1))}
+    on.keydown.right.prevent={commands.hear_arrow(:sideways(1))}
+    on.keydown.up.prevent={commands.hear_arrow(:upward(1))}
+    on.keydown.down.prevent={commands.hear_arrow(:upward(-1))}
   >
     <Mat/>
     <Wood/>
@@ -104,22 +58,21 @@ pub view Lathe() {
   </svg>
 }
 
-fn point_under(event: PointerEvent) -> Point? {
+fn place_under(event: PointerEvent) -> Place? {
   point = Point(event.x / event.width - 0.5, event.y / event.height - 0.5) * mat_width
-  if point.length() < hub_radius { none } else { point }
-}
+  if point.length() < hub_radius { return none }
 
-// The pointer's angle, in whichever turn puts it nearest to `near`.
-fn angle_under(event: PointerEvent, near: F64) -> F64? {
-  bearing = (try point_under(event)).bearing()
-  bearing + ((near - bearing) / F64(full_turn)).round() * F64(full_turn)
-}
-
-fn spot_under(event: PointerEvent) -> Spot? {
-  point = try point_under(event)
-  Spot {
-    spoke: spoke_at(point.bearing().round().to_int_clamped()),
-    radius: nearest_radius((point.length() * F64(mm)).to_int_clamped()),
+  // A drag counts whole turns, so this is in whichever turn is nearest to where one has got to.
+  bearing = point.bearing()
+  turns = (((pointer.drag_angle() else 180.0) - bearing) / F64(full_turn)).round()
+  Place {
+    drive: selection.drive,
+    angle: bearing + turns * F64(full_turn),
+    reach: lobe_reach,
+    spot: Spot {
+      spoke: spoke_at(bearing.round().to_int_clamped()),
+      radius: nearest_radius((point.length() * F64(mm)).to_int_clamped()),
+    },
   }
 }
 
@@ -130,26 +83,6 @@ fn what_the_arrows_do() -> Text {
 
   lobe = selection.lobe else return "There’s nothing to move."
   "The up and down arrows slide its lobe at {lobe.start}°–{lobe.end}°. Left and right choose another."
-}
-
-fn step_along(step: Int) {
-  if @is_moving { selection.choose_neighbor(step) } else { playback.step_chisel(step) }
-}
-
-// A step is a degree for Move, and a millimeter for the other tools.
-fn nudge(step: Int) {
-  if @is_moving {
-    workshop.move_lobe(:body, step)
-    return
-  }
-
-  spoke = spoke_at(playback.wanted_frame)
-  workshop.begin_stroke(Spot {
-    spoke,
-    radius: nearest_radius(selection.wheel.radii[spoke] + step * mm),
-  })
-
-  workshop.end_stroke()
 }
 
 view Mat() {
@@ -214,7 +147,7 @@ view Handle(grip: Grip, degrees: Int) {
     <g
       class="lobe-handle"
       transform="translate(0 {-handle_ring})"
-      on.pointerdown={dragging.press_handle(grip)}
+      on.pointerdown={pointer.press_handle(grip)}
     >
       <rect class="pad" x="0" y="-11" width="15" height="20"/>
       <path class="knob" d="M 0 -6 h 4 a 6 6 0 0 1 0 12 h -4 Z M 3 -2.5 v 5 M 5.5 -2.5 v 5"/>

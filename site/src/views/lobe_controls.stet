@@ -1,10 +1,10 @@
 // The bench's fields and buttons for the lobe that Move has chosen.
 import icons { Icon }
 import ../commands
+import ../edits
 import ../entries { Field }
 import ../rules/moving { Obstacle }
 import ../selection
-import ../workshop
 
 table stop_notice(obstacle: Obstacle) -> Str {
   :plate       => "Stopped by the brass plate."
@@ -20,9 +20,9 @@ pub view LobeControls() {
   <fieldset class="lobe-controls" aria-label="The chosen lobe" disabled={selection.lobe is none}>
     for field in Field.all { <LobeField field={field}/> }
     <div class="buttons">
-      <button class="small" on.click={workshop.move_lobe(:body, -1)}>"Earlier"</button>
-      <button class="small" on.click={workshop.move_lobe(:body, 1)}>"Later"</button>
-      <button class="small" on.click={workshop.remove_lobe()}>
+      <button class="small" on.click={edits.move_lobe(:body, -1)}>"Earlier"</button>
+      <button class="small" on.click={edits.move_lobe(:body, 1)}>"Later"</button>
+      <button class="small" on.click={edits.remove_lobe()}>
         <Icon name={icons.eraser}/>
         "Remove lobe"
       </button>

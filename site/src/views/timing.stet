@@ -1,8 +1,7 @@
 // The six cams, unrolled side by side. In a lane, x is degrees and -y is millimeters from the
 // shaft.
-import ../dragging
-import ../layout
 import ../playback
+import ../pointer { Place }
 import ../replay
 import ../rules/cam { full_turn, in_mm, spoke_at }
 import ../rules/geometry { Point }
@@ -39,12 +38,6 @@ view Lane(drive: Drive) {
   // A press that took a lobe ends in a click too, which mustn't turn the crank.
   var has_taken_lobe = false
 
-  fn press(event: PointerEvent) {
-    layout.lock(event)
-    reach = (lobe_reach / event.width * F64(full_turn)).round().to_int_clamped()
-    @has_taken_lobe = dragging.press(event, drive, angle_under(event), reach)
-  }
-
   fn look_at(event: PointerEvent) {
     is_in_lane = 0.0 <= event.x <= event.width and 0.0 <= event.y <= event.height
     if @has_taken_lobe or not is_in_lane { return }
@@ -56,15 +49,20 @@ view Lane(drive: Drive) {
     class="lane-grip joint-{drive.joint.name}"
     class.moving={selection.tool == :move}
     role="presentation"
-    on.pointerdown={press(event)}
-    on.pointermove={if dragging.is_held_by(event) { dragging.drag_to(angle_under(event)) }}
-    on.pointerup={if dragging.is_held_by(event) { workshop.end_stroke() }}
-    on.pointercancel={if dragging.is_held_by(event) { workshop.cancel_stroke() }}
+    on.pointerdown={@has_taken_lobe = pointer.press(event, place_under(event, drive))}
+    on.pointermove={pointer.follow(event, place_under(event, drive))}
+    on.pointerup={pointer.release(event)}
+    on.pointercancel={pointer.lose(event)}
     on.click={look_at(event)}
   >
     <Chart drive={drive}/>
     if drive == selection.drive and selection.lobe is some(lobe) { <LobeMark lobe={lobe}/> }
   </div>
+}
+
+fn place_under(event: PointerEvent, drive: Drive) -> Place {
+  reach = (lobe_reach / event.width * F64(full_turn)).round().to_int_clamped()
+  Place { drive, angle: angle_under(event), reach }
 }
 
 fn angle_under(event: PointerEvent) -> F64 { event.x / event.width * F64(full_turn) }
@@ -76,8 +74,8 @@ view LobeMark(lobe: Lobe) {
     style.left="{percent(F64(lobe.start) - 0.5)}%"
     style.width="{percent(F64(lobe.end - lobe.start + 1))}%"
   >
-    <span class="lobe-handle at-start" on.pointerdown={dragging.press_handle(:start)}></span>
-    <span class="lobe-handle at-end" on.pointerdown={dragging.press_handle(:end)}></span>
+    <span class="lobe-handle at-start" on.pointerdown={pointer.press_handle(:start)}></span>
+    <span class="lobe-handle at-end" on.pointerdown={pointer.press_handle(:end)}></span>
   </div>
 }
 
