@@ -34,9 +34,8 @@ pub fn hear(event: KeyEvent) {
 pub fn hear_in(field: Field, event: KeyEvent) {
   undo_and_redo = all.filter(it => it.id is :undo | :redo)
   chosen = @listener.press(KeyEvent { ..event, in_text_field: false }, undo_and_redo) else return
-  is_half_typed = entries.text_in(field) != entries.lobe_value(field)
-  entries.drop(field)
-  if not is_half_typed { run(chosen) }
+  was_half_typed = entries.drop_in(field)
+  if not was_half_typed { run(chosen) }
 }
 
 // Right and up are 1, and left and down are -1.

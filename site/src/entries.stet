@@ -1,7 +1,15 @@
 // What's typed in the fields for the chosen lobe, and what entering it does.
+//
+// What's typed is a draft, until one of these ends it:
+// - It's entered by Enter, by leaving its field, or by a mouse's press on the wood (`send`).
+// - It's dropped when a lobe is chosen, since it mustn't go to another that's just as high
+//   (`drop`).
+// - It's dropped when the value that it was typed over changes (`drop_stale_draft`).
+// - It's dropped by the key for Undo or Redo (`drop_in`).
 import ./edits
 import ./rules/cam { full_turn, in_mm, mm }
 import ./rules/height { height_of }
+import ./rules/lobes { Lobe }
 import ./selection
 
 pub table Field | label: Str | keypad: Literal {
@@ -10,12 +18,12 @@ pub table Field | label: Str | keypad: Literal {
   height        | "Height"   | "decimal"
 }
 
-// An entry that's half typed. Nothing else is ever entered, so one that's dropped can't come back.
-data Draft { field: Field, text: Text }
+// Nothing but a draft is ever entered, so one that's dropped can't come back.
+data Draft { field: Field, text: Text, typed_over: Text }
 
 var draft: Draft? = none
 
-pub fn lobe_value(field: Field) -> Text {
+fn lobe_value(field: Field) -> Text {
   lobe = selection.lobe else return ""
   match field {
     :start => "{lobe.start}"
@@ -28,27 +36,41 @@ pub fn text_in(field: Field) -> Text {
   if @draft is some(draft) and draft.field == field { draft.text } else { lobe_value(field) }
 }
 
-pub fn set_draft(field: Field, text: Str) { @draft = Draft { field, text } }
+pub fn set_draft(field: Field, text: Str) {
+  @draft = Draft { field, text, typed_over: lobe_value(field) }
+}
 
-pub fn drop(field: Field) {
-  if @draft?.field == field { @draft = none }
+pub fn drop() { @draft = none }
+
+// Returns whether the field was half typed. Text that's exactly the lobe's own value isn't.
+pub fn drop_in(field: Field) -> Bool {
+  was_half_typed = text_in(field) != lobe_value(field)
+  if @draft?.field == field { drop() }
+  was_half_typed
+}
+
+task drop_stale_draft {
+  run while @draft is some(draft) and draft.typed_over != lobe_value(draft.field)
+
+  drop()
 }
 
 pub fn send() {
-  (some(Draft { field, text }), some(lobe)) = (@draft.take(), selection.lobe) else return
+  (some(Draft { field, text, .. }), some(lobe)) = (@draft.take(), selection.lobe) else return
   match field {
     :start => if entered_angle(text) is some(wanted) {
       edits.move_lobe(:start, wanted - lobe.start)
     }
     :end => if entered_angle(text) is some(wanted) { edits.move_lobe(:end, wanted - lobe.end) }
-    :height => if entered_height(text) is some(wanted) { enter_height(wanted) }
+    :height => if entered_height(text) is some(wanted) { enter_height(wanted, lobe) }
   }
 }
 
-// The field rounds to a tenth. Going on to that tenth, however near it is, could recut the lobe.
-fn enter_height(wanted: Size) {
+// The field rounds to a tenth. Going on to that tenth, however near it is, could recut the lobe. So
+// the Height that's shown only chooses the lobe afresh, which takes away any notice.
+fn enter_height(wanted: Size, lobe: Lobe) {
   if wanted == entered_height(lobe_value(:height)) {
-    selection.forget_obstacle()
+    selection.choose_lobe_near(lobe.start)
   } else {
     edits.set_lobe_height(wanted)
   }

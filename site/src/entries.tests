@@ -3,12 +3,13 @@ import random
 import test_tabs { BrowserTab, css, open_tab }
 import ./gestures {
   chosen_lobe, drag_round, drawn_lengths, drawn_outline, enter, load_toy, lobe_and_height,
-  lobe_notice, open_touch_screen, raise, ready_to_move, sweep,
+  lobe_notice, open_touch_screen, press_in_box, raise, ready_to_move, sweep,
 }
 import ./rules/cam { Cam }
 import ./rules/carving { Cutter, swept }
 import ./rules/geometry { polar }
 import ./rules/samples { shaft_of, shaped }
+import ./rules/shaft { Drive }
 import ./views/paths { outline }
 
 with test_tabs
@@ -140,6 +141,31 @@ test "a Height that's still being typed never goes to the next lobe that's press
   tab.click("Height")
   for key in ["ctrl+a", "4", "2", ".", "5", "enter"] { tab.press(key) }
   expect tab.value("Height") == "42.5" and drawn_lengths(tab)[90].to_fixed(1) == "42.5"
+}
+
+test "a half-typed entry is dropped by a press on a cam in the box, even the one on the bench" {
+  set_time_limit(120s)
+  tab = ready_to_move([(120, 200, 60)])
+  tab.click("Pia’s neck")
+  tab.click("Trace Otto’s neck")
+  tab.type("Height", "50")
+  press_in_box(tab, each(Drive.left_neck, :right_neck))
+  tab.click(css("h1"))
+  for name in ["Otto’s neck", "Pia’s neck"] {
+    tab.click(name)
+    expect lobe_and_height(tab) == "72–248 at 60.0"
+  }
+}
+
+test "and by a finger's drag, if that changes the value that it was typed over" {
+  set_time_limit(120s)
+  tab = ready_to_move([(120, 200, 60)])
+  (field, entry, shown) = each(("End", "280", "258"), ("Height", "50", "50"))
+  tab.type(field, entry)
+  (from, to) = (polar(45.0, 160.0), polar(45.0, 170.0))
+  tab.finger_down(css(".lathe"), from.x, from.y)
+  tab.finger_move(css(".lathe"), to.x, to.y)
+  expect tab.value(field) == shown
 }
 
 test "Ctrl+Z in Height undoes the entry, and leaving the field then changes nothing" {

@@ -165,3 +165,10 @@ pub fn drag_along(tab: BrowserTab, drive: Drive, from: Int, to: Int) {
   aim_in_lane(tab, drive, to)
   tab.pointer_up()
 }
+
+// Presses a cam's face in the box under the toy, just below the shaft.
+pub fn press_in_box(tab: BrowserTab, drive: Drive) {
+  tab.point_at(css(".stage > svg"), (F64(Int(drive)) - 2.5) * 76.0, 143.0)
+  tab.pointer_down()
+  tab.pointer_up()
+}

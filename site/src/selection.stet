@@ -1,4 +1,5 @@
 // Which cam is on the bench, which tool is in hand, and which lobe Move works on.
+import ./entries
 import ./playback
 import ./pointer
 import ./rules/carving { Tool }
@@ -13,9 +14,6 @@ pub var tool = Tool.shape
 
 // Move works on the lobe that's nearest to this angle.
 var chosen_angle = 0
-
-// How often a lobe has been chosen. One that's moved is still the same choice.
-pub var choice_count = 0
 
 // What stopped the chosen lobe's last move short.
 pub var obstacle: Obstacle? = none
@@ -38,8 +36,8 @@ pub fn choose_tool(chosen: Tool) {
 // Each choice is a fresh start, even if it's of the same lobe.
 pub fn choose_lobe_near(angle: Int) {
   @chosen_angle = angle
-  @choice_count += 1
   @obstacle = none
+  entries.drop()
 }
 
 // Finding the crank may take a whole performance, which the other tools needn't wait for.
@@ -60,5 +58,3 @@ pub fn follow(moved: Moved) {
   @chosen_angle = moved.lobe.start
   @obstacle = moved.obstacle
 }
-
-pub fn forget_obstacle() { @obstacle = none }

@@ -38,13 +38,6 @@ pub view LobeControls() {
 }
 
 view LobeField(field: Field) {
-  // Two lobes can be just as high, and an entry for one mustn't go to the next.
-  task drop_draft {
-    restart on entries.lobe_value(field), selection.choice_count
-
-    entries.drop(field)
-  }
-
   // The browser's own undo would bring back old text, to be entered again as the field is left.
   <label>
     {field.label}

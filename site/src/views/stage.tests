@@ -1,6 +1,6 @@
 // The toy, as the stage draws it.
 import test_tabs { css, open_tab }
-import ../gestures { cam_on_bench, replay_rows, sunday_best, sweep, sweep_cam }
+import ../gestures { cam_on_bench, press_in_box, replay_rows, sunday_best, sweep, sweep_cam }
 
 with test_tabs
 
@@ -52,6 +52,6 @@ test "a hat that's kissed falls off, and the other stays on" {
 test "a press on a cam in the box brings it to the bench, and leaves the crank where it is" {
   tab = sunday_best()
   tab.type("Crank angle", "77")
-  tab.click(css(".right_arm .cam-face"))
+  press_in_box(tab, :right_arm)
   expect cam_on_bench(tab) == "Pia’s arm" and tab.value("Crank angle") == "77"
 }
