@@ -19,11 +19,12 @@ main {
 .replay { grid-area: replay; display: flex; flex-direction: column }
 .timing { grid-area: timing }
 
-/* While the panels keep their heights, nothing in one may lengthen the page, or scroll it by moving. */
+/* While layout.stet has the panels' heights locked, nothing in one may lengthen the page, or scroll it by moving. */
 .locked { overflow-anchor: none }
 .locked .panel { overflow: clip }
 
-/* With Move, the lanes come before the replay, whose length changes as a lobe is dragged in them. */
+/* With Move, the lanes come before the replay. A drag can change the replay's length, which would
+   otherwise shift them once it's let go and the panels are unlocked. */
 @media (width < 68rem) {
   main { grid-template: "theater workbench" auto "brief replay" auto "timing timing" auto / 5fr 4fr }
   .with-move { grid-template-areas: "theater workbench" "timing timing" "brief replay" }

@@ -1,6 +1,7 @@
 // Keeps the page still while a pointer is down on the cam or in a lane. The replay, the goals and
 // the caption change as the wood does. If their panels changed in height, they'd push the wood
 // about, or shorten the page so that the browser scrolled it. So each keeps the height that it had.
+// That ends with the release. A few rules in the style sheets keep the page from shifting then.
 import page
 import ./pointer
 

@@ -192,7 +192,7 @@ fn aim_for(tab: BrowserTab, work: Work, degrees: Int, millimeters: Int) {
   }
 }
 
-test "in a narrow window, the cam stays under the pointer as a stroke makes a kiss" {
+test "in a narrow window, the cam is in the same place after a stroke that makes a kiss" {
   tab = open_tab("/")
   tab.resize(390, 1700)
   top = tab.bounding_box(css(".lathe")).y
@@ -227,7 +227,7 @@ test "at any phone's width, nothing that a stroke changes moves the cam" {
   }
 }
 
-test "in a narrow window, a lane stays under the pointer as its drag changes the replay" {
+test "in a narrow window, a lane is in the same place after a drag that changes the replay" {
   set_time_limit(120s)
   tab = ready_to_move([(190, 270, 66)], scene: :gate)
   tab.resize(each(360, 820), 2400)
@@ -245,4 +245,15 @@ test "the three fields fit in a window 360 px wide, and a notice moves nothing" 
   expect tab.bounding_box(css(".lane-left_neck")).y == top
   expect not tab.overflows_horizontally(css("html"))
   expect ["Start", "End", "Height"].all(it => not tab.overflows_horizontally(it))
+}
+
+test "on a phone, the cam is in the same place whatever the caption says as the crank turns" {
+  tab = open_tab("/")
+  tab.click("Trace Pia’s neck")
+  tab.resize(440, 1700)
+  top = tab.bounding_box(css(".lathe")).y
+  for angle in ["150", "360"] {
+    tab.type("Crank angle", angle)
+    expect tab.bounding_box(css(".lathe")).y == top
+  }
 }

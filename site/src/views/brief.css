@@ -4,7 +4,8 @@ p { margin: 0.3rem 0 0.7rem }
 li { display: flex; gap: 0.5rem; margin: 0; color: var(--muted-foreground) }
 .met { color: inherit }
 
-/* On a line of its own, a longer number can't wrap, and move the cam below under a finger. */
+/* On a line of its own, a longer number can't wrap the goal. On a phone that would shift the cam
+   below when a stroke ends or a key carves, since layout.stet keeps it still only during a press. */
 .so-far { display: block }
 
 details { margin: 0; padding: 0; border: 0 }

@@ -4,5 +4,6 @@ strong { color: color-mix(in srgb, var(--tone, #f6e9d2) 70%, white) }
 button { flex: none; background: var(--love); color: #1c130c; font-weight: 600 }
 span { font-size: 0.85rem }
 
-/* The words wrap here, and the cam below mustn't move under a finger when they change. */
+/* Here the words wrap, and they change as the crank turns and after a stroke, when no panel is
+   locked. A fixed height keeps the crank's buttons and the cam below from shifting then. */
 @media (width < 46rem) { .caption { height: 6.2rem; overflow-y: auto } }

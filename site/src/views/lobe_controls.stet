@@ -15,7 +15,7 @@ table stop_notice(obstacle: Obstacle) -> Str {
   :rest_radius => "Stopped, since a lobe can’t reach 40 mm."
 }
 
-// They're all drawn even for a blank, so that the lanes below stay under the pointer.
+// They're all drawn even for a blank, so that the lanes below don't shift from one cam to the next.
 pub view LobeControls() {
   <fieldset class="lobe-controls" aria-label="The chosen lobe" disabled={selection.lobe is none}>
     for field in Field.all { <LobeField field={field}/> }
