@@ -1,5 +1,10 @@
 // A cam's outline. It's kept as the length of one spoke for each degree, clockwise from the top.
 // Every length in the mechanism is a whole number of micrometers.
+//
+// Throughout this folder, claims and spec functions spell out numbers that the code has constants
+// for, such as 450 for `ramp_slope`, 11 and 349 for `first_free` and `last_free`, and 40_100 for
+// `least_relief` above 40 mm. They're the numbers in README.md's rules. Keep them apart from the
+// constants, so that changing a constant fails a proof, and doesn't quietly change a rule.
 import json { Json }
 
 pub const mm = 1000

@@ -82,8 +82,8 @@ test "a lobe that's within 0.1 mm of 40 mm already doesn't go the opposite way" 
   expect summary(with_height(wheel, span(100, 110), 40_100)) == (span(100, 110), 40_100, none)
 }
 
-// A plain model, from the ticket's words. It moves a lobe's wood up by `rise`, unless that breaks a
-// rule.
+// A plain model of README.md's rules for a Height. It moves a lobe's wood up by `rise`, unless that
+// breaks a rule.
 fn modeled(before: [Int], lobe: Lobe, rise: Int) -> List<Int>? {
   side = if before[lobe.start] > 40_000 { 1 } else { -1 }
   var after = before.map(it => it)

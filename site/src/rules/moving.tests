@@ -77,7 +77,8 @@ test "removing a lobe leaves those that touch it" {
   expect without(wheel, span(111, 120)) == penciled([(100, 110, 50), (121, 130, 45)])
 }
 
-// A plain model, from the ticket's words. Wood is given as its height above 40 mm.
+// A plain model of README.md's rules for sliding a lobe or one side of it. Wood is given as its
+// height above 40 mm.
 fn heights_of(wheel: Cam) -> List<Int> { wheel.radii.map(it => it - 40 * mm) }
 
 // It feels its way a degree at a time, and returns how far it got.

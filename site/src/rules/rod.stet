@@ -126,7 +126,8 @@ pub fn travel(wheel: Cam) -> Travel {
 
   claim if result.jam is some(spoke) { spoke == seat(wheel, result.rods.size).spoke }
 
-  // A cam that's carved from a blank with Shape alone is gentle, as `carve` claims.
+  // A blank is gentle, and every tool but Pencil keeps a cam so, as `carve`, `move`, `without` and
+  // `with_height` claim.
   claim if is_gentle(wheel) { result.jam is none }
 
   // The only way past a steep rise is to be in the air already, and stay there.
