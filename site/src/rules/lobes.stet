@@ -37,7 +37,6 @@ pub fn lobes_of(wheel: Cam) -> List<Lobe> {
 
   var lobes = List<Lobe>(), start: FreeSpoke = first_free
   for spoke in first_free..=last_free {
-    invariant start <= spoke
     invariant if wheel.radii[spoke - 1] != rest_radius {
       start < spoke
         and level_of(wheel.radii[start - 1]) != level_of(wheel.radii[start])

@@ -60,8 +60,10 @@ pub proof fn waits_for_a_rod(show: Performance, frame: Int) {
   if frame > 0 { waits_for_a_rod(show, frame - 1) }
   prove is_acted(show.frames, frame, show.travels, show.couple)
 
-  // No rod is lifted, so both figures are asked to stand at rest.
+  // No rod is lifted, so Otto is asked to stand at rest.
   no_lift_is_rest(show.frames[frame].embrace.left)
+
+  // So is Pia.
   no_lift_is_rest(show.frames[frame].embrace.right)
   stays_at_rest(show.frames[frame].embrace, show.frames[frame].touches, show.couple)
 }

@@ -46,8 +46,10 @@ fn longest_kiss(frames: [Frame]) -> Int {
     invariant 0 <= current <= longest
     invariant is_held(frames, at - current, at) and not is_fair_kiss(frames, at - current - 1)
 
-    // `longest` is right for the frames so far.
+    // In the frames so far, some kiss is as long as `longest`.
     invariant any to in 0..=at { is_held(frames, to - longest, to) }
+
+    // None is longer.
     invariant every to in 0..=at { not is_held(frames, to - longest - 1, to) }
 
     current = if is_kissing(frames, at) { current + 1 } else { 0 }

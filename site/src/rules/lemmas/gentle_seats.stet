@@ -29,8 +29,6 @@ pub proof fn rises_gently(wheel: Cam, angle: Angle) {
   prove every offset in -span..=span {
     if after == support(wheel, spoke_at(angle + offset), offset) { is_small_rise(before, after) }
   } by {
-    neighbors(wheel, angle)
-
     // Each spoke holds the roller by its tip, or by the edge on one side of it.
     support_is_one_of_three(wheel, angle, offset)
     from_tip(wheel, angle, offset)
@@ -41,11 +39,6 @@ pub proof fn rises_gently(wheel: Cam, angle: Angle) {
 
 spec fn are_close(length: Int, other: Int) -> Bool { -450 <= length - other <= 450 }
 
-proof fn neighbors(wheel: Cam, degrees: Int) {
-  require is_gentle(wheel)
-  claim are_close(length_at(wheel, degrees - 1), length_at(wheel, degrees))
-}
-
 proof fn from_tip(wheel: Cam, angle: Angle, offset: Int) {
   require is_gentle(wheel), angle > 0, -span <= offset <= span
 
@@ -55,7 +48,6 @@ proof fn from_tip(wheel: Cam, angle: Angle, offset: Int) {
   }
 
   spec inward = if offset > 0 { offset - 1 } else { offset + 1 }
-  clears_tip(wheel, angle - 1, offset)
   clears_tip(wheel, angle, inward)
   tip_rises_gently(
     length,
@@ -72,8 +64,10 @@ proof fn from_edge(wheel: Cam, angle: Angle, offset: Int) {
   spec length = length_at(wheel, angle + offset)
   claim is_small_rise(seat(wheel, angle - 1).height, on_edge(behind, length, offset))
 
-  // A degree earlier, the roller cleared the tips that were where this edge's two ends are now.
+  // A degree earlier, the roller cleared the tip that was where this edge now begins.
   if offset > -span { clears_tip(wheel, angle - 1, offset - 1) }
+
+  // It cleared the one that was where the edge now ends, too.
   if offset <= span { clears_tip(wheel, angle - 1, offset) }
   edge_rises_gently(length_at(wheel, angle + offset - 2), behind, length, offset)
 }
