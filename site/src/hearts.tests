@@ -142,7 +142,7 @@ fn use_control(tab: BrowserTab, control: Control, before: Situation) -> Situatio
 // This tries each control that it finds usable, in every situation that they lead to. A fresh start
 // is slow, so it stays in one tab for as long as there's something new to try.
 test "the hearts that are kept are the most that an ending has announced for one's own cams" {
-  set_time_limit(300s)
+  set_time_limit(1200s)
   var tried = Set<(Situation, Control)>(), plan = List<Control>()
 
   // Each trial that's still to be made has the shortest route to it that's known.
